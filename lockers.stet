@@ -1,0 +1,1 @@
+// Simulates a neighborhood's parcel lockers for a planner that's written in Go.
