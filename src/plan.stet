@@ -1,0 +1,104 @@
+// What the planner supplies. Sites, doors, customers, parcels and rounds are known by their
+// positions in these lists, from 0.
+
+import ./shapes { Shape }
+
+pub data Plan {
+  sites: List<Site>,
+  customers: List<Customer>,
+  parcels: List<Parcel>,
+  rounds: List<Round>,
+  policy: Policy,
+  // The simulation covers everything before this time.
+  ends_at: Moment,
+}
+
+// A bank of lockers.
+pub data Site { compartments: List<Shape> }
+
+// A customer's habits. To say that they never come, use a wait of the collection period or more.
+pub data Customer {
+  // How long after a parcel is placed they come for it.
+  collects_after: Duration,
+}
+
+pub data Parcel {
+  customer: Int,
+  // The site that the customer chose.
+  site: Int,
+  shape: Shape,
+  // When it reaches the depot.
+  ready_at: Moment,
+}
+
+// One courier's trip from the depot and back.
+pub data Round { leaves_at: Moment, stops: List<Stop>, back_at: Moment }
+
+pub data Stop { site: Int, at: Moment }
+
+// The operator's rules.
+pub data Policy {
+  // How long a customer has to collect a parcel, from when it's placed.
+  collection_period: Duration,
+  // How many rounds may fail to deliver a parcel before it goes back to its sender.
+  max_attempts: Int,
+}
+
+// The first mistake in a plan. The field is a path, such as "parcels[3].site".
+pub data InvalidPlan { field: Text, reason: Text }
+
+// Fails if the plan makes no sense.
+pub fn Plan.validate(self) {
+  for number, site in @sites { check_site(site, number) }
+  for number, customer in @customers { check_customer(customer, number) }
+  for number, parcel in @parcels { @check_parcel(parcel, number) }
+  for number, round in @rounds { @check_round(round, number) }
+  check_policy(@policy)
+}
+
+fn check_site(site: Site, number: Int) {
+  for door, shape in site.compartments {
+    if shape.volume() == 0 {
+      refuse("sites[{number}].compartments[{door}]", "has a side of 0")
+    }
+  }
+}
+
+fn check_customer(customer: Customer, number: Int) {
+  if customer.collects_after < 0s { refuse("customers[{number}].collects_after", "is negative") }
+}
+
+fn Plan.check_parcel(self, parcel: Parcel, number: Int) {
+  if not 0 <= parcel.customer < @customers.size {
+    refuse("parcels[{number}].customer", "isn't a customer")
+  }
+
+  if not @has_site(parcel.site) { refuse("parcels[{number}].site", "isn't a site") }
+  if parcel.shape.volume() == 0 { refuse("parcels[{number}].shape", "has a side of 0") }
+}
+
+fn Plan.check_round(self, round: Round, number: Int) {
+  var latest = round.leaves_at
+  for position, stop in round.stops {
+    if not @has_site(stop.site) {
+      refuse("rounds[{number}].stops[{position}].site", "isn't a site")
+    }
+
+    if stop.at < latest {
+      refuse("rounds[{number}].stops[{position}].at", "goes back in time")
+    }
+
+    latest = stop.at
+  }
+
+  if round.back_at < latest { refuse("rounds[{number}].back_at", "goes back in time") }
+}
+
+fn check_policy(policy: Policy) {
+  if policy.collection_period <= 0s { refuse("policy.collection_period", "isn't positive") }
+  if policy.max_attempts <= 0 { refuse("policy.max_attempts", "isn't positive") }
+}
+
+fn Plan.has_site(self, site: Int) -> Bool { 0 <= site < @sites.size }
+
+fn refuse(field: Str, reason: Str) { fail InvalidPlan { field, reason } }

@@ -1,0 +1,40 @@
+import ./samples { delivery, hour, plan_with, prompt, round, small }
+
+// Makes one change to a good plan, and returns what's then wrong with it.
+fn mistake(change: fn(edit Plan)) -> Text {
+  var plan = plan_with([[small], []])
+  plan.parcels = [delivery(prompt, 0)]
+  plan.rounds = [round(1, [0, 1])]
+  change(edit plan)
+  plan.validate() catch e { return "{e.field} {e.reason}" }
+  "nothing"
+}
+
+expect mistake(_ => {}) == "nothing"
+
+test "a plan may only name sites and customers that it has" {
+  expect mistake(p => p.parcels[0].site = each(-1, 2)) == "parcels[0].site isn't a site"
+  expect mistake(p => p.parcels[0].customer = each(-1, 2)) == "parcels[0].customer isn't a customer"
+  expect mistake(p => p.rounds[0].stops[1].site = 2) == "rounds[0].stops[1].site isn't a site"
+}
+
+test "nothing is flat" {
+  expect mistake(p => p.parcels[0].shape.depth = 0) == "parcels[0].shape has a side of 0"
+  expect mistake(p => p.sites[0].compartments[0].width = 0)
+    == "sites[0].compartments[0] has a side of 0"
+}
+
+test "a round's times are in order, though they may be equal" {
+  expect mistake(p => p.rounds[0].leaves_at = hour(3)) == "rounds[0].stops[0].at goes back in time"
+  expect mistake(p => p.rounds[0].stops[0].at = hour(4))
+    == "rounds[0].stops[1].at goes back in time"
+  expect mistake(p => p.rounds[0].back_at = hour(2)) == "rounds[0].back_at goes back in time"
+  expect mistake(p => p.rounds[0].stops[0].at = hour(3)) == "nothing"
+}
+
+test "habits and the policy are in range" {
+  expect mistake(p => p.customers[1].collects_after = -1us)
+    == "customers[1].collects_after is negative"
+  expect mistake(p => p.policy.collection_period = 0s) == "policy.collection_period isn't positive"
+  expect mistake(p => p.policy.max_attempts = 0) == "policy.max_attempts isn't positive"
+}

@@ -1,0 +1,39 @@
+// Short ways to write plans in tests.
+
+import ./plan { Customer, Parcel, Plan, Policy, Round, Site, Stop }
+import ./shapes { Shape }
+
+pub const small = Shape { width: 380, height: 80, depth: 640 }
+pub const medium = Shape { width: 380, height: 190, depth: 640 }
+pub const large = Shape { width: 380, height: 410, depth: 640 }
+
+// The customers of `plan_with`.
+pub const prompt = 0
+pub const absent = 1
+
+pub fn hour(count: Int) -> Moment { Moment.epoch() + 1h * count }
+
+// A plan with these sites' compartments, and no parcels or rounds yet.
+pub fn plan_with(sites: List<List<Shape>>) -> Plan {
+  Plan {
+    sites: sites.map(compartments => Site { compartments }),
+    customers: [Customer { collects_after: 5h }, Customer { collects_after: 1000h }],
+    parcels: [],
+    rounds: [],
+    policy: Policy { collection_period: 48h, max_attempts: 2 },
+    ends_at: hour(500),
+  }
+}
+
+pub fn delivery(customer: Int, site: Int, shape: Shape = small, ready: Int = 0) -> Parcel {
+  Parcel { customer, site, shape, ready_at: hour(ready) }
+}
+
+// A round that takes an hour to reach each site, and an hour to get back.
+pub fn round(leaves: Int, sites: [Int]) -> Round {
+  Round {
+    leaves_at: hour(leaves),
+    stops: List.filled_by(sites.size, i => Stop { site: sites[i], at: hour(leaves + 1 + i) }),
+    back_at: hour(leaves + 1 + sites.size),
+  }
+}
