@@ -1,0 +1,37 @@
+// What's going to happen, in the order that it will.
+
+// Each case holds the position of what it's about.
+pub type Action =
+  | collect(Int)    // A customer comes for the parcel of this stay.
+  | load(Int)       // This round leaves the depot.
+  | stop(Int, Int)  // This round makes this one of its stops.
+
+pub data Event { at: Moment, action: Action }
+
+pub type Agenda { events: Heap<Event> }
+
+pub fn Agenda.new() -> Agenda { Agenda { events: Heap() } }
+
+pub fn Agenda.add(edit self, at: Moment, action: Action) {
+  @events.push(Event { at, action }, comes_first)
+}
+
+// Takes the next event, unless it's at `end` or later.
+pub fn Agenda.next_before(edit self, end: Moment) -> Event? {
+  if (try @events.peek()).at >= end { return none }
+  @events.pop(comes_first)
+}
+
+fn comes_first(a: Event, b: Event) -> Bool {
+  if a.at != b.at { a.at < b.at } else { rank(a.action) < rank(b.action) }
+}
+
+// Settles every tie, so that a result never depends on the order in which events were added.
+// Customers collect first, and so free their doors for a courier who comes at the same moment.
+fn rank(action: Action) -> (Int, Int, Int) {
+  match action {
+    :collect(stay) => (0, stay, 0)
+    :load(round) => (1, round, 0)
+    :stop(round, position) => (2, round, position)
+  }
+}
