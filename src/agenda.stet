@@ -16,9 +16,11 @@ pub fn Agenda.add(edit self, at: Moment, action: Action) {
   @events.push(Event { at, action }, comes_first)
 }
 
+pub fn Agenda.next_time(self) -> Moment? { @events.peek()?.at }
+
 // Takes the next event, unless it's at `end` or later.
 pub fn Agenda.next_before(edit self, end: Moment) -> Event? {
-  if (try @events.peek()).at >= end { return none }
+  if (try @next_time()) >= end { return none }
   @events.pop(comes_first)
 }
 

@@ -1,0 +1,78 @@
+import ./src/report { FailedDelivery }
+import ./src/samples { absent, delivery, hour, plan_with, prompt, round, small }
+
+test "a plan with a mistake isn't run" {
+  plan = Plan { ..plan_with([]), parcels: [delivery(prompt, 0)] }
+  expect simulate(plan) fails InvalidPlan { field: "parcels[0].site", .. }
+}
+
+test "an empty plan gives an empty report" {
+  report = simulate(plan_with([]))
+  expect report.statuses.is_empty() and report.stays.is_empty()
+}
+
+test "a parcel goes on the first round to its site that leaves once it's ready" {
+  var plan = plan_with([[small], [small]])
+  plan.parcels = [delivery(prompt, 0, ready: 10)]
+  plan.rounds = [round(30, [0]), round(9, [0]), round(10, [1]), round(20, [1, 0])]
+
+  report = simulate(plan)
+  [stay] = report.stays else panic("one stay")
+  expect stay.placed_at == hour(22) and stay.ended_at == hour(27)
+  expect report.statuses == [:collected]
+}
+
+test "an expired parcel stays until the next stop, which can then use its door" {
+  var plan = plan_with([[small]])
+  plan.parcels = [delivery(absent, 0), delivery(prompt, 0, ready: 50)]
+  plan.rounds = [round(0, [0]), round(47, [0]), round(99, [0])]
+
+  report = simulate(plan)
+  expect report.stays[0].expires_at == hour(49) and report.stays[0].ended_at == hour(100)
+  expect report.stays[1].placed_at == hour(100)
+  expect report.statuses == [:removed, :collected]
+}
+
+test "a customer who comes as the period ends is too late" {
+  var plan = plan_with([[small]])
+  plan.customers[prompt].collects_after = 48h
+  plan.parcels = [delivery(prompt, 0)]
+  plan.rounds = [round(0, [0])]
+  expect simulate(plan).statuses == [:in_locker]
+}
+
+test "a door that's emptied as the courier comes is free" {
+  var plan = plan_with([[small]])
+  plan.parcels = [delivery(prompt, 0), delivery(prompt, 0, ready: 5)]
+  plan.rounds = [round(0, [0]), round(5, [0])]
+  expect simulate(plan).stays.map(stay => stay.placed_at) == [hour(1), hour(6)]
+}
+
+test "a failed delivery is tried again once its round is back, with a whole period" {
+  var plan = plan_with([[small], []])
+  plan.parcels = [delivery(prompt, 0), delivery(prompt, 0)]
+  plan.rounds = [round(0, [0, 1, 1, 1, 1, 1, 1]), round(7, [0]), round(8, [0])]
+
+  report = simulate(plan)
+  expect report.failed_deliveries
+    == [FailedDelivery { parcel: 1, round: 0, at: hour(1), attempt: 1 }]
+  expect report.stays[1].placed_at == hour(9) and report.stays[1].expires_at == hour(57)
+}
+
+test "the oldest parcel gets the door, and the other goes back after its last attempt" {
+  var plan = plan_with([[small]])
+  plan.parcels = [delivery(prompt, 0, ready: 1), delivery(absent, 0, ready: 0)]
+  plan.rounds = [round(1, [0]), round(10, [0]), round(100, [0])]
+
+  report = simulate(plan)
+  expect report.failed_deliveries.map(failure => failure.attempt) == [1, 2]
+  expect report.statuses == [:undeliverable, :removed]
+}
+
+test "nothing happens at or after the end" {
+  var plan = plan_with([[small], [small], [small]])
+  plan.parcels = [delivery(prompt, 0), delivery(prompt, 1), delivery(prompt, 2)]
+  plan.rounds = [round(0, [0, 1])]
+  plan.ends_at = hour(2)
+  expect simulate(plan).statuses == [:in_locker, :on_the_road, :pending]
+}

@@ -1,0 +1,28 @@
+// What the planner gets back.
+
+import ./network { Stay }
+
+// Every list but `statuses` is in order of time.
+pub data Report {
+  // Where each of the plan's parcels is at the end.
+  statuses: List<Status>,
+  stays: List<Stay>,
+  failed_deliveries: List<FailedDelivery>,
+}
+
+pub type Status =
+  | pending  // It's waiting for a round, perhaps after a failed delivery.
+  | on_the_road
+  | in_locker
+  | collected
+  | removed        // A courier took it out of its locker.
+  | undeliverable  // It used up its attempts, and went back to its sender.
+
+// A round that took a parcel out, and found nowhere to leave it.
+pub data FailedDelivery {
+  parcel: Int,
+  round: Int,
+  at: Moment,
+  // This is 1 for the parcel's first failure.
+  attempt: Int,
+}

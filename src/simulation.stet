@@ -1,0 +1,104 @@
+// Plays a plan out, one event at a time.
+
+import ./agenda { Action, Agenda }
+import ./depot { Depot }
+import ./network { Network }
+import ./plan { Plan }
+import ./report { FailedDelivery, Report, Status }
+
+type Simulation {
+  network: Network,
+  agenda: Agenda,
+  depot: Depot,
+  // The parcels in the vans, by their round and the position of their stop in it.
+  cargo: Map<(Int, Int), List<Int>>,
+  // For each parcel.
+  statuses: List<Status>,
+  failure_counts: List<Int>,
+  failed_deliveries: List<FailedDelivery>,
+}
+
+// The plan has to be valid.
+pub fn run(plan: Plan) -> Report {
+  var simulation = Simulation.new(plan)
+  while simulation.agenda.next_before(plan.ends_at) is some(event) {
+    simulation.network.advance_to(event.at)
+    simulation.perform(event.action)
+  }
+
+  Report {
+    statuses: simulation.statuses,
+    stays: simulation.network.stays,
+    failed_deliveries: simulation.failed_deliveries,
+  }
+}
+
+fn Simulation.new(plan: Plan) -> Simulation {
+  var agenda = Agenda.new(), depot = Depot.new(plan)
+  for number, round in plan.rounds { agenda.add(round.leaves_at, :load(number)) }
+  for number, parcel in plan.parcels { depot.shelve(number, parcel.site, parcel.ready_at) }
+
+  Simulation {
+    network: Network.new(plan, agenda.next_time() else plan.ends_at),
+    agenda,
+    depot,
+    cargo: Map(),
+    statuses: List.filled(plan.parcels.size, Status.pending),
+    failure_counts: List.filled(plan.parcels.size, 0),
+    failed_deliveries: [],
+  }
+}
+
+fn Simulation.perform(edit self, action: Action) {
+  match action {
+    :collect(stay) => @collect(stay)
+    :load(round) => @load(round)
+    :stop(round, position) => @stop(round, position)
+  }
+}
+
+fn Simulation.collect(edit self, stay: Int) {
+  if @network.collect(stay) { @statuses[@network.stays[stay].parcel] = :collected }
+}
+
+fn Simulation.load(edit self, round: Int) {
+  plan = @network.plan
+  for position, stop in plan.rounds[round].stops {
+    var parcels = @depot.hand_over(stop.site, @network.now)
+
+    // The parcel that has waited longest gets the first choice of doors.
+    parcels.sort_by(parcel => (plan.parcels[parcel].ready_at, parcel))
+    for parcel in parcels { @statuses[parcel] = :on_the_road }
+    @cargo[(round, position)] = parcels
+    @agenda.add(stop.at, :stop(round, position))
+  }
+}
+
+fn Simulation.stop(edit self, round: Int, position: Int) {
+  site = @network.plan.rounds[round].stops[position].site
+  for stay in @network.clear(site) { @statuses[@network.stays[stay].parcel] = :removed }
+
+  parcels = @cargo.swap_remove((round, position)) else panic("a stop is loaded before it's made")
+  for parcel in parcels { @deliver(parcel, round) }
+}
+
+fn Simulation.deliver(edit self, parcel: Int, round: Int) {
+  plan = @network.plan
+  stay = @network.place(parcel, plan.parcels[parcel].site) else return @fail_delivery(parcel, round)
+  @statuses[parcel] = :in_locker
+  customer = plan.customers[plan.parcels[parcel].customer]
+  @agenda.add(@network.now + customer.collects_after, :collect(stay))
+}
+
+fn Simulation.fail_delivery(edit self, parcel: Int, round: Int) {
+  plan = @network.plan
+  @failure_counts[parcel] += 1
+  attempt = @failure_counts[parcel]
+  @failed_deliveries.push(FailedDelivery { parcel, round, at: @network.now, attempt })
+  if attempt >= plan.policy.max_attempts {
+    @statuses[parcel] = :undeliverable
+  } else {
+    @statuses[parcel] = :pending
+    @depot.shelve(parcel, plan.parcels[parcel].site, plan.rounds[round].back_at)
+  }
+}
