@@ -1,0 +1,77 @@
+package lockers
+
+// #include "lib/lockers.h"
+import "C"
+
+import (
+	"time"
+	"unsafe"
+)
+
+// A decoder copies a report out of the library's memory.
+type decoder struct{ location *time.Location }
+
+func decodeAll[From, To any](data *From, size C.size_t, decode func(From) To) []To {
+	items := make([]To, size)
+	for i, item := range unsafe.Slice(data, size) {
+		items[i] = decode(item)
+	}
+	return items
+}
+
+func (d decoder) report(r *C.lockers_Report) *Report {
+	return &Report{
+		Statuses:         decodeAll(r.statuses.data, r.statuses.size, d.status),
+		Stays:            decodeAll(r.stays.data, r.stays.size, d.stay),
+		FailedDeliveries: decodeAll(r.failed_deliveries.data, r.failed_deliveries.size, d.failure),
+	}
+}
+
+var statuses = [...]Status{
+	C.lockers_Status_pending:       Pending,
+	C.lockers_Status_on_the_road:   OnTheRoad,
+	C.lockers_Status_in_locker:     InLocker,
+	C.lockers_Status_collected:     Collected,
+	C.lockers_Status_removed:       Removed,
+	C.lockers_Status_undeliverable: Undeliverable,
+}
+
+func (d decoder) status(status C.lockers_Status) Status { return statuses[status] }
+
+func (d decoder) stay(stay C.lockers_Stay) Stay {
+	return Stay{
+		Parcel:    int(stay.parcel),
+		Site:      int(stay.site),
+		Door:      int(stay.door),
+		PlacedAt:  d.moment(stay.placed_at),
+		ExpiresAt: d.moment(stay.expires_at),
+		EndedAt:   d.momentOrZero(stay.ended_at),
+	}
+}
+
+func (d decoder) failure(failure C.lockers_FailedDelivery) FailedDelivery {
+	return FailedDelivery{
+		Parcel:  int(failure.parcel),
+		Round:   int(failure.round),
+		At:      d.moment(failure.at),
+		Attempt: int(failure.attempt),
+	}
+}
+
+func (d decoder) moment(at C.lockers_Moment) time.Time {
+	return time.UnixMicro(int64(at)).In(d.location)
+}
+
+func (d decoder) momentOrZero(at C.lockers_MomentOrNone) time.Time {
+	if !at.is_some {
+		return time.Time{}
+	}
+	return d.moment(at.value)
+}
+
+func planError(invalid *C.lockers_InvalidPlan) error {
+	return &PlanError{
+		Field:  C.GoStringN(invalid.field.data, C.int(invalid.field.size)),
+		Reason: C.GoStringN(invalid.reason.data, C.int(invalid.reason.size)),
+	}
+}

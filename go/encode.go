@@ -1,0 +1,97 @@
+package lockers
+
+// #include "lib/lockers.h"
+import "C"
+
+import (
+	"fmt"
+	"runtime"
+	"time"
+)
+
+// The latest time that the library can hold, some 18,000 years from now.
+var lastMoment = time.UnixMicro(1 << 59)
+
+// An encoder copies a Plan into the library's types, in Go memory that it keeps pinned.
+type encoder struct {
+	pinner runtime.Pinner
+	err    error // The first time that couldn't be passed.
+}
+
+// encodeAll converts each item, and returns the data and size of a C list.
+func encodeAll[From, To any](e *encoder, items []From, encode func(int, From) To) (*To, C.size_t) {
+	if len(items) == 0 {
+		return nil, 0
+	}
+	list := make([]To, len(items))
+	for i, item := range items {
+		list[i] = encode(i, item)
+	}
+	e.pinner.Pin(&list[0])
+	return &list[0], C.size_t(len(list))
+}
+
+func (e *encoder) plan(plan Plan) (out C.lockers_Plan) {
+	out.sites.data, out.sites.size = encodeAll(e, plan.Sites, e.site)
+	out.customers.data, out.customers.size = encodeAll(e, plan.Customers, e.customer)
+	out.parcels.data, out.parcels.size = encodeAll(e, plan.Parcels, e.parcel)
+	out.rounds.data, out.rounds.size = encodeAll(e, plan.Rounds, e.round)
+	out.policy = e.policy(plan.Policy)
+	out.ends_at = e.moment(plan.EndsAt, "ends_at")
+	return out
+}
+
+func (e *encoder) site(_ int, site Site) (out C.lockers_Site) {
+	out.compartments.data, out.compartments.size = encodeAll(e, site.Compartments,
+		func(_ int, compartment Shape) C.lockers_Shape { return shape(compartment) })
+	return out
+}
+
+func (e *encoder) customer(_ int, customer Customer) C.lockers_Customer {
+	return C.lockers_Customer{
+		collects_after: duration(customer.CollectsAfter),
+	}
+}
+
+func (e *encoder) parcel(number int, parcel Parcel) C.lockers_Parcel {
+	return C.lockers_Parcel{
+		customer: C.int64_t(parcel.Customer),
+		site:     C.int64_t(parcel.Site),
+		shape:    shape(parcel.Shape),
+		ready_at: e.moment(parcel.ReadyAt, "parcels[%d].ready_at", number),
+	}
+}
+
+func (e *encoder) round(number int, round Round) (out C.lockers_Round) {
+	out.leaves_at = e.moment(round.LeavesAt, "rounds[%d].leaves_at", number)
+	out.stops.data, out.stops.size = encodeAll(e, round.Stops, func(i int, stop Stop) C.lockers_Stop {
+		at := e.moment(stop.At, "rounds[%d].stops[%d].at", number, i)
+		return C.lockers_Stop{site: C.int64_t(stop.Site), at: at}
+	})
+	out.back_at = e.moment(round.BackAt, "rounds[%d].back_at", number)
+	return out
+}
+
+func (e *encoder) policy(policy Policy) (out C.lockers_Policy) {
+	out.collection_period = duration(policy.CollectionPeriod)
+	out.max_attempts = C.int64_t(policy.MaxAttempts)
+	return out
+}
+
+// moment refuses the zero time and all before it, since a Report uses that to mean "none".
+func (e *encoder) moment(t time.Time, field string, positions ...any) C.lockers_Moment {
+	if e.err == nil && (t.Before(time.Time{}.Add(time.Microsecond)) || t.After(lastMoment)) {
+		e.err = &PlanError{Field: fmt.Sprintf(field, positions...), Reason: "is unset or out of range"}
+	}
+	return C.lockers_Moment(t.UnixMicro())
+}
+
+func duration(d time.Duration) C.lockers_Duration { return C.lockers_Duration(d.Microseconds()) }
+
+func shape(s Shape) C.lockers_Shape {
+	return C.lockers_Shape{
+		width:  C.uint32_t(s.Width),
+		height: C.uint32_t(s.Height),
+		depth:  C.uint32_t(s.Depth),
+	}
+}

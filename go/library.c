@@ -1,0 +1,2 @@
+#include "lib/lockers_rt.c"
+#include "lib/lockers_try.c"

@@ -1,0 +1,118 @@
+package lockers
+
+import (
+	"errors"
+	"reflect"
+	"sync"
+	"testing"
+	"time"
+)
+
+var (
+	small  = Shape{380, 80, 640}
+	large  = Shape{380, 410, 640}
+	warsaw = time.FixedZone("CET", 3600)
+)
+
+const prompt, absent = 0, 1
+
+func hour(n int) time.Time { return time.Date(2027, 1, 4, n, 0, 0, 0, warsaw) }
+
+// round takes an hour to reach each site, and an hour to get back.
+func round(leaves int, sites ...int) Round {
+	round := Round{LeavesAt: hour(leaves), BackAt: hour(leaves + 1 + len(sites))}
+	for i, site := range sites {
+		round.Stops = append(round.Stops, Stop{site, hour(leaves + 1 + i)})
+	}
+	return round
+}
+
+// crowded has three parcels for a site with two doors.
+func crowded() Plan {
+	return Plan{
+		Sites:     []Site{{Compartments: []Shape{large, small}}, {Compartments: []Shape{small}}},
+		Customers: []Customer{{CollectsAfter: 5 * time.Hour}, {CollectsAfter: Never}},
+		Parcels: []Parcel{
+			{Customer: prompt, Shape: small, ReadyAt: hour(0)},
+			{Customer: absent, Shape: small, ReadyAt: hour(0)},
+			{Customer: prompt, Shape: small, ReadyAt: hour(0)},
+		},
+		Rounds: []Round{round(0, 0)},
+		Policy: Policy{CollectionPeriod: 48 * time.Hour, MaxAttempts: 1},
+		EndsAt: hour(100),
+	}
+}
+
+func simulate(t *testing.T, plan Plan) *Report {
+	t.Helper()
+	report, err := Simulate(plan)
+	if err != nil {
+		t.Fatal(err)
+	}
+	return report
+}
+
+func expect[T any](t *testing.T, got, want T) {
+	t.Helper()
+	if !reflect.DeepEqual(got, want) {
+		t.Errorf("\n got %+v\nwant %+v", got, want)
+	}
+}
+
+func TestDeliveries(t *testing.T) {
+	report := simulate(t, crowded())
+	expect(t, report.Statuses, []Status{Collected, InLocker, Undeliverable})
+	expect(t, report.Stays, []Stay{
+		{Parcel: 0, Door: 1, PlacedAt: hour(1), ExpiresAt: hour(49), EndedAt: hour(6)},
+		{Parcel: 1, Door: 0, PlacedAt: hour(1), ExpiresAt: hour(49)},
+	})
+	expect(t, report.FailedDeliveries, []FailedDelivery{{Parcel: 2, At: hour(1), Attempt: 1}})
+}
+
+func TestParcelsThatAreNotInLockers(t *testing.T) {
+	plan := crowded()
+	plan.Parcels[0].ReadyAt = hour(99)
+	plan.Parcels[2].Site = 1
+	plan.Rounds = append(plan.Rounds, round(98, 0, 1))
+	expect(t, simulate(t, plan).Statuses, []Status{Pending, Removed, OnTheRoad})
+}
+
+func TestEmptyPlan(t *testing.T) {
+	report := simulate(t, Plan{Policy: crowded().Policy, EndsAt: hour(0)})
+	expect(t, report.Stays, []Stay{})
+}
+
+func TestMistakes(t *testing.T) {
+	for want, spoil := range map[PlanError]func(*Plan){
+		{"parcels[2].site", "isn't a site"}:     func(p *Plan) { p.Parcels[2].Site = -1 },
+		{"ends_at", "is unset or out of range"}: func(p *Plan) { p.EndsAt = time.Time{} },
+		{"rounds[0].stops[0].at", "is unset or out of range"}: func(p *Plan) {
+			p.Rounds[0].Stops[0].At = hour(0).AddDate(600_000, 0, 0)
+		},
+	} {
+		plan := crowded()
+		spoil(&plan)
+		var got *PlanError
+		if _, err := Simulate(plan); !errors.As(err, &got) || *got != want {
+			t.Errorf("got %v, want %v", err, want)
+		}
+	}
+}
+
+func TestManyCallersAtOnce(t *testing.T) {
+	plan := crowded()
+	want := simulate(t, plan)
+	var callers sync.WaitGroup
+	for range 16 {
+		callers.Add(1)
+		go func() {
+			defer callers.Done()
+			for range 100 {
+				got, err := Simulate(plan)
+				expect(t, err, nil)
+				expect(t, got, want)
+			}
+		}()
+	}
+	callers.Wait()
+}

@@ -1,0 +1,68 @@
+package lockers
+
+import (
+	"math"
+	"time"
+)
+
+// Never is the wait of a customer who doesn't come.
+const Never time.Duration = math.MaxInt64
+
+// A Plan is what the planner supplies. Sites, doors, customers, parcels and rounds are known by
+// their positions in its slices. Every time has to be set, and is kept to the microsecond.
+type Plan struct {
+	Sites     []Site
+	Customers []Customer
+	Parcels   []Parcel
+	Rounds    []Round
+	Policy    Policy
+	EndsAt    time.Time // The simulation covers everything before this.
+}
+
+// A Shape is the sides of a box, in millimeters.
+type Shape struct{ Width, Height, Depth uint32 }
+
+// A Site is a bank of lockers.
+type Site struct {
+	Compartments []Shape
+}
+
+// A Customer is a set of habits, which any number of parcels may share.
+type Customer struct {
+	CollectsAfter time.Duration // How long after a parcel is placed they come for it.
+}
+
+// A Parcel is something that needs a compartment.
+type Parcel struct {
+	Customer int
+	Site     int // The site that the customer chose.
+	Shape    Shape
+	ReadyAt  time.Time // When it reaches the depot.
+}
+
+// A Round is one courier's trip from the depot and back.
+type Round struct {
+	LeavesAt time.Time
+	Stops    []Stop
+	BackAt   time.Time
+}
+
+// A Stop is a courier's visit to a site.
+type Stop struct {
+	Site int
+	At   time.Time
+}
+
+// A Policy is the operator's rules.
+type Policy struct {
+	CollectionPeriod time.Duration // Counted from when a parcel is placed.
+	MaxAttempts      int           // How many rounds may fail before a parcel goes back to its sender.
+}
+
+// A PlanError is a mistake in a Plan.
+type PlanError struct {
+	Field  string // A path, such as "parcels[3].site".
+	Reason string
+}
+
+func (e *PlanError) Error() string { return "lockers: " + e.Field + " " + e.Reason }
