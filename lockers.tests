@@ -1,5 +1,5 @@
 import ./src/report { FailedDelivery }
-import ./src/samples { absent, delivery, hour, plan_with, prompt, round, small }
+import ./src/samples { absent, customer_return, delivery, hour, plan_with, prompt, round, small }
 
 test "a plan with a mistake isn't run" {
   plan = Plan { ..plan_with([]), parcels: [delivery(prompt, 0)] }
@@ -75,4 +75,21 @@ test "nothing happens at or after the end" {
   plan.rounds = [round(0, [0, 1])]
   plan.ends_at = hour(2)
   expect simulate(plan).statuses == [:in_locker, :on_the_road, :pending]
+}
+
+test "a return keeps its door until the next stop, however long that takes" {
+  var plan = plan_with([[small]])
+  plan.parcels = [customer_return(0, at: 3), customer_return(0, at: 200), delivery(prompt, 0)]
+  plan.rounds = [round(300, [0])]
+
+  report = simulate(plan)
+  expect report.stays[0].expires_at is none and report.stays[0].ended_at == hour(301)
+  expect report.statuses == [:removed, :refused, :collected]
+}
+
+test "a return that's brought as the courier comes is left for the next one" {
+  var plan = plan_with([[small]])
+  plan.parcels = [customer_return(0, at: 1)]
+  plan.rounds = [round(0, [0])]
+  expect simulate(plan).statuses == [:in_locker]
 }

@@ -1,6 +1,6 @@
 package lockers
 
-// #include "lib/lockers.h"
+// #include <lockers.h>
 import "C"
 
 import (
@@ -34,6 +34,7 @@ var statuses = [...]Status{
 	C.lockers_Status_collected:     Collected,
 	C.lockers_Status_removed:       Removed,
 	C.lockers_Status_undeliverable: Undeliverable,
+	C.lockers_Status_refused:       Refused,
 }
 
 func (d decoder) status(status C.lockers_Status) Status { return statuses[status] }
@@ -44,7 +45,7 @@ func (d decoder) stay(stay C.lockers_Stay) Stay {
 		Site:      int(stay.site),
 		Door:      int(stay.door),
 		PlacedAt:  d.moment(stay.placed_at),
-		ExpiresAt: d.moment(stay.expires_at),
+		ExpiresAt: d.momentOrZero(stay.expires_at),
 		EndedAt:   d.momentOrZero(stay.ended_at),
 	}
 }

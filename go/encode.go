@@ -1,6 +1,6 @@
 package lockers
 
-// #include "lib/lockers.h"
+// #include <lockers.h>
 import "C"
 
 import (
@@ -54,7 +54,12 @@ func (e *encoder) customer(_ int, customer Customer) C.lockers_Customer {
 }
 
 func (e *encoder) parcel(number int, parcel Parcel) C.lockers_Parcel {
+	kind := C.lockers_Kind(C.lockers_Kind_delivery)
+	if parcel.IsReturn {
+		kind = C.lockers_Kind_customer_return
+	}
 	return C.lockers_Parcel{
+		kind:     kind,
 		customer: C.int64_t(parcel.Customer),
 		site:     C.int64_t(parcel.Site),
 		shape:    shape(parcel.Shape),

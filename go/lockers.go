@@ -2,9 +2,10 @@
 // and this package only copies values to and from it.
 package lockers
 
+// #cgo CFLAGS: -I${SRCDIR}/lib
 // #cgo LDFLAGS: ${SRCDIR}/lib/liblockers.a
 // #include <stdlib.h>
-// #include "lib/lockers.h"
+// #include <lockers.h>
 import "C"
 
 import (

@@ -77,6 +77,15 @@ func TestParcelsThatAreNotInLockers(t *testing.T) {
 	expect(t, simulate(t, plan).Statuses, []Status{Pending, Removed, OnTheRoad})
 }
 
+func TestReturns(t *testing.T) {
+	plan := crowded()
+	parcel := Parcel{IsReturn: true, Site: 1, Shape: small, ReadyAt: hour(2)}
+	plan.Parcels = []Parcel{parcel, parcel}
+	report := simulate(t, plan)
+	expect(t, report.Statuses, []Status{InLocker, Refused})
+	expect(t, report.Stays, []Stay{{Site: 1, PlacedAt: hour(2)}})
+}
+
 func TestEmptyPlan(t *testing.T) {
 	report := simulate(t, Plan{Policy: crowded().Policy, EndsAt: hour(0)})
 	expect(t, report.Stays, []Stay{})

@@ -34,10 +34,11 @@ type Customer struct {
 
 // A Parcel is something that needs a compartment.
 type Parcel struct {
+	IsReturn bool // The customer brings it to the site, for a courier to take.
 	Customer int
 	Site     int // The site that the customer chose.
 	Shape    Shape
-	ReadyAt  time.Time // When it reaches the depot.
+	ReadyAt  time.Time // When a delivery reaches the depot, or a return is brought to its site.
 }
 
 // A Round is one courier's trip from the depot and back.

@@ -14,19 +14,20 @@ type Report struct {
 type Status string
 
 const (
-	Pending       Status = "pending" // Waiting for a round, perhaps after a failed delivery.
+	Pending       Status = "pending" // Waiting for a round, or a return that hasn't been brought yet.
 	OnTheRoad     Status = "on the road"
 	InLocker      Status = "in a locker"
 	Collected     Status = "collected"
-	Removed       Status = "removed"       // A courier took it out of its locker.
+	Removed       Status = "removed"       // A courier took it, as a return or because it expired.
 	Undeliverable Status = "undeliverable" // It used up its attempts, and went back to its sender.
+	Refused       Status = "refused"       // A return that found no room.
 )
 
 // A Stay is one parcel's time in a compartment.
 type Stay struct {
 	Parcel, Site, Door int
 	PlacedAt           time.Time
-	ExpiresAt          time.Time // The first moment at which it's too late to collect it.
+	ExpiresAt          time.Time // The first moment at which it's too late to collect it. Zero for a return.
 	EndedAt            time.Time // Zero if it's still there.
 }
 

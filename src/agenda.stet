@@ -5,6 +5,7 @@ pub type Action =
   | collect(Int)    // A customer comes for the parcel of this stay.
   | load(Int)       // This round leaves the depot.
   | stop(Int, Int)  // This round makes this one of its stops.
+  | drop_off(Int)   // A customer brings this parcel as a return.
 
 pub data Event { at: Moment, action: Action }
 
@@ -35,5 +36,6 @@ fn rank(action: Action) -> (Int, Int, Int) {
     :collect(stay) => (0, stay, 0)
     :load(round) => (1, round, 0)
     :stop(round, position) => (2, round, position)
+    :drop_off(parcel) => (3, parcel, 0)
   }
 }

@@ -10,8 +10,8 @@ pub data Stay {
   site: Int,
   door: Int,
   placed_at: Moment,
-  // The first moment at which it's too late to collect the parcel.
-  expires_at: Moment,
+  // The first moment at which it's too late to collect the parcel. A return has none.
+  expires_at: Moment?,
   // When the compartment was emptied, if it has been.
   ended_at: Moment?,
 }
@@ -54,7 +54,11 @@ pub fn Network.free_door(self, site: Int, shape: Shape) -> Int? {
 // site has no room for it.
 pub fn Network.place(edit self, parcel: Int, site: Int) -> Int? {
   door = try @free_door(site, @plan.parcels[parcel].shape)
-  expires_at = @now + @plan.policy.collection_period
+  expires_at: Moment? = match @plan.parcels[parcel].kind {
+    :delivery => @now + @plan.policy.collection_period
+    :customer_return => none
+  }
+
   number = @stays.size
   @stays.push(Stay { parcel, site, door, placed_at: @now, expires_at, ended_at: none })
   @holders[site][door] = number
@@ -68,7 +72,7 @@ pub fn Network.collect(edit self, number: Int) -> Bool {
   true
 }
 
-// Lets a courier take every expired parcel from a site, and returns the numbers of their stays.
+// Lets a courier take every return and expired parcel from a site, and gives their stays.
 pub fn Network.clear(edit self, site: Int) -> List<Int> {
   var removed = List<Int>()
   for door in 0..@holders[site].size {
@@ -81,7 +85,9 @@ pub fn Network.clear(edit self, site: Int) -> List<Int> {
   removed
 }
 
-pub fn Stay.awaits_customer(self, now: Moment) -> Bool { @ended_at is none and now < @expires_at }
+pub fn Stay.awaits_customer(self, now: Moment) -> Bool {
+  @ended_at is none and @expires_at is some(expiry) and now < expiry
+}
 
 fn Network.empty(edit self, number: Int) {
   @stays[number].ended_at = @now

@@ -22,12 +22,16 @@ pub data Customer {
   collects_after: Duration,
 }
 
+// A delivery comes from the depot. A customer brings a return to the site, for a courier to take.
+pub type Kind = delivery | customer_return
+
 pub data Parcel {
+  kind: Kind,
   customer: Int,
   // The site that the customer chose.
   site: Int,
   shape: Shape,
-  // When it reaches the depot.
+  // When a delivery reaches the depot, or a return is brought to its site.
   ready_at: Moment,
 }
 

@@ -11,12 +11,13 @@ pub data Report {
 }
 
 pub type Status =
-  | pending  // It's waiting for a round, perhaps after a failed delivery.
+  | pending  // It's waiting for a round, or it's a return that hasn't been brought yet.
   | on_the_road
   | in_locker
   | collected
-  | removed        // A courier took it out of its locker.
+  | removed        // A courier took it out of its locker, as a return or because it expired.
   | undeliverable  // It used up its attempts, and went back to its sender.
+  | refused        // It's a return that found no room.
 
 // A round that took a parcel out, and found nowhere to leave it.
 pub data FailedDelivery {

@@ -26,7 +26,11 @@ pub fn plan_with(sites: List<List<Shape>>) -> Plan {
 }
 
 pub fn delivery(customer: Int, site: Int, shape: Shape = small, ready: Int = 0) -> Parcel {
-  Parcel { customer, site, shape, ready_at: hour(ready) }
+  Parcel { kind: :delivery, customer, site, shape, ready_at: hour(ready) }
+}
+
+pub fn customer_return(site: Int, at: Int, shape: Shape = small) -> Parcel {
+  Parcel { kind: :customer_return, customer: prompt, site, shape, ready_at: hour(at) }
 }
 
 // A round that takes an hour to reach each site, and an hour to get back.

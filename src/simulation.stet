@@ -36,7 +36,12 @@ pub fn run(plan: Plan) -> Report {
 fn Simulation.new(plan: Plan) -> Simulation {
   var agenda = Agenda.new(), depot = Depot.new(plan)
   for number, round in plan.rounds { agenda.add(round.leaves_at, :load(number)) }
-  for number, parcel in plan.parcels { depot.shelve(number, parcel.site, parcel.ready_at) }
+  for number, parcel in plan.parcels {
+    match parcel.kind {
+      :delivery => depot.shelve(number, parcel.site, parcel.ready_at)
+      :customer_return => agenda.add(parcel.ready_at, :drop_off(number))
+    }
+  }
 
   Simulation {
     network: Network.new(plan, agenda.next_time() else plan.ends_at),
@@ -54,6 +59,7 @@ fn Simulation.perform(edit self, action: Action) {
     :collect(stay) => @collect(stay)
     :load(round) => @load(round)
     :stop(round, position) => @stop(round, position)
+    :drop_off(parcel) => @drop_off(parcel)
   }
 }
 
@@ -101,4 +107,9 @@ fn Simulation.fail_delivery(edit self, parcel: Int, round: Int) {
     @statuses[parcel] = :pending
     @depot.shelve(parcel, plan.parcels[parcel].site, plan.rounds[round].back_at)
   }
+}
+
+fn Simulation.drop_off(edit self, parcel: Int) {
+  stay = @network.place(parcel, @network.plan.parcels[parcel].site)
+  @statuses[parcel] = if stay is none { :refused } else { :in_locker }
 }
