@@ -93,3 +93,25 @@ test "a return that's brought as the courier comes is left for the next one" {
   plan.rounds = [round(0, [0])]
   expect simulate(plan).statuses == [:in_locker]
 }
+
+test "reminders are only sent while the parcel can be collected" {
+  var plan = plan_with([[small, small]])
+  plan.policy.reminders = [5h, 24h, 48h]
+  plan.parcels = [delivery(prompt, 0), delivery(absent, 0)]
+  plan.rounds = [round(0, [0])]
+  expect simulate(plan).reminders.map(sent => (sent.parcel, sent.at))
+    == [(1, hour(6)), (1, hour(25))]
+}
+
+test "a reminder can bring a customer sooner, but never later" {
+  var plan = plan_with([[small, small]])
+  plan.policy.reminders = [2h, 24h, 36h]
+  plan.customers[prompt].after_reminders = [10h]
+  plan.customers[absent].after_reminders = [1000h, 3h]
+  plan.parcels = [delivery(prompt, 0), delivery(absent, 0)]
+  plan.rounds = [round(0, [0])]
+
+  report = simulate(plan)
+  expect report.stays[0].ended_at == hour(6) and report.stays[1].ended_at == hour(28)
+  expect report.reminders.map(sent => sent.parcel) == [0, 1, 1]
+}

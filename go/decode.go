@@ -23,6 +23,7 @@ func (d decoder) report(r *C.lockers_Report) *Report {
 	return &Report{
 		Statuses:         decodeAll(r.statuses.data, r.statuses.size, d.status),
 		Stays:            decodeAll(r.stays.data, r.stays.size, d.stay),
+		Reminders:        decodeAll(r.reminders.data, r.reminders.size, d.reminder),
 		FailedDeliveries: decodeAll(r.failed_deliveries.data, r.failed_deliveries.size, d.failure),
 	}
 }
@@ -48,6 +49,10 @@ func (d decoder) stay(stay C.lockers_Stay) Stay {
 		ExpiresAt: d.momentOrZero(stay.expires_at),
 		EndedAt:   d.momentOrZero(stay.ended_at),
 	}
+}
+
+func (d decoder) reminder(reminder C.lockers_Reminder) Reminder {
+	return Reminder{Parcel: int(reminder.parcel), At: d.moment(reminder.at)}
 }
 
 func (d decoder) failure(failure C.lockers_FailedDelivery) FailedDelivery {

@@ -47,10 +47,10 @@ func (e *encoder) site(_ int, site Site) (out C.lockers_Site) {
 	return out
 }
 
-func (e *encoder) customer(_ int, customer Customer) C.lockers_Customer {
-	return C.lockers_Customer{
-		collects_after: duration(customer.CollectsAfter),
-	}
+func (e *encoder) customer(_ int, customer Customer) (out C.lockers_Customer) {
+	out.collects_after = duration(customer.CollectsAfter)
+	out.after_reminders.data, out.after_reminders.size = e.durations(customer.AfterReminders)
+	return out
 }
 
 func (e *encoder) parcel(number int, parcel Parcel) C.lockers_Parcel {
@@ -79,6 +79,7 @@ func (e *encoder) round(number int, round Round) (out C.lockers_Round) {
 
 func (e *encoder) policy(policy Policy) (out C.lockers_Policy) {
 	out.collection_period = duration(policy.CollectionPeriod)
+	out.reminders.data, out.reminders.size = e.durations(policy.Reminders)
 	out.max_attempts = C.int64_t(policy.MaxAttempts)
 	return out
 }
@@ -89,6 +90,10 @@ func (e *encoder) moment(t time.Time, field string, positions ...any) C.lockers_
 		e.err = &PlanError{Field: fmt.Sprintf(field, positions...), Reason: "is unset or out of range"}
 	}
 	return C.lockers_Moment(t.UnixMicro())
+}
+
+func (e *encoder) durations(all []time.Duration) (*C.lockers_Duration, C.size_t) {
+	return encodeAll(e, all, func(_ int, d time.Duration) C.lockers_Duration { return duration(d) })
 }
 
 func duration(d time.Duration) C.lockers_Duration { return C.lockers_Duration(d.Microseconds()) }

@@ -86,6 +86,15 @@ func TestReturns(t *testing.T) {
 	expect(t, report.Stays, []Stay{{Site: 1, PlacedAt: hour(2)}})
 }
 
+func TestReminders(t *testing.T) {
+	plan := crowded()
+	plan.Policy.Reminders = []time.Duration{10 * time.Hour, 20 * time.Hour}
+	plan.Customers[absent].AfterReminders = []time.Duration{Never, time.Hour}
+	report := simulate(t, plan)
+	expect(t, report.Reminders, []Reminder{{1, hour(11)}, {1, hour(21)}})
+	expect(t, report.Stays[1].EndedAt, hour(22))
+}
+
 func TestEmptyPlan(t *testing.T) {
 	report := simulate(t, Plan{Policy: crowded().Policy, EndsAt: hour(0)})
 	expect(t, report.Stays, []Stay{})

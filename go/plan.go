@@ -30,6 +30,10 @@ type Site struct {
 // A Customer is a set of habits, which any number of parcels may share.
 type Customer struct {
 	CollectsAfter time.Duration // How long after a parcel is placed they come for it.
+
+	// How soon they come after the first reminder, the second and so on, if they haven't by then.
+	// They ignore any further reminders.
+	AfterReminders []time.Duration
 }
 
 // A Parcel is something that needs a compartment.
@@ -56,8 +60,9 @@ type Stop struct {
 
 // A Policy is the operator's rules.
 type Policy struct {
-	CollectionPeriod time.Duration // Counted from when a parcel is placed.
-	MaxAttempts      int           // How many rounds may fail before a parcel goes back to its sender.
+	CollectionPeriod time.Duration   // Counted from when a parcel is placed.
+	Reminders        []time.Duration // How long after it's placed each is sent, in rising order.
+	MaxAttempts      int             // How many rounds may fail before a parcel goes back to its sender.
 }
 
 // A PlanError is a mistake in a Plan.

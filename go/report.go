@@ -7,6 +7,7 @@ import "time"
 type Report struct {
 	Statuses         []Status // Where each of the plan's parcels is at the end.
 	Stays            []Stay
+	Reminders        []Reminder
 	FailedDeliveries []FailedDelivery
 }
 
@@ -29,6 +30,12 @@ type Stay struct {
 	PlacedAt           time.Time
 	ExpiresAt          time.Time // The first moment at which it's too late to collect it. Zero for a return.
 	EndedAt            time.Time // Zero if it's still there.
+}
+
+// A Reminder is a message for the customer of a parcel that they can still collect.
+type Reminder struct {
+	Parcel int
+	At     time.Time
 }
 
 // A FailedDelivery is a round that took a parcel out, and found nowhere to leave it.

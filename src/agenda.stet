@@ -2,10 +2,11 @@
 
 // Each case holds the position of what it's about.
 pub type Action =
-  | collect(Int)    // A customer comes for the parcel of this stay.
-  | load(Int)       // This round leaves the depot.
-  | stop(Int, Int)  // This round makes this one of its stops.
-  | drop_off(Int)   // A customer brings this parcel as a return.
+  | collect(Int)      // A customer comes for the parcel of this stay.
+  | remind(Int, Int)  // This stay is due this one of the policy's reminders.
+  | load(Int)         // This round leaves the depot.
+  | stop(Int, Int)    // This round makes this one of its stops.
+  | drop_off(Int)     // A customer brings this parcel as a return.
 
 pub data Event { at: Moment, action: Action }
 
@@ -34,8 +35,9 @@ fn comes_first(a: Event, b: Event) -> Bool {
 fn rank(action: Action) -> (Int, Int, Int) {
   match action {
     :collect(stay) => (0, stay, 0)
-    :load(round) => (1, round, 0)
-    :stop(round, position) => (2, round, position)
-    :drop_off(parcel) => (3, parcel, 0)
+    :remind(stay, position) => (1, stay, position)
+    :load(round) => (2, round, 0)
+    :stop(round, position) => (3, round, position)
+    :drop_off(parcel) => (4, parcel, 0)
   }
 }

@@ -20,6 +20,9 @@ pub data Site { compartments: List<Shape> }
 pub data Customer {
   // How long after a parcel is placed they come for it.
   collects_after: Duration,
+  // How soon they come after the first reminder, the second and so on, if they haven't by then.
+  // They ignore any further reminders.
+  after_reminders: List<Duration>,
 }
 
 // A delivery comes from the depot. A customer brings a return to the site, for a courier to take.
@@ -44,8 +47,14 @@ pub data Stop { site: Int, at: Moment }
 pub data Policy {
   // How long a customer has to collect a parcel, from when it's placed.
   collection_period: Duration,
+  // How long after a parcel is placed each reminder is sent, in rising order.
+  reminders: List<Duration>,
   // How many rounds may fail to deliver a parcel before it goes back to its sender.
   max_attempts: Int,
+}
+
+pub fn Plan.customer_of(self, parcel: Int) -> read Customer {
+  @customers[@parcels[parcel].customer]
 }
 
 // The first mistake in a plan. The field is a path, such as "parcels[3].site".
@@ -70,6 +79,9 @@ fn check_site(site: Site, number: Int) {
 
 fn check_customer(customer: Customer, number: Int) {
   if customer.collects_after < 0s { refuse("customers[{number}].collects_after", "is negative") }
+  if customer.after_reminders.find_where(wait => wait < 0s) is some(position) {
+    refuse("customers[{number}].after_reminders[{position}]", "is negative")
+  }
 }
 
 fn Plan.check_parcel(self, parcel: Parcel, number: Int) {
@@ -101,6 +113,15 @@ fn Plan.check_round(self, round: Round, number: Int) {
 fn check_policy(policy: Policy) {
   if policy.collection_period <= 0s { refuse("policy.collection_period", "isn't positive") }
   if policy.max_attempts <= 0 { refuse("policy.max_attempts", "isn't positive") }
+
+  var latest = 0s
+  for position, delay in policy.reminders {
+    if delay <= latest {
+      refuse("policy.reminders[{position}]", "isn't positive and rising")
+    }
+
+    latest = delay
+  }
 }
 
 fn Plan.has_site(self, site: Int) -> Bool { 0 <= site < @sites.size }

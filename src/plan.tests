@@ -38,3 +38,11 @@ test "habits and the policy are in range" {
   expect mistake(p => p.policy.collection_period = 0s) == "policy.collection_period isn't positive"
   expect mistake(p => p.policy.max_attempts = 0) == "policy.max_attempts isn't positive"
 }
+
+test "reminders are in order, and nobody answers one before it's sent" {
+  expect mistake(p => p.policy.reminders = [0s]) == "policy.reminders[0] isn't positive and rising"
+  expect mistake(p => p.policy.reminders = [2h, 2h])
+    == "policy.reminders[1] isn't positive and rising"
+  expect mistake(p => p.customers[0].after_reminders = [0s, -1us])
+    == "customers[0].after_reminders[1] is negative"
+}

@@ -7,6 +7,7 @@ pub data Report {
   // Where each of the plan's parcels is at the end.
   statuses: List<Status>,
   stays: List<Stay>,
+  reminders: List<Reminder>,
   failed_deliveries: List<FailedDelivery>,
 }
 
@@ -18,6 +19,9 @@ pub type Status =
   | removed        // A courier took it out of its locker, as a return or because it expired.
   | undeliverable  // It used up its attempts, and went back to its sender.
   | refused        // It's a return that found no room.
+
+// A message for the customer of a parcel that they can still collect.
+pub data Reminder { parcel: Int, at: Moment }
 
 // A round that took a parcel out, and found nowhere to leave it.
 pub data FailedDelivery {

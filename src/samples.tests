@@ -17,12 +17,16 @@ pub fn hour(count: Int) -> Moment { Moment.epoch() + 1h * count }
 pub fn plan_with(sites: List<List<Shape>>) -> Plan {
   Plan {
     sites: sites.map(compartments => Site { compartments }),
-    customers: [Customer { collects_after: 5h }, Customer { collects_after: 1000h }],
+    customers: [customer_after(5h), customer_after(1000h)],
     parcels: [],
     rounds: [],
-    policy: Policy { collection_period: 48h, max_attempts: 2 },
+    policy: Policy { collection_period: 48h, reminders: [], max_attempts: 2 },
     ends_at: hour(500),
   }
+}
+
+fn customer_after(wait: Duration) -> Customer {
+  Customer { collects_after: wait, after_reminders: [] }
 }
 
 pub fn delivery(customer: Int, site: Int, shape: Shape = small, ready: Int = 0) -> Parcel {

@@ -4,7 +4,7 @@ import ./agenda { Action, Agenda }
 import ./depot { Depot }
 import ./network { Network }
 import ./plan { Plan }
-import ./report { FailedDelivery, Report, Status }
+import ./report { FailedDelivery, Reminder, Report, Status }
 
 type Simulation {
   network: Network,
@@ -15,6 +15,7 @@ type Simulation {
   // For each parcel.
   statuses: List<Status>,
   failure_counts: List<Int>,
+  reminders: List<Reminder>,
   failed_deliveries: List<FailedDelivery>,
 }
 
@@ -29,6 +30,7 @@ pub fn run(plan: Plan) -> Report {
   Report {
     statuses: simulation.statuses,
     stays: simulation.network.stays,
+    reminders: simulation.reminders,
     failed_deliveries: simulation.failed_deliveries,
   }
 }
@@ -50,6 +52,7 @@ fn Simulation.new(plan: Plan) -> Simulation {
     cargo: Map(),
     statuses: List.filled(plan.parcels.size, Status.pending),
     failure_counts: List.filled(plan.parcels.size, 0),
+    reminders: [],
     failed_deliveries: [],
   }
 }
@@ -57,6 +60,7 @@ fn Simulation.new(plan: Plan) -> Simulation {
 fn Simulation.perform(edit self, action: Action) {
   match action {
     :collect(stay) => @collect(stay)
+    :remind(stay, position) => @remind(stay, position)
     :load(round) => @load(round)
     :stop(round, position) => @stop(round, position)
     :drop_off(parcel) => @drop_off(parcel)
@@ -65,6 +69,17 @@ fn Simulation.perform(edit self, action: Action) {
 
 fn Simulation.collect(edit self, stay: Int) {
   if @network.collect(stay) { @statuses[@network.stays[stay].parcel] = :collected }
+}
+
+fn Simulation.remind(edit self, stay: Int, position: Int) {
+  now = @network.now
+  if not @network.stays[stay].awaits_customer(now) { return }
+
+  parcel = @network.stays[stay].parcel
+  @reminders.push(Reminder { parcel, at: now })
+  if @network.plan.customer_of(parcel).after_reminders.get(position) is some(wait) {
+    @agenda.add(now + wait, :collect(stay))
+  }
 }
 
 fn Simulation.load(edit self, round: Int) {
@@ -92,8 +107,10 @@ fn Simulation.deliver(edit self, parcel: Int, round: Int) {
   plan = @network.plan
   stay = @network.place(parcel, plan.parcels[parcel].site) else return @fail_delivery(parcel, round)
   @statuses[parcel] = :in_locker
-  customer = plan.customers[plan.parcels[parcel].customer]
-  @agenda.add(@network.now + customer.collects_after, :collect(stay))
+  @agenda.add(@network.now + plan.customer_of(parcel).collects_after, :collect(stay))
+  for position, delay in plan.policy.reminders {
+    @agenda.add(@network.now + delay, :remind(stay, position))
+  }
 }
 
 fn Simulation.fail_delivery(edit self, parcel: Int, round: Int) {
