@@ -1,5 +1,7 @@
 import ./src/report { FailedDelivery }
-import ./src/samples { absent, customer_return, delivery, hour, plan_with, prompt, round, small }
+import ./src/samples {
+  absent, customer_return, delivery, hour, link, plan_with, prompt, round, small,
+}
 
 test "a plan with a mistake isn't run" {
   plan = Plan { ..plan_with([]), parcels: [delivery(prompt, 0)] }
@@ -35,7 +37,7 @@ test "an expired parcel stays until the next stop, which can then use its door" 
 
 test "a customer who comes as the period ends is too late" {
   var plan = plan_with([[small]])
-  plan.customers[prompt].collects_after = 48h
+  plan.customers[prompt].at_chosen_site.collects_after = 48h
   plan.parcels = [delivery(prompt, 0)]
   plan.rounds = [round(0, [0])]
   expect simulate(plan).statuses == [:in_locker]
@@ -106,12 +108,47 @@ test "reminders are only sent while the parcel can be collected" {
 test "a reminder can bring a customer sooner, but never later" {
   var plan = plan_with([[small, small]])
   plan.policy.reminders = [2h, 24h, 36h]
-  plan.customers[prompt].after_reminders = [10h]
-  plan.customers[absent].after_reminders = [1000h, 3h]
+  plan.customers[prompt].at_chosen_site.after_reminders = [10h]
+  plan.customers[absent].at_chosen_site.after_reminders = [1000h, 3h]
   plan.parcels = [delivery(prompt, 0), delivery(absent, 0)]
   plan.rounds = [round(0, [0])]
 
   report = simulate(plan)
   expect report.stays[0].ended_at == hour(6) and report.stays[1].ended_at == hour(28)
   expect report.reminders.map(sent => sent.parcel) == [0, 1, 1]
+}
+
+test "a redirected parcel's period starts when it arrives, and its customer is slower" {
+  var plan = plan_with([[small], [small]])
+  link(edit plan, 0, 1, 500)
+  plan.parcels = [delivery(prompt, 0), delivery(prompt, 0)]
+  plan.rounds = [round(0, [0])]
+
+  report = simulate(plan)
+  moved = report.stays[1]
+  expect moved.site == 1 and moved.placed_at == hour(2) and moved.expires_at == hour(50)
+  expect report.stays[0].ended_at == hour(6) and moved.ended_at == hour(32)
+  expect report.failed_deliveries.is_empty()
+}
+
+test "a parcel that loses its door on the way goes on, but only near the site that was chosen" {
+  var plan = plan_with([[], [small], [small], [small]])
+  link(edit plan, 0, 1, 100)
+  link(edit plan, 0, 2, 400)
+  link(edit plan, 0, 3, 501)
+  link(edit plan, 2, 3, 101)
+  plan.parcels = List.filled(3, delivery(prompt, 0))
+  plan.rounds = [round(0, [0])]
+
+  report = simulate(plan)
+  expect report.stays.map(stay => (stay.site, stay.placed_at)) == [(1, hour(2)), (2, hour(3))]
+  expect report.failed_deliveries
+    == [FailedDelivery { parcel: 2, round: 0, at: hour(3), attempt: 1 }]
+}
+
+test "a return isn't redirected" {
+  var plan = plan_with([[], [small]])
+  link(edit plan, 0, 1, 0)
+  plan.parcels = [customer_return(0, at: 1)]
+  expect simulate(plan).statuses == [:refused]
 }

@@ -44,12 +44,24 @@ func (e *encoder) plan(plan Plan) (out C.lockers_Plan) {
 func (e *encoder) site(_ int, site Site) (out C.lockers_Site) {
 	out.compartments.data, out.compartments.size = encodeAll(e, site.Compartments,
 		func(_ int, compartment Shape) C.lockers_Shape { return shape(compartment) })
+	out.neighbors.data, out.neighbors.size = encodeAll(e, site.Neighbors,
+		func(_ int, n Neighbor) C.lockers_Neighbor {
+			return C.lockers_Neighbor{site: C.int64_t(n.Site), meters: C.int64_t(n.Meters)}
+		})
 	return out
 }
 
-func (e *encoder) customer(_ int, customer Customer) (out C.lockers_Customer) {
-	out.collects_after = duration(customer.CollectsAfter)
-	out.after_reminders.data, out.after_reminders.size = e.durations(customer.AfterReminders)
+func (e *encoder) customer(_ int, customer Customer) C.lockers_Customer {
+	return C.lockers_Customer{
+		allowed_meters:  C.int64_t(customer.AllowedMeters),
+		at_chosen_site:  e.habit(customer.AtChosenSite),
+		when_redirected: e.habit(customer.WhenRedirected),
+	}
+}
+
+func (e *encoder) habit(habit Habit) (out C.lockers_Habit) {
+	out.collects_after = duration(habit.CollectsAfter)
+	out.after_reminders.data, out.after_reminders.size = e.durations(habit.AfterReminders)
 	return out
 }
 
@@ -80,6 +92,7 @@ func (e *encoder) round(number int, round Round) (out C.lockers_Round) {
 func (e *encoder) policy(policy Policy) (out C.lockers_Policy) {
 	out.collection_period = duration(policy.CollectionPeriod)
 	out.reminders.data, out.reminders.size = e.durations(policy.Reminders)
+	out.detour = duration(policy.Detour)
 	out.max_attempts = C.int64_t(policy.MaxAttempts)
 	return out
 }

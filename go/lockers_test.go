@@ -30,8 +30,11 @@ func round(leaves int, sites ...int) Round {
 // crowded has three parcels for a site with two doors.
 func crowded() Plan {
 	return Plan{
-		Sites:     []Site{{Compartments: []Shape{large, small}}, {Compartments: []Shape{small}}},
-		Customers: []Customer{{CollectsAfter: 5 * time.Hour}, {CollectsAfter: Never}},
+		Sites: []Site{{Compartments: []Shape{large, small}}, {Compartments: []Shape{small}}},
+		Customers: []Customer{
+			{AtChosenSite: Habit{CollectsAfter: 5 * time.Hour}},
+			{AtChosenSite: Habit{CollectsAfter: Never}},
+		},
 		Parcels: []Parcel{
 			{Customer: prompt, Shape: small, ReadyAt: hour(0)},
 			{Customer: absent, Shape: small, ReadyAt: hour(0)},
@@ -89,10 +92,29 @@ func TestReturns(t *testing.T) {
 func TestReminders(t *testing.T) {
 	plan := crowded()
 	plan.Policy.Reminders = []time.Duration{10 * time.Hour, 20 * time.Hour}
-	plan.Customers[absent].AfterReminders = []time.Duration{Never, time.Hour}
+	plan.Customers[absent].AtChosenSite.AfterReminders = []time.Duration{Never, time.Hour}
 	report := simulate(t, plan)
 	expect(t, report.Reminders, []Reminder{{1, hour(11)}, {1, hour(21)}})
 	expect(t, report.Stays[1].EndedAt, hour(22))
+}
+
+// spilling is crowded, but its third parcel can go to the other site.
+func spilling() Plan {
+	plan := crowded()
+	plan.Sites[0].Neighbors = []Neighbor{{Site: 1, Meters: 300}}
+	plan.Customers[prompt].AllowedMeters = 300
+	plan.Customers[prompt].WhenRedirected.CollectsAfter = 30 * time.Hour
+	plan.Policy.Detour = time.Hour
+	return plan
+}
+
+func TestRedirection(t *testing.T) {
+	plan := spilling()
+	expect(t, simulate(t, plan).Stays[2],
+		Stay{Parcel: 2, Site: 1, PlacedAt: hour(2), ExpiresAt: hour(50), EndedAt: hour(32)})
+
+	plan.Customers[prompt].AllowedMeters = 299
+	expect(t, simulate(t, plan).Statuses[2], Undeliverable)
 }
 
 func TestEmptyPlan(t *testing.T) {

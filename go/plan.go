@@ -25,10 +25,21 @@ type Shape struct{ Width, Height, Depth uint32 }
 // A Site is a bank of lockers.
 type Site struct {
 	Compartments []Shape
+	Neighbors    []Neighbor // The other sites that this one's parcels could be sent to, in any order.
 }
 
-// A Customer is a set of habits, which any number of parcels may share.
+// A Neighbor is another site, and how far away it is.
+type Neighbor struct{ Site, Meters int }
+
+// A Customer may have any number of parcels.
 type Customer struct {
+	AllowedMeters  int // How far from the site that they chose a parcel may be left.
+	AtChosenSite   Habit
+	WhenRedirected Habit
+}
+
+// A Habit says when a customer comes.
+type Habit struct {
 	CollectsAfter time.Duration // How long after a parcel is placed they come for it.
 
 	// How soon they come after the first reminder, the second and so on, if they haven't by then.
@@ -62,6 +73,7 @@ type Stop struct {
 type Policy struct {
 	CollectionPeriod time.Duration   // Counted from when a parcel is placed.
 	Reminders        []time.Duration // How long after it's placed each is sent, in rising order.
+	Detour           time.Duration   // How long it takes to get a redirected parcel to the next site.
 	MaxAttempts      int             // How many rounds may fail before a parcel goes back to its sender.
 }
 

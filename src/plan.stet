@@ -14,10 +14,23 @@ pub data Plan {
 }
 
 // A bank of lockers.
-pub data Site { compartments: List<Shape> }
+pub data Site {
+  compartments: List<Shape>,
+  // The other sites that this one's parcels could be sent to, in any order.
+  neighbors: List<Neighbor>,
+}
 
-// A customer's habits. To say that they never come, use a wait of the collection period or more.
+pub data Neighbor { site: Int, meters: Int }
+
 pub data Customer {
+  // How far from the site that they chose a parcel may be left.
+  allowed_meters: Int,
+  at_chosen_site: Habit,
+  when_redirected: Habit,
+}
+
+// When a customer comes. To say that they never do, use a wait of the collection period or more.
+pub data Habit {
   // How long after a parcel is placed they come for it.
   collects_after: Duration,
   // How soon they come after the first reminder, the second and so on, if they haven't by then.
@@ -49,6 +62,8 @@ pub data Policy {
   collection_period: Duration,
   // How long after a parcel is placed each reminder is sent, in rising order.
   reminders: List<Duration>,
+  // How long it takes to get a redirected parcel to the next site.
+  detour: Duration,
   // How many rounds may fail to deliver a parcel before it goes back to its sender.
   max_attempts: Int,
 }
@@ -57,30 +72,56 @@ pub fn Plan.customer_of(self, parcel: Int) -> read Customer {
   @customers[@parcels[parcel].customer]
 }
 
+pub fn Plan.is_redirected(self, parcel: Int, site: Int) -> Bool { site != @parcels[parcel].site }
+
+// How the customer behaves when their parcel is at this site.
+pub fn Plan.habit(self, parcel: Int, site: Int) -> read Habit {
+  customer = @customer_of(parcel)
+  if @is_redirected(parcel, site) { customer.when_redirected } else { customer.at_chosen_site }
+}
+
 // The first mistake in a plan. The field is a path, such as "parcels[3].site".
 pub data InvalidPlan { field: Text, reason: Text }
 
 // Fails if the plan makes no sense.
 pub fn Plan.validate(self) {
-  for number, site in @sites { check_site(site, number) }
+  for number, site in @sites { @check_site(site, number) }
   for number, customer in @customers { check_customer(customer, number) }
   for number, parcel in @parcels { @check_parcel(parcel, number) }
   for number, round in @rounds { @check_round(round, number) }
   check_policy(@policy)
 }
 
-fn check_site(site: Site, number: Int) {
+fn Plan.check_site(self, site: Site, number: Int) {
   for door, shape in site.compartments {
     if shape.volume() == 0 {
       refuse("sites[{number}].compartments[{door}]", "has a side of 0")
     }
   }
+
+  var seen = Set.of([number])
+  for position, neighbor in site.neighbors {
+    path = "sites[{number}].neighbors[{position}]"
+    if not @has_site(neighbor.site) { refuse("{path}.site", "isn't a site") }
+    if seen.has(neighbor.site) {
+      refuse("{path}.site", "is the site itself, or is listed twice")
+    }
+
+    if neighbor.meters < 0 { refuse("{path}.meters", "is negative") }
+    seen.add(neighbor.site)
+  }
 }
 
 fn check_customer(customer: Customer, number: Int) {
-  if customer.collects_after < 0s { refuse("customers[{number}].collects_after", "is negative") }
-  if customer.after_reminders.find_where(wait => wait < 0s) is some(position) {
-    refuse("customers[{number}].after_reminders[{position}]", "is negative")
+  if customer.allowed_meters < 0 { refuse("customers[{number}].allowed_meters", "is negative") }
+  check_habit(customer.at_chosen_site, "customers[{number}].at_chosen_site")
+  check_habit(customer.when_redirected, "customers[{number}].when_redirected")
+}
+
+fn check_habit(habit: Habit, path: Str) {
+  if habit.collects_after < 0s { refuse("{path}.collects_after", "is negative") }
+  if habit.after_reminders.find_where(wait => wait < 0s) is some(position) {
+    refuse("{path}.after_reminders[{position}]", "is negative")
   }
 }
 
@@ -112,6 +153,7 @@ fn Plan.check_round(self, round: Round, number: Int) {
 
 fn check_policy(policy: Policy) {
   if policy.collection_period <= 0s { refuse("policy.collection_period", "isn't positive") }
+  if policy.detour < 0s { refuse("policy.detour", "is negative") }
   if policy.max_attempts <= 0 { refuse("policy.max_attempts", "isn't positive") }
 
   var latest = 0s

@@ -1,10 +1,11 @@
-import ./samples { delivery, hour, plan_with, prompt, round, small }
+import ./samples { delivery, hour, link, plan_with, prompt, round, small }
 
 // Makes one change to a good plan, and returns what's then wrong with it.
 fn mistake(change: fn(edit Plan)) -> Text {
   var plan = plan_with([[small], []])
   plan.parcels = [delivery(prompt, 0)]
   plan.rounds = [round(1, [0, 1])]
+  link(edit plan, 0, 1, 300)
   change(edit plan)
   plan.validate() catch e { return "{e.field} {e.reason}" }
   "nothing"
@@ -33,9 +34,12 @@ test "a round's times are in order, though they may be equal" {
 }
 
 test "habits and the policy are in range" {
-  expect mistake(p => p.customers[1].collects_after = -1us)
-    == "customers[1].collects_after is negative"
+  expect mistake(p => p.customers[1].at_chosen_site.collects_after = -1us)
+    == "customers[1].at_chosen_site.collects_after is negative"
   expect mistake(p => p.policy.collection_period = 0s) == "policy.collection_period isn't positive"
+  expect mistake(p => p.customers[1].allowed_meters = -1)
+    == "customers[1].allowed_meters is negative"
+  expect mistake(p => p.policy.detour = -1us) == "policy.detour is negative"
   expect mistake(p => p.policy.max_attempts = 0) == "policy.max_attempts isn't positive"
 }
 
@@ -43,6 +47,14 @@ test "reminders are in order, and nobody answers one before it's sent" {
   expect mistake(p => p.policy.reminders = [0s]) == "policy.reminders[0] isn't positive and rising"
   expect mistake(p => p.policy.reminders = [2h, 2h])
     == "policy.reminders[1] isn't positive and rising"
-  expect mistake(p => p.customers[0].after_reminders = [0s, -1us])
-    == "customers[0].after_reminders[1] is negative"
+  expect mistake(p => p.customers[0].when_redirected.after_reminders = [0s, -1us])
+    == "customers[0].when_redirected.after_reminders[1] is negative"
+}
+
+test "a neighbor is another site, at one distance" {
+  expect mistake(p => p.sites[0].neighbors[0].site = 2) == "sites[0].neighbors[0].site isn't a site"
+  expect mistake(p => p.sites[0].neighbors[0].meters = -1)
+    == "sites[0].neighbors[0].meters is negative"
+  expect mistake(p => link(edit p, 0, each(0, 1), 50))
+    == "sites[0].neighbors[1].site is the site itself, or is listed twice"
 }

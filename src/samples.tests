@@ -1,6 +1,6 @@
 // Short ways to write plans in tests.
 
-import ./plan { Customer, Parcel, Plan, Policy, Round, Site, Stop }
+import ./plan { Customer, Habit, Neighbor, Parcel, Plan, Policy, Round, Site, Stop }
 import ./shapes { Shape }
 
 pub const small = Shape { width: 380, height: 80, depth: 640 }
@@ -16,17 +16,27 @@ pub fn hour(count: Int) -> Moment { Moment.epoch() + 1h * count }
 // A plan with these sites' compartments, and no parcels or rounds yet.
 pub fn plan_with(sites: List<List<Shape>>) -> Plan {
   Plan {
-    sites: sites.map(compartments => Site { compartments }),
+    sites: sites.map(compartments => Site { compartments, neighbors: [] }),
     customers: [customer_after(5h), customer_after(1000h)],
     parcels: [],
     rounds: [],
-    policy: Policy { collection_period: 48h, reminders: [], max_attempts: 2 },
+    policy: Policy { collection_period: 48h, reminders: [], detour: 1h, max_attempts: 2 },
     ends_at: hour(500),
   }
 }
 
 fn customer_after(wait: Duration) -> Customer {
-  Customer { collects_after: wait, after_reminders: [] }
+  Customer {
+    allowed_meters: 500,
+    at_chosen_site: Habit { collects_after: wait, after_reminders: [] },
+    when_redirected: Habit { collects_after: wait * 6, after_reminders: [] },
+  }
+}
+
+// Makes two sites each other's neighbors.
+pub fn link(edit plan: Plan, a: Int, b: Int, meters: Int) {
+  plan.sites[a].neighbors.push(Neighbor { site: b, meters })
+  plan.sites[b].neighbors.push(Neighbor { site: a, meters })
 }
 
 pub fn delivery(customer: Int, site: Int, shape: Shape = small, ready: Int = 0) -> Parcel {

@@ -4,6 +4,7 @@ import ./agenda { Action, Agenda }
 import ./depot { Depot }
 import ./network { Network }
 import ./plan { Plan }
+import ./redirects
 import ./report { FailedDelivery, Reminder, Report, Status }
 
 type Simulation {
@@ -12,11 +13,21 @@ type Simulation {
   depot: Depot,
   // The parcels in the vans, by their round and the position of their stop in it.
   cargo: Map<(Int, Int), List<Int>>,
+  detours: List<Detour>,
   // For each parcel.
   statuses: List<Status>,
   failure_counts: List<Int>,
   reminders: List<Reminder>,
   failed_deliveries: List<FailedDelivery>,
+}
+
+// A side trip that takes a parcel to another site. No door is kept for it there.
+type Detour {
+  parcel: Int,
+  round: Int,
+  site: Int,
+  // The sites that have turned it away since it left the depot.
+  tried: List<Int>,
 }
 
 // The plan has to be valid.
@@ -50,6 +61,7 @@ fn Simulation.new(plan: Plan) -> Simulation {
     agenda,
     depot,
     cargo: Map(),
+    detours: [],
     statuses: List.filled(plan.parcels.size, Status.pending),
     failure_counts: List.filled(plan.parcels.size, 0),
     reminders: [],
@@ -63,6 +75,7 @@ fn Simulation.perform(edit self, action: Action) {
     :remind(stay, position) => @remind(stay, position)
     :load(round) => @load(round)
     :stop(round, position) => @stop(round, position)
+    :arrive(detour) => @arrive(detour)
     :drop_off(parcel) => @drop_off(parcel)
   }
 }
@@ -77,9 +90,8 @@ fn Simulation.remind(edit self, stay: Int, position: Int) {
 
   parcel = @network.stays[stay].parcel
   @reminders.push(Reminder { parcel, at: now })
-  if @network.plan.customer_of(parcel).after_reminders.get(position) is some(wait) {
-    @agenda.add(now + wait, :collect(stay))
-  }
+  habit = @network.plan.habit(parcel, @network.stays[stay].site)
+  if habit.after_reminders.get(position) is some(wait) { @agenda.add(now + wait, :collect(stay)) }
 }
 
 fn Simulation.load(edit self, round: Int) {
@@ -100,17 +112,30 @@ fn Simulation.stop(edit self, round: Int, position: Int) {
   for stay in @network.clear(site) { @statuses[@network.stays[stay].parcel] = :removed }
 
   parcels = @cargo.swap_remove((round, position)) else panic("a stop is loaded before it's made")
-  for parcel in parcels { @deliver(parcel, round) }
+  for parcel in parcels {
+    @deliver(parcel, round, @network.plan.parcels[parcel].site, tried: [])
+  }
 }
 
-fn Simulation.deliver(edit self, parcel: Int, round: Int) {
+fn Simulation.arrive(edit self, number: Int) {
+  detour = @detours[number]
+  @deliver(detour.parcel, detour.round, detour.site, detour.tried)
+}
+
+fn Simulation.deliver(edit self, parcel: Int, round: Int, site: Int, tried: [Int]) {
   plan = @network.plan
-  stay = @network.place(parcel, plan.parcels[parcel].site) else return @fail_delivery(parcel, round)
+  stay = @network.place(parcel, site) else return @redirect(parcel, round, tried + [site])
   @statuses[parcel] = :in_locker
-  @agenda.add(@network.now + plan.customer_of(parcel).collects_after, :collect(stay))
+  @agenda.add(@network.now + plan.habit(parcel, site).collects_after, :collect(stay))
   for position, delay in plan.policy.reminders {
     @agenda.add(@network.now + delay, :remind(stay, position))
   }
+}
+
+fn Simulation.redirect(edit self, parcel: Int, round: Int, take tried: List<Int>) {
+  site = redirects.next_site(@network, parcel, tried) else return @fail_delivery(parcel, round)
+  @agenda.add(@network.now + @network.plan.policy.detour, :arrive(@detours.size))
+  @detours.push(Detour { parcel, round, site, tried })
 }
 
 fn Simulation.fail_delivery(edit self, parcel: Int, round: Int) {
