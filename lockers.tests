@@ -57,7 +57,7 @@ test "a failed delivery is tried again once its round is back, with a whole peri
 
   report = simulate(plan)
   expect report.failed_deliveries
-    == [FailedDelivery { parcel: 1, round: 0, at: hour(1), attempt: 1 }]
+    == [FailedDelivery { parcel: 1, round: 0, at: hour(1), attempt: 1, overflow: 0 }]
   expect report.stays[1].placed_at == hour(9) and report.stays[1].expires_at == hour(57)
 }
 
@@ -143,7 +143,7 @@ test "a parcel that loses its door on the way goes on, but only near the site th
   report = simulate(plan)
   expect report.stays.map(stay => (stay.site, stay.placed_at)) == [(1, hour(2)), (2, hour(3))]
   expect report.failed_deliveries
-    == [FailedDelivery { parcel: 2, round: 0, at: hour(3), attempt: 1 }]
+    == [FailedDelivery { parcel: 2, round: 0, at: hour(3), attempt: 1, overflow: 5 }]
 }
 
 test "a return isn't redirected" {

@@ -24,6 +24,8 @@ func (d decoder) report(r *C.lockers_Report) *Report {
 		Statuses:         decodeAll(r.statuses.data, r.statuses.size, d.status),
 		Stays:            decodeAll(r.stays.data, r.stays.size, d.stay),
 		Reminders:        decodeAll(r.reminders.data, r.reminders.size, d.reminder),
+		Overflows:        decodeAll(r.overflows.data, r.overflows.size, d.overflow),
+		Shortages:        decodeAll(r.shortages.data, r.shortages.size, d.shortage),
 		FailedDeliveries: decodeAll(r.failed_deliveries.data, r.failed_deliveries.size, d.failure),
 	}
 }
@@ -55,12 +57,43 @@ func (d decoder) reminder(reminder C.lockers_Reminder) Reminder {
 	return Reminder{Parcel: int(reminder.parcel), At: d.moment(reminder.at)}
 }
 
+var causes = [...]Cause{
+	C.lockers_Cause_full:      Full,
+	C.lockers_Cause_too_large: TooLarge,
+	C.lockers_Cause_displaced: Displaced,
+	C.lockers_Cause_continued: Continued,
+}
+
+func (d decoder) overflow(overflow C.lockers_Overflow) Overflow {
+	out := Overflow{
+		Parcel:   int(overflow.parcel),
+		Site:     int(overflow.site),
+		At:       d.moment(overflow.at),
+		Cause:    causes[overflow.cause.kind],
+		Previous: None,
+		Shortage: int(overflow.shortage),
+		SentTo:   None,
+	}
+	if out.Cause == Displaced || out.Cause == Continued {
+		out.Previous = int(*(*C.int64_t)(unsafe.Pointer(&overflow.cause.anon0)))
+	}
+	if overflow.sent_to.is_some {
+		out.SentTo = int(overflow.sent_to.value)
+	}
+	return out
+}
+
+func (d decoder) shortage(shortage C.lockers_Shortage) Shortage {
+	return Shortage{Site: int(shortage.site), At: d.moment(shortage.at)}
+}
+
 func (d decoder) failure(failure C.lockers_FailedDelivery) FailedDelivery {
 	return FailedDelivery{
-		Parcel:  int(failure.parcel),
-		Round:   int(failure.round),
-		At:      d.moment(failure.at),
-		Attempt: int(failure.attempt),
+		Parcel:   int(failure.parcel),
+		Round:    int(failure.round),
+		At:       d.moment(failure.at),
+		Attempt:  int(failure.attempt),
+		Overflow: int(failure.overflow),
 	}
 }
 

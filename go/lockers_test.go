@@ -117,6 +117,24 @@ func TestRedirection(t *testing.T) {
 	expect(t, simulate(t, plan).Statuses[2], Undeliverable)
 }
 
+func TestChains(t *testing.T) {
+	plan := spilling()
+	plan.Parcels = append(plan.Parcels,
+		plan.Parcels[2],
+		Parcel{IsReturn: true, Site: 1, Shape: large, ReadyAt: hour(3)},
+		Parcel{IsReturn: true, Site: 1, Shape: small, ReadyAt: hour(4)})
+	report := simulate(t, plan)
+	expect(t, report.Shortages, []Shortage{{0, hour(1)}, {1, hour(3)}})
+	expect(t, report.Overflows, []Overflow{
+		{Parcel: 2, Site: 0, At: hour(1), Cause: Full, Previous: None, Shortage: 0, SentTo: 1},
+		{Parcel: 3, Site: 0, At: hour(1), Cause: Full, Previous: None, Shortage: 0, SentTo: 1},
+		{Parcel: 3, Site: 1, At: hour(2), Cause: Continued, Previous: 1, Shortage: 0, SentTo: None},
+		{Parcel: 4, Site: 1, At: hour(3), Cause: TooLarge, Previous: None, Shortage: 1, SentTo: None},
+		{Parcel: 5, Site: 1, At: hour(4), Cause: Displaced, Previous: 0, Shortage: 0, SentTo: None},
+	})
+	expect(t, report.FailedDeliveries, []FailedDelivery{{Parcel: 3, At: hour(2), Attempt: 1, Overflow: 2}})
+}
+
 func TestEmptyPlan(t *testing.T) {
 	report := simulate(t, Plan{Policy: crowded().Policy, EndsAt: hour(0)})
 	expect(t, report.Stays, []Stay{})

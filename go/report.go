@@ -2,12 +2,17 @@ package lockers
 
 import "time"
 
+// None stands for a position that doesn't apply.
+const None = -1
+
 // A Report says what happened. Every slice but Statuses is in order of time, and its times are in
 // the location of the plan's EndsAt.
 type Report struct {
 	Statuses         []Status // Where each of the plan's parcels is at the end.
 	Stays            []Stay
 	Reminders        []Reminder
+	Overflows        []Overflow
+	Shortages        []Shortage
 	FailedDeliveries []FailedDelivery
 }
 
@@ -38,9 +43,36 @@ type Reminder struct {
 	At     time.Time
 }
 
+// An Overflow is a parcel that found no room at a site.
+type Overflow struct {
+	Parcel, Site int
+	At           time.Time
+	Cause        Cause
+	Previous     int // The overflow before this one in its chain, or None if this begins one.
+	Shortage     int // The original shortage behind it.
+	SentTo       int // Where it was redirected, or None for a failed delivery or a refused return.
+}
+
+// A Cause says why there was no room. Full and TooLarge begin a chain.
+type Cause string
+
+const (
+	Full      Cause = "full"      // Every door that fits is taken, and no redirected parcel is to blame.
+	TooLarge  Cause = "too large" // The site has no door that fits.
+	Displaced Cause = "displaced" // The previous overflow's parcel has a door that fits.
+	Continued Cause = "continued" // The previous overflow sent this parcel here, too late.
+)
+
+// A Shortage is a time when a site was short of room for its own parcels.
+type Shortage struct {
+	Site int
+	At   time.Time
+}
+
 // A FailedDelivery is a round that took a parcel out, and found nowhere to leave it.
 type FailedDelivery struct {
 	Parcel, Round int
 	At            time.Time
 	Attempt       int // This is 1 for the parcel's first failure.
+	Overflow      int // The last time that a site turned it away.
 }

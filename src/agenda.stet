@@ -6,7 +6,7 @@ pub type Action =
   | remind(Int, Int)  // This stay is due this one of the policy's reminders.
   | load(Int)         // This round leaves the depot.
   | stop(Int, Int)    // This round makes this one of its stops.
-  | arrive(Int)       // This detour reaches its site.
+  | arrive(Int)       // The parcel that this overflow redirected reaches its next site.
   | drop_off(Int)     // A customer brings this parcel as a return.
 
 pub data Event { at: Moment, action: Action }
@@ -39,7 +39,7 @@ fn rank(action: Action) -> (Int, Int, Int) {
     :remind(stay, position) => (1, stay, position)
     :load(round) => (2, round, 0)
     :stop(round, position) => (3, round, position)
-    :arrive(detour) => (4, detour, 0)
+    :arrive(overflow) => (4, overflow, 0)
     :drop_off(parcel) => (5, parcel, 0)
   }
 }

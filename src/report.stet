@@ -1,5 +1,6 @@
 // What the planner gets back.
 
+import ./chains { Overflow, Shortage }
 import ./network { Stay }
 
 // Every list but `statuses` is in order of time.
@@ -8,6 +9,8 @@ pub data Report {
   statuses: List<Status>,
   stays: List<Stay>,
   reminders: List<Reminder>,
+  overflows: List<Overflow>,
+  shortages: List<Shortage>,
   failed_deliveries: List<FailedDelivery>,
 }
 
@@ -30,4 +33,6 @@ pub data FailedDelivery {
   at: Moment,
   // This is 1 for the parcel's first failure.
   attempt: Int,
+  // The last time that a site turned it away, which says what shortage is behind the failure.
+  overflow: Int,
 }

@@ -1,6 +1,7 @@
 // Plays a plan out, one event at a time.
 
 import ./agenda { Action, Agenda }
+import ./chains { Chains }
 import ./depot { Depot }
 import ./network { Network }
 import ./plan { Plan }
@@ -11,9 +12,11 @@ type Simulation {
   network: Network,
   agenda: Agenda,
   depot: Depot,
+  chains: Chains,
   // The parcels in the vans, by their round and the position of their stop in it.
   cargo: Map<(Int, Int), List<Int>>,
-  detours: List<Detour>,
+  // The redirected parcels that are on their way, by the overflow that sent each.
+  detours: Map<Int, Trip>,
   // For each parcel.
   statuses: List<Status>,
   failure_counts: List<Int>,
@@ -21,13 +24,15 @@ type Simulation {
   failed_deliveries: List<FailedDelivery>,
 }
 
-// A side trip that takes a parcel to another site. No door is kept for it there.
-type Detour {
+// A parcel on its way to a site. No door is kept for it there.
+type Trip {
   parcel: Int,
   round: Int,
   site: Int,
+  // The overflow that redirected it to this site.
+  sent_by: Int? = none,
   // The sites that have turned it away since it left the depot.
-  tried: List<Int>,
+  tried: List<Int> = [],
 }
 
 // The plan has to be valid.
@@ -42,6 +47,8 @@ pub fn run(plan: Plan) -> Report {
     statuses: simulation.statuses,
     stays: simulation.network.stays,
     reminders: simulation.reminders,
+    overflows: simulation.chains.overflows,
+    shortages: simulation.chains.shortages,
     failed_deliveries: simulation.failed_deliveries,
   }
 }
@@ -60,8 +67,9 @@ fn Simulation.new(plan: Plan) -> Simulation {
     network: Network.new(plan, agenda.next_time() else plan.ends_at),
     agenda,
     depot,
+    chains: Chains.new(),
     cargo: Map(),
-    detours: [],
+    detours: Map(),
     statuses: List.filled(plan.parcels.size, Status.pending),
     failure_counts: List.filled(plan.parcels.size, 0),
     reminders: [],
@@ -75,7 +83,7 @@ fn Simulation.perform(edit self, action: Action) {
     :remind(stay, position) => @remind(stay, position)
     :load(round) => @load(round)
     :stop(round, position) => @stop(round, position)
-    :arrive(detour) => @arrive(detour)
+    :arrive(overflow) => @arrive(overflow)
     :drop_off(parcel) => @drop_off(parcel)
   }
 }
@@ -110,39 +118,51 @@ fn Simulation.load(edit self, round: Int) {
 fn Simulation.stop(edit self, round: Int, position: Int) {
   site = @network.plan.rounds[round].stops[position].site
   for stay in @network.clear(site) { @statuses[@network.stays[stay].parcel] = :removed }
+  @chains.note_stop(site)
 
   parcels = @cargo.swap_remove((round, position)) else panic("a stop is loaded before it's made")
   for parcel in parcels {
-    @deliver(parcel, round, @network.plan.parcels[parcel].site, tried: [])
+    @deliver(Trip { parcel, round, site: @network.plan.parcels[parcel].site })
   }
 }
 
-fn Simulation.arrive(edit self, number: Int) {
-  detour = @detours[number]
-  @deliver(detour.parcel, detour.round, detour.site, detour.tried)
+fn Simulation.arrive(edit self, overflow: Int) {
+  @deliver(@detours.swap_remove(overflow) else panic("a detour begins before it arrives"))
 }
 
-fn Simulation.deliver(edit self, parcel: Int, round: Int, site: Int, tried: [Int]) {
+fn Simulation.deliver(edit self, trip: Trip) {
+  stay = @network.place(trip.parcel, trip.site) else return @redirect(trip)
+  @statuses[trip.parcel] = :in_locker
+  if trip.sent_by is some(overflow) { @chains.note_redirected_stay(stay, overflow) }
+
   plan = @network.plan
-  stay = @network.place(parcel, site) else return @redirect(parcel, round, tried + [site])
-  @statuses[parcel] = :in_locker
-  @agenda.add(@network.now + plan.habit(parcel, site).collects_after, :collect(stay))
+  @agenda.add(@network.now + plan.habit(trip.parcel, trip.site).collects_after, :collect(stay))
   for position, delay in plan.policy.reminders {
     @agenda.add(@network.now + delay, :remind(stay, position))
   }
 }
 
-fn Simulation.redirect(edit self, parcel: Int, round: Int, take tried: List<Int>) {
-  site = redirects.next_site(@network, parcel, tried) else return @fail_delivery(parcel, round)
-  @agenda.add(@network.now + @network.plan.policy.detour, :arrive(@detours.size))
-  @detours.push(Detour { parcel, round, site, tried })
+fn Simulation.redirect(edit self, trip: Trip) {
+  tried = trip.tried + [trip.site]
+  sent_to = redirects.next_site(@network, trip.parcel, tried)
+  overflow = @chains.record(@network, trip.parcel, trip.site, trip.sent_by, sent_to)
+  site = sent_to else return @fail_delivery(trip.parcel, trip.round, overflow)
+  @detours[overflow] = Trip {
+    parcel: trip.parcel,
+    round: trip.round,
+    site,
+    sent_by: overflow,
+    tried,
+  }
+
+  @agenda.add(@network.now + @network.plan.policy.detour, :arrive(overflow))
 }
 
-fn Simulation.fail_delivery(edit self, parcel: Int, round: Int) {
+fn Simulation.fail_delivery(edit self, parcel: Int, round: Int, overflow: Int) {
   plan = @network.plan
   @failure_counts[parcel] += 1
   attempt = @failure_counts[parcel]
-  @failed_deliveries.push(FailedDelivery { parcel, round, at: @network.now, attempt })
+  @failed_deliveries.push(FailedDelivery { parcel, round, at: @network.now, attempt, overflow })
   if attempt >= plan.policy.max_attempts {
     @statuses[parcel] = :undeliverable
   } else {
@@ -152,6 +172,11 @@ fn Simulation.fail_delivery(edit self, parcel: Int, round: Int) {
 }
 
 fn Simulation.drop_off(edit self, parcel: Int) {
-  stay = @network.place(parcel, @network.plan.parcels[parcel].site)
-  @statuses[parcel] = if stay is none { :refused } else { :in_locker }
+  site = @network.plan.parcels[parcel].site
+  if @network.place(parcel, site) is not none {
+    @statuses[parcel] = :in_locker
+  } else {
+    @statuses[parcel] = :refused
+    _ = @chains.record(@network, parcel, site, sent_by: none, sent_to: none)
+  }
 }

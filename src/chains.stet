@@ -1,0 +1,95 @@
+// Traces each parcel that's turned away back to the shortage that began it.
+
+import ./network { Network }
+
+// A parcel that found no room at a site.
+pub data Overflow {
+  parcel: Int,
+  site: Int,
+  at: Moment,
+  cause: Cause,
+  // The original shortage behind it.
+  shortage: Int,
+  // Where it was redirected to. With none, its delivery failed, or it's a return that was refused.
+  sent_to: Int?,
+}
+
+// The first two causes begin a chain. The others hold the overflow before this one in its chain.
+pub type Cause =
+  | full            // Every door that fits is taken, and no redirected parcel is to blame.
+  | too_large       // The site has no door that fits.
+  | displaced(Int)  // That overflow's parcel was sent here, and has a door that fits.
+  | continued(Int)  // That overflow sent this parcel here, and the room was gone when it came.
+
+// A time when a site was short of room for its own parcels. All that it turned away at that moment
+// share it, unless a redirected parcel is to blame.
+pub data Shortage { site: Int, at: Moment }
+
+pub type Chains {
+  pub readonly overflows: List<Overflow> = [],
+  pub readonly shortages: List<Shortage> = [],
+  // The overflow behind each stay of a redirected parcel.
+  guests: Map<Int, Int> = Map(),
+  // For each site, the stays that have been blamed since a courier last stopped there. One door
+  // can only have kept one parcel out, however many were turned away.
+  blamed: Map<Int, Set<Int>> = Map(),
+  // Each site's latest shortage.
+  latest: Map<Int, Int> = Map(),
+}
+
+pub fn Chains.new() -> Chains { Chains {} }
+
+pub fn Chains.note_stop(edit self, site: Int) { _ = @blamed.swap_remove(site) }
+
+pub fn Chains.note_redirected_stay(edit self, stay: Int, overflow: Int) { @guests[stay] = overflow }
+
+// Records that a site has just turned a parcel away, and returns the overflow's number. `sent_by`
+// is the overflow that redirected the parcel to this site, if one did.
+pub fn Chains.record(
+  edit self,
+  network: Network,
+  parcel: Int,
+  site: Int,
+  sent_by: Int?,
+  sent_to: Int?,
+) -> Int {
+  cause = if sent_by is some(earlier) {
+    Cause.continued(earlier)
+  } else {
+    @blame(network, parcel, site)
+  }
+
+  shortage = match cause {
+    :full | :too_large => @shortage_at(site, network.now)
+    :displaced(earlier) | :continued(earlier) => @overflows[earlier].shortage
+  }
+
+  @overflows.push(Overflow { parcel, site, at: network.now, cause, shortage, sent_to })
+  @overflows.size - 1
+}
+
+// Blames the redirected parcel in the smallest door that fits, since that's the door it would get.
+fn Chains.blame(edit self, network: Network, parcel: Int, site: Int) -> Cause {
+  shape = network.plan.parcels[parcel].shape
+  compartments = network.plan.sites[site].compartments
+  if not compartments.any(compartment => shape.fits_in(compartment)) { return :too_large }
+
+  edit blamed = @blamed.get_or_insert(site, Set())
+  suspects = network.holders[site].filter_map(holder => holder).filter(stay => {
+    @guests.has(stay)
+      and not blamed.has(stay)
+      and shape.fits_in(compartments[network.stays[stay].door])
+  })
+
+  culprit =
+    suspects.min_by(stay => compartments[network.stays[stay].door].volume()) else return :full
+  blamed.add(culprit)
+  :displaced(@guests.get(culprit) else panic("every suspect is a guest"))
+}
+
+fn Chains.shortage_at(edit self, site: Int, at: Moment) -> Int {
+  if @latest.get(site) is some(number) and @shortages[number].at == at { return number }
+  @latest[site] = @shortages.size
+  @shortages.push(Shortage { site, at })
+  @shortages.size - 1
+}

@@ -1,0 +1,67 @@
+import ./plan { Plan }
+import ./samples {
+  absent, customer_return, delivery, hour, large, link, plan_with, prompt, round, small,
+}
+import ./simulation { run }
+
+test "a shortage spreads down a street, and is traced to where it began" {
+  var plan = plan_with([[small], [small], [small]])
+  link(edit plan, 0, 1, 400)
+  link(edit plan, 1, 2, 400)
+  plan.parcels = [
+    delivery(absent, 0),
+    delivery(prompt, 0),
+    delivery(prompt, 1),
+    delivery(prompt, 2),
+  ]
+  plan.rounds = [round(0, [0]), round(20, [1]), round(40, [2])]
+
+  // By the third round, site 1 has room again, but it's too far for this customer.
+  plan.customers[absent].allowed_meters = 0
+  plan.parcels[3].customer = absent
+
+  report = run(plan)
+  expect report.shortages == [Shortage { site: 0, at: hour(1) }]
+  expect report.overflows.map(o => (o.site, o.cause, o.shortage))
+    == [(0, :full, 0), (1, :displaced(0), 0), (2, :displaced(1), 0)]
+  expect report.failed_deliveries.map(failure => failure.overflow) == [2]
+
+  // A customer who was as quick at either site wouldn't have spread it.
+  plan.customers[prompt].when_redirected.collects_after = 5h
+  expect run(plan).overflows.size == 1
+}
+
+// Site 0 sends one parcel to site 1 at hour 2, where it stays until hour 32.
+fn with_guest() -> Plan {
+  var plan = plan_with([[], [small, large]])
+  link(edit plan, 0, 1, 100)
+  plan.parcels = [delivery(prompt, 0)]
+  plan.rounds = [round(0, [0]), round(10, [1]), round(20, [1])]
+  plan
+}
+
+test "a redirected parcel is blamed for one parcel at each stop, and the rest are the site's own" {
+  var plan = with_guest()
+  plan.parcels += List.filled(4, delivery(absent, 1))
+
+  report = run(plan)
+  expect report.overflows.map(o => (o.cause, o.shortage)) == [
+    (:too_large, 0),
+    (:displaced(0), 0),
+    (:full, 1),
+    (:full, 1),
+    (:displaced(0), 0),
+    (:full, 2),
+    (:full, 2),
+  ]
+}
+
+test "a redirected parcel isn't blamed if its door is too small, or it has gone" {
+  var plan = with_guest()
+  plan.parcels += [
+    customer_return(1, at: 25, shape: large),
+    customer_return(1, at: 26, shape: large),
+  ]
+  plan.parcels += [customer_return(1, at: 40), customer_return(1, at: 41)]
+  expect run(plan).overflows.map(o => o.cause) == [:too_large, :full, :full]
+}
