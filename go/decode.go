@@ -22,6 +22,7 @@ func decodeAll[From, To any](data *From, size C.size_t, decode func(From) To) []
 func (d decoder) report(r *C.lockers_Report) *Report {
 	return &Report{
 		Statuses:         decodeAll(r.statuses.data, r.statuses.size, d.status),
+		Occupancy:        d.occupancy(r),
 		Stays:            decodeAll(r.stays.data, r.stays.size, d.stay),
 		Reminders:        decodeAll(r.reminders.data, r.reminders.size, d.reminder),
 		Overflows:        decodeAll(r.overflows.data, r.overflows.size, d.overflow),
@@ -41,6 +42,25 @@ var statuses = [...]Status{
 }
 
 func (d decoder) status(status C.lockers_Status) Status { return statuses[status] }
+
+// This is a loop because cgo can't name the header's list types, which are also macros.
+func (d decoder) occupancy(r *C.lockers_Report) [][]Reading {
+	sites := make([][]Reading, r.occupancy.size)
+	for site, list := range unsafe.Slice(r.occupancy.data, r.occupancy.size) {
+		sites[site] = decodeAll(list.data, list.size, d.reading)
+	}
+	return sites
+}
+
+func (d decoder) reading(reading C.lockers_Reading) Reading {
+	return Reading{
+		At:         d.moment(reading.at),
+		Waiting:    int(reading.waiting),
+		Redirected: int(reading.redirected),
+		Expired:    int(reading.expired),
+		Returns:    int(reading.returns),
+	}
+}
 
 func (d decoder) stay(stay C.lockers_Stay) Stay {
 	return Stay{

@@ -135,6 +135,18 @@ func TestChains(t *testing.T) {
 	expect(t, report.FailedDeliveries, []FailedDelivery{{Parcel: 3, At: hour(2), Attempt: 1, Overflow: 2}})
 }
 
+func TestOccupancy(t *testing.T) {
+	plan := spilling()
+	plan.Parcels = append(plan.Parcels, Parcel{IsReturn: true, Shape: small, ReadyAt: hour(7)})
+	report := simulate(t, plan)
+	expect(t, report.Occupancy[1], []Reading{{At: hour(2), Redirected: 1}, {At: hour(32)}})
+	expect(t, report.OccupancyAt(0, hour(0)), Reading{At: hour(0)})
+	expect(t, report.OccupancyAt(0, hour(1)), Reading{At: hour(1), Waiting: 2})
+	expect(t, report.OccupancyAt(0, hour(8)), Reading{At: hour(8), Waiting: 1, Returns: 1})
+	expect(t, report.OccupancyAt(0, hour(60)), Reading{At: hour(60), Expired: 1, Returns: 1})
+	expect(t, Reading{Waiting: 1, Redirected: 2, Expired: 4, Returns: 8}.Used(), 15)
+}
+
 func TestEmptyPlan(t *testing.T) {
 	report := simulate(t, Plan{Policy: crowded().Policy, EndsAt: hour(0)})
 	expect(t, report.Stays, []Stay{})

@@ -1,20 +1,47 @@
 package lockers
 
-import "time"
+import (
+	"sort"
+	"time"
+)
 
 // None stands for a position that doesn't apply.
 const None = -1
 
-// A Report says what happened. Every slice but Statuses is in order of time, and its times are in
+// A Report says what happened. Its events and readings are in order of time, and its times are in
 // the location of the plan's EndsAt.
 type Report struct {
-	Statuses         []Status // Where each of the plan's parcels is at the end.
+	Statuses         []Status    // Where each of the plan's parcels is at the end.
+	Occupancy        [][]Reading // For each site, a reading whenever its counts changed.
 	Stays            []Stay
 	Reminders        []Reminder
 	Overflows        []Overflow
 	Shortages        []Shortage
 	FailedDeliveries []FailedDelivery
 }
+
+// OccupancyAt returns what a site held at a time within the simulation.
+func (r *Report) OccupancyAt(site int, at time.Time) Reading {
+	readings := r.Occupancy[site]
+	var reading Reading
+	if n := sort.Search(len(readings), func(i int) bool { return readings[i].At.After(at) }); n > 0 {
+		reading = readings[n-1]
+	}
+	reading.At = at
+	return reading
+}
+
+// A Reading is what a site holds once everything at that moment has happened.
+type Reading struct {
+	At         time.Time
+	Waiting    int // Parcels that can be collected, whose customers chose this site.
+	Redirected int // Parcels that can be collected, whose customers chose another.
+	Expired    int
+	Returns    int
+}
+
+// Used returns how many compartments are taken.
+func (r Reading) Used() int { return r.Waiting + r.Redirected + r.Expired + r.Returns }
 
 // A Status says where a parcel is.
 type Status string

@@ -2,11 +2,14 @@
 
 import ./chains { Overflow, Shortage }
 import ./network { Stay }
+import ./occupancy { Reading }
 
-// Every list but `statuses` is in order of time.
+// Every list of events or readings is in order of time.
 pub data Report {
   // Where each of the plan's parcels is at the end.
   statuses: List<Status>,
+  // The readings of each site.
+  occupancy: List<List<Reading>>,
   stays: List<Stay>,
   reminders: List<Reminder>,
   overflows: List<Overflow>,

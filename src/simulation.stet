@@ -4,6 +4,7 @@ import ./agenda { Action, Agenda }
 import ./chains { Chains }
 import ./depot { Depot }
 import ./network { Network }
+import ./occupancy
 import ./plan { Plan }
 import ./redirects
 import ./report { FailedDelivery, Reminder, Report, Status }
@@ -45,6 +46,7 @@ pub fn run(plan: Plan) -> Report {
 
   Report {
     statuses: simulation.statuses,
+    occupancy: occupancy.readings(plan, simulation.network.stays),
     stays: simulation.network.stays,
     reminders: simulation.reminders,
     overflows: simulation.chains.overflows,
