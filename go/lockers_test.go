@@ -133,6 +133,7 @@ func TestChains(t *testing.T) {
 		{Parcel: 5, Site: 1, At: hour(4), Cause: Displaced, Previous: 0, Shortage: 0, SentTo: None},
 	})
 	expect(t, report.FailedDeliveries, []FailedDelivery{{Parcel: 3, At: hour(2), Attempt: 1, Overflow: 2}})
+	expect(t, report.Chain(2), report.Overflows[1:3])
 }
 
 func TestOccupancy(t *testing.T) {

@@ -1,6 +1,7 @@
 package lockers
 
 import (
+	"slices"
 	"sort"
 	"time"
 )
@@ -29,6 +30,16 @@ func (r *Report) OccupancyAt(site int, at time.Time) Reading {
 	}
 	reading.At = at
 	return reading
+}
+
+// Chain returns the overflows that led to one, from its original shortage up to and including it.
+func (r *Report) Chain(overflow int) []Overflow {
+	var chain []Overflow
+	for ; overflow != None; overflow = r.Overflows[overflow].Previous {
+		chain = append(chain, r.Overflows[overflow])
+	}
+	slices.Reverse(chain)
+	return chain
 }
 
 // A Reading is what a site holds once everything at that moment has happened.

@@ -1,0 +1,77 @@
+package main
+
+import (
+	"strings"
+	"testing"
+	"time"
+
+	"lockers"
+)
+
+func simulate(t *testing.T, plan lockers.Plan) *lockers.Report {
+	t.Helper()
+	report, err := lockers.Simulate(plan)
+	if err != nil {
+		t.Fatal(err)
+	}
+	return report
+}
+
+func TestOutput(t *testing.T) {
+	var out strings.Builder
+	if err := run(&out, 3); err != nil {
+		t.Fatal(err)
+	}
+	for _, want := range []string{
+		"The shortage at Rynek on Thursday is behind 43 of 137 overflows.",
+		"parcel 767 finds no room at Dworzec, where 507 has its door, and goes to Rynek",
+	} {
+		if !strings.Contains(out.String(), want) {
+			t.Errorf("%q is missing from:\n%s", want, &out)
+		}
+	}
+}
+
+func TestSlowCollectionSpreadsTheShortage(t *testing.T) {
+	for seed := range uint64(10) {
+		slowPlan, promptPlan := planWeek(neighborhood, seed, 3), planWeek(neighborhood, seed, 1)
+		slow := summarize(slowPlan, simulate(t, slowPlan))
+		prompt := summarize(promptPlan, simulate(t, promptPlan))
+		if slow.hoursElsewhere <= slow.hoursAtChosen || slow.displaced <= prompt.displaced {
+			t.Errorf("seed %d: slow %+v, prompt %+v", seed, slow, prompt)
+		}
+	}
+}
+
+// A week of a whole city, with 2,500 sites and about half a million parcels.
+func TestCity(t *testing.T) {
+	var city []place
+	for i := range 2500 {
+		city = append(city, place{"", float64(i % 50 * 300), float64(i / 50 * 300), 4, float64(22 + i%7*4)})
+	}
+	plan := planWeek(city, 1, 3)
+	start := time.Now()
+	report := simulate(t, plan)
+	t.Logf("%d parcels and %d overflows in %v", len(plan.Parcels), len(report.Overflows), time.Since(start))
+
+	freeFrom := map[[2]int]time.Time{}
+	for _, stay := range report.Stays {
+		door := [2]int{stay.Site, stay.Door}
+		if stay.PlacedAt.Before(freeFrom[door]) {
+			t.Fatalf("a second parcel in one compartment: %+v", stay)
+		}
+		freeFrom[door] = stay.EndedAt
+		if stay.EndedAt.IsZero() {
+			freeFrom[door] = plan.EndsAt
+		}
+	}
+	for number, overflow := range report.Overflows {
+		first, shortage := report.Chain(number)[0], report.Shortages[overflow.Shortage]
+		if first.Site != shortage.Site || !first.At.Equal(shortage.At) {
+			t.Fatalf("%+v leads back to %+v, and not to %+v", overflow, first, shortage)
+		}
+	}
+	if len(report.Stays) < len(plan.Parcels)*9/10 || len(report.Overflows) == 0 {
+		t.Errorf("%d stays and %d overflows", len(report.Stays), len(report.Overflows))
+	}
+}
