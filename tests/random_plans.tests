@@ -1,0 +1,108 @@
+// Compares the library with the plain model, on small, crowded plans that are full of ties.
+
+import random { Rng }
+import /lockers { simulate }
+import /src/plan { Customer, Habit, Neighbor, Parcel, Plan, Policy, Round, Site, Stop }
+import /src/report { Status }
+import /src/samples { hour }
+import /src/shapes { Shape }
+import ./model { model_report }
+
+test "the library agrees with the model" (seed: u32) {
+  plan = random_plan(seed)
+  expect simulate(plan) == model_report(plan)
+}
+
+test "they agree on plans that reach every status and cause, and long chains" {
+  set_time_limit(120s)
+  var statuses = Set<Status>(), causes = Set<Text>()
+  for seed in 0..3000 {
+    plan = random_plan(seed)
+    report = simulate(plan)
+    expect report == model_report(plan)
+
+    statuses.extend(report.statuses)
+    for overflow in report.overflows {
+      causes.add(match overflow.cause {
+        :full => "full"
+        :too_large => "too large"
+        :continued(_) => "continued"
+        :displaced(earlier) if report.overflows[earlier].cause is :displaced(_) => "displaced twice"
+        :displaced(_) => "displaced"
+      })
+    }
+  }
+
+  expect statuses.size == Status.all.size and causes.size == 5
+}
+
+fn random_plan(seed: Int) -> Plan {
+  var rng = random.new(seed)
+  site_count = 1 + rng.below(5)
+  var reminders = List<Duration>()
+  for hours in 1..8 {
+    if rng.chance(0.3) { reminders.push(1h * hours) }
+  }
+
+  Plan {
+    sites: List.filled_by(site_count, site => random_site(edit rng, site, site_count)),
+    customers: List.filled_by(4, _ => Customer {
+      allowed_meters: rng.below(5),
+      at_chosen_site: random_habit(edit rng),
+      when_redirected: random_habit(edit rng),
+    }),
+    parcels: List.filled_by(rng.below(80), _ => Parcel {
+      kind: if rng.chance(0.2) { :customer_return } else { :delivery },
+      customer: rng.below(4),
+      site: rng.below(site_count),
+      shape: random_shape(edit rng, 1),
+      ready_at: hour(rng.below(20)),
+    }),
+    rounds: List.filled_by(rng.below(14), _ => random_round(edit rng, site_count)),
+    policy: Policy {
+      collection_period: 1h * (1 + rng.below(10)),
+      reminders,
+      detour: 1h * rng.below(3),
+      max_attempts: 1 + rng.below(3),
+    },
+    ends_at: hour(rng.below(45)),
+  }
+}
+
+fn random_site(edit rng: Rng, site: Int, site_count: Int) -> Site {
+  var neighbors = List<Neighbor>()
+  for other in 0..site_count {
+    if other != site and rng.chance(0.8) {
+      neighbors.push(Neighbor { site: other, meters: rng.below(4) })
+    }
+  }
+
+  rng.shuffle(edit neighbors)
+  Site { compartments: List.filled_by(rng.below(6), _ => random_shape(edit rng, 2)), neighbors }
+}
+
+fn random_shape(edit rng: Rng, least: Int) -> Shape {
+  Shape {
+    width: u32(least + rng.below(3)),
+    height: u32(least + rng.below(3)),
+    depth: u32(least + rng.below(3)),
+  }
+}
+
+fn random_habit(edit rng: Rng) -> Habit {
+  Habit {
+    collects_after: 1h * rng.below(12),
+    after_reminders: List.filled_by(rng.below(3), _ => 1h * rng.below(5)),
+  }
+}
+
+fn random_round(edit rng: Rng, site_count: Int) -> Round {
+  leaves_at = hour(rng.below(30))
+  var at = leaves_at, stops = List<Stop>()
+  for _ in 0..rng.below(6) {
+    at += 1h * rng.below(2)
+    stops.push(Stop { site: rng.below(site_count), at })
+  }
+
+  Round { leaves_at, stops, back_at: at + 1h * rng.below(3) }
+}
