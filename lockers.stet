@@ -1,11 +1,22 @@
 // Simulates a neighborhood's parcel lockers for a planner that's written in Go.
 
+import ./src/network { fits_its_door, has_whole_period, never_share_a_door, take_smallest_doors }
 import ./src/plan { InvalidPlan, Plan }
 import ./src/report { Report }
 import ./src/simulation
 
 // Plays out a plan. Nothing is random, so the same plan always gives the same report.
 export fn simulate(plan: Plan) -> Report fails InvalidPlan {
+  claim if succeeds {
+    every stay in result.stays { fits_its_door(plan, stay) }
+  }
+
+  claim if succeeds { take_smallest_doors(plan, result.stays) }
+  claim if succeeds { never_share_a_door(result.stays) }
+  claim if succeeds {
+    every stay in result.stays { has_whole_period(plan, stay) }
+  }
+
   plan.validate()
   simulation.run(plan)
 }

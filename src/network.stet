@@ -24,6 +24,83 @@ pub type Network {
   // For each site and door, the number of the stay that's going on there.
   pub readonly holders: List<List<Int?>>,
 }
+  claim @holders.size == @plan.sites.size
+  claim every site, doors in @holders { doors.size == @plan.sites[site].compartments.size }
+  claim every stay in @stays { fits_its_door(@plan, stay) and has_whole_period(@plan, stay) }
+  claim every stay in @stays {
+    stay.placed_at <= @now and if stay.ended_at is some(end) { stay.placed_at <= end <= @now }
+  }
+  // A door has a holder exactly while a stay is going on there.
+  claim every number, stay in @stays {
+    if stay.ended_at is none { @holders[stay.site][stay.door] == number }
+  }
+  claim every site, doors in @holders {
+    every door, holder in doors {
+      if holder is some(number) {
+        0 <= number < @stays.size
+          and is_in(@stays[number], site, door)
+          and @stays[number].ended_at is none
+      }
+    }
+  }
+  claim never_share_a_door(@stays)
+  claim take_smallest_doors(@plan, @stays)
+
+spec fn is_in(stay: Stay, site: Int, door: Int) -> Bool { stay.site == site and stay.door == door }
+
+// Says whether the plan has this parcel and this door, and the one fits the other.
+spec fn fits(plan: Plan, parcel: Int, site: Int, door: Int) -> Bool {
+  0 <= parcel < plan.parcels.size
+    and 0 <= site < plan.sites.size
+    and 0 <= door < plan.sites[site].compartments.size
+    and plan.parcels[parcel].shape.fits_in(plan.sites[site].compartments[door])
+}
+
+pub spec fn fits_its_door(plan: Plan, stay: Stay) -> Bool {
+  fits(plan, stay.parcel, stay.site, stay.door)
+}
+
+pub spec fn has_whole_period(plan: Plan, stay: Stay) -> Bool {
+  0 <= stay.parcel < plan.parcels.size and match plan.parcels[stay.parcel].kind {
+    :delivery => stay.expires_at == stay.placed_at + plan.policy.collection_period
+    :customer_return => stay.expires_at is none
+  }
+}
+
+// Of any two stays in one compartment, the first had ended by the time that the second began.
+pub spec fn never_share_a_door(stays: [Stay]) -> Bool {
+  every later, second in stays {
+    every earlier in 0..later {
+      if is_in(stays[earlier], second.site, second.door) {
+        stays[earlier].ended_at is some(end) and end <= second.placed_at
+      }
+    }
+  }
+}
+
+// When each stay began, every smaller compartment that would have fitted held an earlier parcel.
+pub spec fn take_smallest_doors(plan: Plan, stays: [Stay]) -> Bool {
+  every number, stay in stays {
+    every door: Int {
+      if is_smaller_fit(plan, stay, door) {
+        any earlier in 0..number {
+          is_in(stays[earlier], stay.site, door) and lasts_until(stays[earlier], stay.placed_at)
+        }
+      }
+    }
+  }
+}
+
+spec fn is_smaller_fit(plan: Plan, stay: Stay, door: Int) -> Bool {
+  fits_its_door(plan, stay)
+    and fits(plan, stay.parcel, stay.site, door)
+    and plan.sites[stay.site].compartments[door].volume()
+      < plan.sites[stay.site].compartments[stay.door].volume()
+}
+
+spec fn lasts_until(stay: Stay, time: Moment) -> Bool {
+  stay.placed_at <= time and if stay.ended_at is some(end) { time <= end }
+}
 
 pub fn Network.new(plan: Plan, now: Moment) -> Network {
   holders = plan.sites.map(site => List<Int?>.filled(site.compartments.size, none))
@@ -38,6 +115,14 @@ pub fn Network.advance_to(edit self, time: Moment) {
 
 // Returns the door of the smallest free compartment that fits.
 pub fn Network.free_door(self, site: Int, shape: Shape) -> Int? {
+  require 0 <= site < @plan.sites.size
+  claim if result is some(door) { @is_free_for(site, door, shape) }
+  claim every other, compartment in @plan.sites[site].compartments {
+    if @is_free_for(site, other, shape) {
+      result is some(door) and @plan.sites[site].compartments[door].volume() <= compartment.volume()
+    }
+  }
+
   compartments = @plan.sites[site].compartments
   holders = @holders[site]
   var best: Int? = none
@@ -50,9 +135,35 @@ pub fn Network.free_door(self, site: Int, shape: Shape) -> Int? {
   best
 }
 
+pub spec fn Network.is_free_for(self, site: Int, door: Int, shape: Shape) -> Bool {
+  0 <= site < @holders.size
+    and 0 <= door < @holders[site].size
+    and @holders[site][door] is none
+    and shape.fits_in(@plan.sites[site].compartments[door])
+}
+
 // Puts a parcel into a compartment now, and returns the number of its stay. Returns none if the
 // site has no room for it.
 pub fn Network.place(edit self, parcel: Int, site: Int) -> Int? {
+  require 0 <= parcel < @plan.parcels.size and 0 <= site < @plan.sites.size
+
+  // A parcel is only turned away if no free compartment fits it.
+  claim if result is none {
+    @stays == old @stays and every door: Int {
+      not (old self).is_free_for(site, door, @plan.parcels[parcel].shape)
+    }
+  }
+
+  claim if result is some(number) {
+    number == (old @stays).size
+      and @stays.size == number + 1
+      and @stays[..number] == old @stays
+      and @stays[number] is Stay { ended_at: none, .. }
+      and @stays[number].parcel == parcel
+      and @stays[number].site == site
+      and @stays[number].placed_at == @now
+  }
+
   door = try @free_door(site, @plan.parcels[parcel].shape)
   expires_at: Moment? = match @plan.parcels[parcel].kind {
     :delivery => @now + @plan.policy.collection_period
@@ -67,6 +178,14 @@ pub fn Network.place(edit self, parcel: Int, site: Int) -> Int? {
 
 // Lets a customer take their parcel. Returns false if it has gone or expired.
 pub fn Network.collect(edit self, number: Int) -> Bool {
+  require 0 <= number < @stays.size
+  spec before = old @stays[number]
+  claim result == (before.ended_at is none and before.expires_at is some(expiry) and @now < expiry)
+  claim @stays.size == (old @stays).size
+  claim every i, stay in old @stays {
+    @stays[i] == if result and i == number { Stay { ..stay, ended_at: @now } } else { stay }
+  }
+
   if not @stays[number].awaits_customer(@now) { return false }
   @empty(number)
   true
@@ -74,8 +193,29 @@ pub fn Network.collect(edit self, number: Int) -> Bool {
 
 // Lets a courier take every return and expired parcel from a site, and gives their stays.
 pub fn Network.clear(edit self, site: Int) -> List<Int> {
+  require 0 <= site < @plan.sites.size
+  claim @stays.size == (old @stays).size
+  claim every i, stay in old @stays {
+    @stays[i]
+      == if stay.site == site and is_for_courier(stay, @now) {
+        Stay { ..stay, ended_at: @now }
+      } else {
+        stay
+      }
+  }
+
   var removed = List<Int>()
   for door in 0..@holders[site].size {
+    invariant @stays.size == (old @stays).size
+    invariant every i, stay in old @stays {
+      @stays[i]
+        == if stay.site == site and stay.door < door and is_for_courier(stay, @now) {
+          Stay { ..stay, ended_at: @now }
+        } else {
+          stay
+        }
+    }
+
     number = @holders[site][door] else continue
     if @stays[number].awaits_customer(@now) { continue }
     @empty(number)
@@ -85,11 +225,17 @@ pub fn Network.clear(edit self, site: Int) -> List<Int> {
   removed
 }
 
+spec fn is_for_courier(stay: Stay, now: Moment) -> Bool {
+  stay.ended_at is none and if stay.expires_at is some(expiry) { expiry <= now }
+}
+
 pub fn Stay.awaits_customer(self, now: Moment) -> Bool {
   @ended_at is none and @expires_at is some(expiry) and now < expiry
 }
 
 fn Network.empty(edit self, number: Int) {
+  proved require 0 <= number < @stays.size and @stays[number].ended_at is none
+
   @stays[number].ended_at = @now
   @holders[@stays[number].site][@stays[number].door] = none
 }
