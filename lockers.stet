@@ -14,6 +14,10 @@ export fn simulate(plan: Plan) -> Report fails InvalidPlan {
   claim if succeeds { take_smallest_doors(plan, result.stays) }
   claim if succeeds { never_share_a_door(result.stays) }
   claim if succeeds {
+    every stay in result.stays { plan.allows(stay.parcel, stay.site) }
+  }
+
+  claim if succeeds {
     every stay in result.stays { has_whole_period(plan, stay) }
   }
 

@@ -43,6 +43,7 @@ pub type Network {
       }
     }
   }
+  claim every stay in @stays { @plan.allows(stay.parcel, stay.site) }
   claim never_share_a_door(@stays)
   claim take_smallest_doors(@plan, @stays)
 
@@ -146,6 +147,8 @@ pub spec fn Network.is_free_for(self, site: Int, door: Int, shape: Shape) -> Boo
 // site has no room for it.
 pub fn Network.place(edit self, parcel: Int, site: Int) -> Int? {
   require 0 <= parcel < @plan.parcels.size and 0 <= site < @plan.sites.size
+
+  proved require @plan.allows(parcel, site)
 
   // A parcel is only turned away if no free compartment fits it.
   claim if result is none {

@@ -74,6 +74,17 @@ pub fn Plan.customer_of(self, parcel: Int) -> read Customer {
 
 pub fn Plan.is_redirected(self, parcel: Int, site: Int) -> Bool { site != @parcels[parcel].site }
 
+// Says whether a site is the one that a parcel's customer chose, or within their distance of it.
+pub spec fn Plan.allows(self, number: Int, site: Int) -> Bool {
+  parcel = @parcels.get(number) else return false
+  if site == parcel.site { return true }
+  chosen = @sites.get(parcel.site) else return false
+  customer = @customers.get(parcel.customer) else return false
+  any neighbor in chosen.neighbors {
+    neighbor.site == site and neighbor.meters <= customer.allowed_meters
+  }
+}
+
 // How the customer behaves when their parcel is at this site.
 pub fn Plan.habit(self, parcel: Int, site: Int) -> read Habit {
   customer = @customer_of(parcel)

@@ -24,6 +24,7 @@ type Simulation {
   reminders: List<Reminder>,
   failed_deliveries: List<FailedDelivery>,
 }
+  claim every _, trip in @detours { @network.plan.allows(trip.parcel, trip.site) }
 
 // A parcel on its way to a site. No door is kept for it there.
 type Trip {
@@ -133,6 +134,8 @@ fn Simulation.arrive(edit self, overflow: Int) {
 }
 
 fn Simulation.deliver(edit self, trip: Trip) {
+  proved require @network.plan.allows(trip.parcel, trip.site)
+
   stay = @network.place(trip.parcel, trip.site) else return @redirect(trip)
   @statuses[trip.parcel] = :in_locker
   if trip.sent_by is some(overflow) { @chains.note_redirected_stay(stay, overflow) }
