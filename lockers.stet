@@ -1,5 +1,6 @@
 // Simulates a neighborhood's parcel lockers for a planner that's written in Go.
 
+import ./src/chains { lead_back_to_shortages }
 import ./src/network { fits_its_door, has_whole_period, never_share_a_door, take_smallest_doors }
 import ./src/plan { InvalidPlan, Plan }
 import ./src/report { Report }
@@ -20,6 +21,8 @@ export fn simulate(plan: Plan) -> Report fails InvalidPlan {
   claim if succeeds {
     every stay in result.stays { has_whole_period(plan, stay) }
   }
+
+  claim if succeeds { lead_back_to_shortages(result.overflows, result.shortages) }
 
   plan.validate()
   simulation.run(plan)

@@ -36,6 +36,24 @@ pub type Chains {
   // Each site's latest shortage.
   latest: Map<Int, Int> = Map(),
 }
+  claim lead_back_to_shortages(@overflows, @shortages)
+  claim every _, number in @latest { 0 <= number < @shortages.size }
+  claim every site, number in @latest { @shortages[number].site == site }
+
+// Each overflow either is at the site and time of its shortage, or follows an earlier overflow that
+// has the same shortage. So a chain can't loop, or change its shortage on the way.
+pub spec fn lead_back_to_shortages(overflows: [Overflow], shortages: [Shortage]) -> Bool {
+  every number, overflow in overflows {
+    0 <= overflow.shortage < shortages.size
+      and shortages[overflow.shortage].at <= overflow.at
+      and match overflow.cause {
+        :full | :too_large => shortages[overflow.shortage]
+          == Shortage { site: overflow.site, at: overflow.at }
+        :displaced(earlier) | :continued(earlier) =>
+          0 <= earlier < number and overflows[earlier].shortage == overflow.shortage
+      }
+  }
+}
 
 pub fn Chains.new() -> Chains { Chains {} }
 
@@ -53,6 +71,8 @@ pub fn Chains.record(
   sent_by: Int?,
   sent_to: Int?,
 ) -> Int {
+  proved require every shortage in @shortages { shortage.at <= network.now }
+
   cause = if sent_by is some(earlier) {
     Cause.continued(earlier)
   } else {

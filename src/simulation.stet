@@ -25,6 +25,7 @@ type Simulation {
   failed_deliveries: List<FailedDelivery>,
 }
   claim every _, trip in @detours { @network.plan.allows(trip.parcel, trip.site) }
+  claim every shortage in @chains.shortages { shortage.at <= @network.now }
 
 // A parcel on its way to a site. No door is kept for it there.
 type Trip {
