@@ -101,6 +101,11 @@ pub fn Plan.validate(self) {
   for number, parcel in @parcels { @check_parcel(parcel, number) }
   for number, round in @rounds { @check_round(round, number) }
   check_policy(@policy)
+
+  // Adding to a Moment stops at the end of its range, which would cut a collection period short.
+  if (@ends_at + @policy.collection_period) - @ends_at != @policy.collection_period {
+    refuse("ends_at", "is too late for a whole collection period to follow it")
+  }
 }
 
 fn Plan.check_site(self, site: Site, number: Int) {

@@ -58,3 +58,10 @@ test "a neighbor is another site, at one distance" {
   expect mistake(p => link(edit p, 0, each(0, 1), 50))
     == "sites[0].neighbors[1].site is the site itself, or is listed twice"
 }
+
+test "the last collection period has to fit in the range of times" {
+  last = Moment.checked_from_micros(1 << 59) else panic("it's in range")
+  expect mistake(p => p.ends_at = last - 48h) == "nothing"
+  expect mistake(p => p.ends_at = last - 47h)
+    == "ends_at is too late for a whole collection period to follow it"
+}
