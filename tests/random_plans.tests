@@ -36,6 +36,28 @@ test "they agree on plans that reach every status and cause, and long chains" {
   expect statuses.size == Status.all.size and causes.size == 5
 }
 
+// This doesn't use the model, in case the two share a mistake.
+test "no parcel is lost, doubled, or taken from a customer who still has time" (seed: u32) {
+  plan = random_plan(seed)
+  report = simulate(plan)
+  expect report.statuses.size == plan.parcels.size
+  for parcel, status in report.statuses {
+    stays = report.stays.filter(stay => stay.parcel == parcel)
+    failures = report.failed_deliveries.count(failure => failure.parcel == parcel)
+    expect stays.size == if status is :in_locker | :collected | :removed { 1 } else { 0 }
+    expect (status is :undeliverable) == (failures >= plan.policy.max_attempts)
+
+    stay = stays.first() else continue
+    expect stay.placed_at >= plan.parcels[parcel].ready_at
+    expect (stay.ended_at is none) == (status is :in_locker)
+    if status is :removed and stay.ended_at is some(end) {
+      expect plan.rounds.any(round => round.stops.has(Stop { site: stay.site, at: end }))
+      expect plan.parcels[parcel].kind is :customer_return
+        or end - stay.placed_at >= plan.policy.collection_period
+    }
+  }
+}
+
 fn random_plan(seed: Int) -> Plan {
   var rng = random.new(seed)
   site_count = 1 + rng.below(5)
