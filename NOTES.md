@@ -16,3 +16,18 @@
 5. An expired parcel or a return keeps its compartment until a courier removes it.
 6. No parcel is lost, or is in two places.
 7. Every redirection leads back to one original shortage, which came no later than it did.
+
+## Other rules
+- Things that fall at one moment happen in this order: collections, reminders, rounds leaving, stops, redirected parcels arriving, and returns. Within a kind, the lower number goes first.
+- A customer who comes exactly as the period ends is too late, and a courier who comes then removes the parcel.
+- A reminder is only sent while the parcel can be collected, so one that's set for the end of the period or later never is.
+- Only a round's own stops remove returns and expired parcels. A side trip with a redirected parcel doesn't.
+- Vans and the depot have no limit on what they hold.
+- If a round stops at a site twice, its parcels are only offered at the first stop.
+- After a failed delivery, a parcel can go out again once its round is back and its side trips are over. It starts again from the site that was chosen.
+- A parcel that no round takes out stays pending, and isn't a failed delivery.
+- A parcel that's too large for every door at its site is redirected like any other, and counts as a shortage there.
+- Neighbors are one-way, and a site that isn't listed is too far. A site at exactly the allowed distance is allowed, and of two at one distance, the lower number is tried first.
+- If several redirected parcels could be blamed, it's the one in the smallest door that fits. An expired one still counts.
+- A refused return is an overflow too, so it can begin or join a chain.
+- All that a site turns away at one moment, with no redirected parcel to blame, shares one shortage.

@@ -1,0 +1,45 @@
+package lockers_test
+
+import (
+	"fmt"
+	"log"
+	"time"
+
+	"lockers"
+)
+
+// Two parcels come for a site with one door. README.md shows this example.
+func ExampleSimulate() {
+	monday := time.Date(2027, time.January, 11, 8, 0, 0, 0, time.UTC)
+	door := lockers.Shape{Width: 380, Height: 190, Depth: 640}
+	book := lockers.Parcel{Site: 0, Shape: lockers.Shape{Width: 200, Height: 50, Depth: 300}, ReadyAt: monday}
+
+	report, err := lockers.Simulate(lockers.Plan{
+		Sites: []lockers.Site{
+			{Compartments: []lockers.Shape{door}, Neighbors: []lockers.Neighbor{{Site: 1, Meters: 400}}},
+			{Compartments: []lockers.Shape{door}},
+		},
+		Customers: []lockers.Customer{{
+			AllowedMeters:  500,
+			AtChosenSite:   lockers.Habit{CollectsAfter: 8 * time.Hour},
+			WhenRedirected: lockers.Habit{CollectsAfter: 30 * time.Hour},
+		}},
+		Parcels: []lockers.Parcel{book, book},
+		Rounds: []lockers.Round{{
+			LeavesAt: monday,
+			Stops:    []lockers.Stop{{Site: 0, At: monday.Add(time.Hour)}},
+			BackAt:   monday.Add(2 * time.Hour),
+		}},
+		Policy: lockers.Policy{CollectionPeriod: 48 * time.Hour, Detour: 15 * time.Minute, MaxAttempts: 2},
+		EndsAt: monday.AddDate(0, 0, 7),
+	})
+	if err != nil {
+		log.Fatal(err)
+	}
+	for _, stay := range report.Stays {
+		fmt.Println("site", stay.Site, stay.PlacedAt.Format("Mon 15:04"), "to", stay.EndedAt.Format("Mon 15:04"))
+	}
+	// Output:
+	// site 0 Mon 09:00 to Mon 17:00
+	// site 1 Mon 09:15 to Tue 15:15
+}
