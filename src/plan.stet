@@ -69,6 +69,8 @@ pub data Policy {
 }
 
 pub fn Plan.customer_of(self, parcel: Int) -> read Customer {
+  claim result == @customers[@parcels[parcel].customer]
+
   @customers[@parcels[parcel].customer]
 }
 
