@@ -28,6 +28,6 @@
 - A parcel that no round takes out stays pending, and isn't a failed delivery.
 - A parcel that's too large for every door at its site is redirected like any other, and counts as a shortage there.
 - Neighbors are one-way, and a site that isn't listed is too far. A site at exactly the allowed distance is allowed, and of two at one distance, the lower number is tried first.
-- If several redirected parcels could be blamed, it's the one in the smallest door that fits. An expired one still counts.
+- If several redirected parcels could be blamed, it's the one in the smallest door that fits. Of two doors of one volume it's the lower number, whichever parcel came first. An expired one still counts.
 - A refused return is an overflow too, so it can begin or join a chain.
 - All that a site turns away at one moment, with no redirected parcel to blame, shares one shortage.

@@ -89,6 +89,7 @@ pub fn Chains.record(
 }
 
 // Blames the redirected parcel in the smallest door that fits, since that's the door it would get.
+// A tie goes to the lower number, as it does when a door is chosen.
 fn Chains.blame(edit self, network: Network, parcel: Int, site: Int) -> Cause {
   shape = network.plan.parcels[parcel].shape
   compartments = network.plan.sites[site].compartments

@@ -65,3 +65,19 @@ test "a redirected parcel isn't blamed if its door is too small, or it has gone"
   plan.parcels += [customer_return(1, at: 40), customer_return(1, at: 41)]
   expect run(plan).overflows.map(o => o.cause) == [:too_large, :full, :full]
 }
+
+test "blame goes to the smallest door and then the lower number, whoever came first" {
+  var plan = plan_with([[], [large, small, small, small]])
+  link(edit plan, 0, 1, 100)
+
+  // A parcel of site 1's own has door 1 until hour 6, so the four guests get doors 2, 3, 0 and 1.
+  plan.parcels = [delivery(prompt, 1)] + List.filled(3, delivery(absent, 0))
+  plan.parcels.push(delivery(absent, 0, ready: 10))
+  plan.parcels += List.filled(5, customer_return(1, at: 20))
+  plan.rounds = [round(0, [1, 0]), round(10, [0])]
+
+  report = run(plan)
+  expect report.stays[1..].map(stay => stay.door) == [2, 3, 0, 1]
+  expect report.overflows[4..].map(o => o.cause)
+    == [:displaced(3), :displaced(0), :displaced(1), :displaced(2), :full]
+}
