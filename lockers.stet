@@ -8,6 +8,7 @@ import ./src/simulation
 
 // Plays out a plan. Nothing is random, so the same plan always gives the same report.
 export fn simulate(plan: Plan) -> Report fails InvalidPlan {
+  claim succeeds == plan.is_valid()
   claim if succeeds {
     every stay in result.stays { fits_its_door(plan, stay) }
   }

@@ -96,8 +96,65 @@ pub fn Plan.habit(self, parcel: Int, site: Int) -> read Habit {
 // The first mistake in a plan. The field is a path, such as "parcels[3].site".
 pub data InvalidPlan { field: Text, reason: Text }
 
+// Says whether a plan makes sense.
+pub spec fn Plan.is_valid(self) -> Bool {
+  (every number, site in @sites { @is_valid_site(site, number) })
+    and (every customer in @customers { is_valid_customer(customer) })
+    and (every parcel in @parcels { @is_valid_parcel(parcel) })
+    and (every round in @rounds { @is_valid_round(round) })
+    and is_valid_policy(@policy)
+    and @ends_at.micros() + @policy.collection_period.micros() <= 1 << 59
+}
+
+spec fn Plan.is_valid_site(self, site: Site, number: Int) -> Bool {
+  (every shape in site.compartments { is_solid(shape) })
+    and every position, neighbor in site.neighbors {
+      0 <= neighbor.site < @sites.size
+        and neighbor.site != number
+        and neighbor.meters >= 0
+        and every earlier in 0..position { site.neighbors[earlier].site != neighbor.site }
+    }
+}
+
+spec fn is_solid(shape: Shape) -> Bool { shape.width > 0 and shape.height > 0 and shape.depth > 0 }
+
+spec fn is_valid_customer(customer: Customer) -> Bool {
+  customer.allowed_meters >= 0
+    and is_valid_habit(customer.at_chosen_site)
+    and is_valid_habit(customer.when_redirected)
+}
+
+spec fn is_valid_habit(habit: Habit) -> Bool {
+  habit.collects_after >= 0s and every wait in habit.after_reminders { wait >= 0s }
+}
+
+spec fn Plan.is_valid_parcel(self, parcel: Parcel) -> Bool {
+  0 <= parcel.customer < @customers.size
+    and 0 <= parcel.site < @sites.size
+    and is_solid(parcel.shape)
+}
+
+spec fn Plan.is_valid_round(self, round: Round) -> Bool {
+  round.leaves_at <= round.back_at and every position, stop in round.stops {
+    0 <= stop.site < @sites.size
+      and round.leaves_at <= stop.at <= round.back_at
+      and (position == 0 or round.stops[position - 1].at <= stop.at)
+  }
+}
+
+spec fn is_valid_policy(policy: Policy) -> Bool {
+  policy.collection_period > 0s
+    and policy.detour >= 0s
+    and policy.max_attempts > 0
+    and every position, delay in policy.reminders {
+      delay > 0s and (position == 0 or policy.reminders[position - 1] < delay)
+    }
+}
+
 // Fails if the plan makes no sense.
 pub fn Plan.validate(self) {
+  claim succeeds == @is_valid()
+
   for number, site in @sites { @check_site(site, number) }
   for number, customer in @customers { check_customer(customer, number) }
   for number, parcel in @parcels { @check_parcel(parcel, number) }
@@ -111,7 +168,11 @@ pub fn Plan.validate(self) {
 }
 
 fn Plan.check_site(self, site: Site, number: Int) {
+  claim succeeds == @is_valid_site(site, number)
+
   for door, shape in site.compartments {
+    invariant every earlier in 0..door { is_solid(site.compartments[earlier]) }
+
     if shape.volume() == 0 {
       refuse("sites[{number}].compartments[{door}]", "has a side of 0")
     }
@@ -119,6 +180,13 @@ fn Plan.check_site(self, site: Site, number: Int) {
 
   var seen = Set.of([number])
   for position, neighbor in site.neighbors {
+    invariant every other: Int {
+      seen.has(other)
+        == (other == number or any earlier in 0..position { site.neighbors[earlier].site == other })
+    }
+
+    invariant every earlier in 0..position { site.neighbors[earlier].site != number }
+
     path = "sites[{number}].neighbors[{position}]"
     if not @has_site(neighbor.site) { refuse("{path}.site", "isn't a site") }
     if seen.has(neighbor.site) {
@@ -131,6 +199,8 @@ fn Plan.check_site(self, site: Site, number: Int) {
 }
 
 fn check_customer(customer: Customer, number: Int) {
+  claim succeeds == is_valid_customer(customer)
+
   if customer.allowed_meters < 0 { refuse("customers[{number}].allowed_meters", "is negative") }
   check_habit(customer.at_chosen_site, "customers[{number}].at_chosen_site")
   check_habit(customer.when_redirected, "customers[{number}].when_redirected")
@@ -144,6 +214,8 @@ fn check_habit(habit: Habit, path: Str) {
 }
 
 fn Plan.check_parcel(self, parcel: Parcel, number: Int) {
+  claim succeeds == @is_valid_parcel(parcel)
+
   if not 0 <= parcel.customer < @customers.size {
     refuse("parcels[{number}].customer", "isn't a customer")
   }
@@ -153,6 +225,8 @@ fn Plan.check_parcel(self, parcel: Parcel, number: Int) {
 }
 
 fn Plan.check_round(self, round: Round, number: Int) {
+  claim succeeds == @is_valid_round(round)
+
   var latest = round.leaves_at
   for position, stop in round.stops {
     if not @has_site(stop.site) {
@@ -170,6 +244,8 @@ fn Plan.check_round(self, round: Round, number: Int) {
 }
 
 fn check_policy(policy: Policy) {
+  claim succeeds == is_valid_policy(policy)
+
   if policy.collection_period <= 0s { refuse("policy.collection_period", "isn't positive") }
   if policy.detour < 0s { refuse("policy.detour", "is negative") }
   if policy.max_attempts <= 0 { refuse("policy.max_attempts", "isn't positive") }

@@ -38,8 +38,9 @@ type Trip {
   tried: List<Int> = [],
 }
 
-// The plan has to be valid.
 pub fn run(plan: Plan) -> Report {
+  proved require plan.is_valid()
+
   var simulation = Simulation.new(plan)
   while simulation.agenda.next_before(plan.ends_at) is some(event) {
     simulation.network.advance_to(event.at)
