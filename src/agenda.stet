@@ -11,20 +11,89 @@ pub type Action =
 
 pub data Event { at: Moment, action: Action }
 
-pub type Agenda { events: Heap<Event> }
+pub type Agenda {
+  events: Heap<Event>,
+  // The event that was taken last, until it's finished. It still counts as being on the agenda.
+  pub readonly current: ProofOnly<Event?>,
+}
+  claim is_heap(@events.items(), comes_first)
 
-pub fn Agenda.new() -> Agenda { Agenda { events: Heap() } }
+// How many times an event is on the agenda.
+pub spec fn Agenda.count(self, event: Event) -> Int {
+  opaque
+
+  claim result >= Int(@current == event)
+
+  @events.items().count_of(event) + Int(@current == event)
+}
+
+pub spec fn Agenda.has(self, event: Event) -> Bool { @count(event) > 0 }
+
+pub fn Agenda.new() -> Agenda {
+  claim result.current is none
+  claim every event: Event { result.count(event) == 0 }
+
+  Agenda { events: Heap(), current: proof_only(none) }
+}
 
 pub fn Agenda.add(edit self, at: Moment, action: Action) {
+  claim @current == old @current
+  claim every event: Event {
+    @count(event) == (old self).count(event) + Int(event == Event { at, action })
+  }
+
   @events.push(Event { at, action }, comes_first)
 }
 
-pub fn Agenda.next_time(self) -> Moment? { @events.peek()?.at }
+pub fn Agenda.next_time(self) -> Moment? {
+  proved require @current is none
+  claim every event: Event {
+    if @has(event) { result is some(time) and time <= event.at }
+  }
+
+  proof heap_root_is_minimum(@events.items(), comes_first)
+  @events.peek()?.at
+}
 
 // Takes the next event, unless it's at `end` or later.
 pub fn Agenda.next_before(edit self, end: Moment) -> Event? {
+  proved require @current is none
+  claim @current == result
+  claim every event: Event { @count(event) == (old self).count(event) }
+  claim if result is some(next) { next.at < end }
+  claim every event: Event {
+    if @has(event) {
+      if result is some(next) { is_no_later(next, event) } else { event.at >= end }
+    }
+  }
+
   if (try @next_time()) >= end { return none }
-  @events.pop(comes_first)
+  next = @events.pop(comes_first)
+  @current = proof_only(next)
+  next
+}
+
+// Marks the event that was taken as dealt with. This only matters to proofs.
+pub fn Agenda.finish(edit self) {
+  claim @current is none
+  claim every event: Event {
+    @count(event) == (old self).count(event) - Int(old @current == event)
+  }
+
+  @current = proof_only(none)
+}
+
+// At one moment, the customers come first, then the rounds, and then all else that brings a parcel.
+spec fn is_no_later(a: Event, b: Event) -> Bool {
+  a.at < b.at or (a.at == b.at and turn(a.action) <= turn(b.action))
+}
+
+spec fn turn(action: Action) -> Int {
+  match action {
+    :collect(_) | :remind(_, _) => 0
+    :load(_) | :stop(_, _) => 1
+    :arrive(_) | :drop_off(_) => 2
+  }
 }
 
 fn comes_first(a: Event, b: Event) -> Bool {

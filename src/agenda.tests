@@ -14,6 +14,10 @@ test "events come by time, then by kind, then by number, and stop at the end" {
   agenda.add(hour(3), :collect(0))
   for event in reverse events { agenda.add(event.at, event.action) }
 
-  for event in events { expect agenda.next_before(hour(3)) == event }
+  for event in events {
+    expect agenda.next_before(hour(3)) == event
+    agenda.finish()
+  }
+
   expect agenda.next_before(hour(3)) is none
 }

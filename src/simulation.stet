@@ -45,6 +45,7 @@ pub fn run(plan: Plan) -> Report {
   while simulation.agenda.next_before(plan.ends_at) is some(event) {
     simulation.network.advance_to(event.at)
     simulation.perform(event.action)
+    simulation.agenda.finish()
   }
 
   Report {
