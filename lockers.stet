@@ -4,6 +4,7 @@ import ./src/chains { lead_back_to_shortages }
 import ./src/network { fits_its_door, has_whole_period, never_share_a_door, take_smallest_doors }
 import ./src/plan { InvalidPlan, Plan }
 import ./src/report { Report }
+import ./src/rules/endings { ends_properly }
 import ./src/simulation
 
 // Plays out a plan. Nothing is random, so the same plan always gives the same report.
@@ -21,6 +22,10 @@ export fn simulate(plan: Plan) -> Report fails InvalidPlan {
 
   claim if succeeds {
     every stay in result.stays { has_whole_period(plan, stay) }
+  }
+
+  claim if succeeds {
+    every stay in result.stays { ends_properly(plan, stay) }
   }
 
   claim if succeeds { lead_back_to_shortages(result.overflows, result.shortages) }

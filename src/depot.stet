@@ -9,7 +9,15 @@ pub type Depot {
 
 type Shelved { since: Moment, parcel: Int }
 
-pub fn Depot.new(plan: Plan) -> Depot { Depot { shelves: plan.sites.map(_ => Heap<Shelved>()) } }
+// Starts with each of the plan's deliveries.
+pub fn Depot.new(plan: Plan) -> Depot {
+  var depot = Depot { shelves: plan.sites.map(_ => Heap<Shelved>()) }
+  for number, parcel in plan.parcels {
+    if parcel.kind is :delivery { depot.shelve(number, parcel.site, parcel.ready_at) }
+  }
+
+  depot
+}
 
 // Makes a parcel available to the rounds that leave at `since` or later.
 pub fn Depot.shelve(edit self, parcel: Int, site: Int, since: Moment) {

@@ -1,6 +1,8 @@
 // Plays a plan out, one event at a time.
 
-import ./agenda { Action, Agenda }
+part rules/invariants
+
+import ./agenda { Action, Agenda, Event }
 import ./chains { Chains }
 import ./depot { Depot }
 import ./network { Network }
@@ -8,6 +10,7 @@ import ./occupancy
 import ./plan { Plan }
 import ./redirects
 import ./report { FailedDelivery, Reminder, Report, Status }
+import ./rules/endings { customer_comes, ends_properly }
 
 type Simulation {
   network: Network,
@@ -26,6 +29,10 @@ type Simulation {
 }
   claim every _, trip in @detours { @network.plan.allows(trip.parcel, trip.site) }
   claim every shortage in @chains.shortages { shortage.at <= @network.now }
+  claim every event: Event {
+    if @agenda.has(event) { @expects(event) }
+  }
+  claim every stay in @network.stays { ends_properly(@network.plan, stay) }
 
 // A parcel on its way to a site. No door is kept for it there.
 type Trip {
@@ -45,7 +52,6 @@ pub fn run(plan: Plan) -> Report {
   while simulation.agenda.next_before(plan.ends_at) is some(event) {
     simulation.network.advance_to(event.at)
     simulation.perform(event.action)
-    simulation.agenda.finish()
   }
 
   Report {
@@ -60,19 +66,13 @@ pub fn run(plan: Plan) -> Report {
 }
 
 fn Simulation.new(plan: Plan) -> Simulation {
-  var agenda = Agenda.new(), depot = Depot.new(plan)
-  for number, round in plan.rounds { agenda.add(round.leaves_at, :load(number)) }
-  for number, parcel in plan.parcels {
-    match parcel.kind {
-      :delivery => depot.shelve(number, parcel.site, parcel.ready_at)
-      :customer_return => agenda.add(parcel.ready_at, :drop_off(number))
-    }
-  }
+  claim result.agenda.current is none
 
+  agenda = first_events(plan)
   Simulation {
     network: Network.new(plan, agenda.next_time() else plan.ends_at),
     agenda,
-    depot,
+    depot: Depot.new(plan),
     chains: Chains.new(),
     cargo: Map(),
     detours: Map(),
@@ -83,7 +83,42 @@ fn Simulation.new(plan: Plan) -> Simulation {
   }
 }
 
+fn first_events(plan: Plan) -> Agenda {
+  claim result.current is none
+  claim every event: Event {
+    result.count(event) == Int(is_departure(plan, event) or is_drop_off(plan, event))
+  }
+
+  var agenda = Agenda.new()
+  for number, round in plan.rounds {
+    invariant agenda.current is none
+    invariant every event: Event {
+      agenda.count(event)
+        == Int(is_departure(plan, event) and event.action is :load(i) and i < number)
+    }
+
+    agenda.add(round.leaves_at, :load(number))
+  }
+
+  for number, parcel in plan.parcels {
+    invariant agenda.current is none
+    invariant every event: Event {
+      agenda.count(event) == Int(
+        is_departure(plan, event)
+          or (is_drop_off(plan, event) and event.action is :drop_off(i) and i < number)
+      )
+    }
+
+    if parcel.kind is :customer_return { agenda.add(parcel.ready_at, :drop_off(number)) }
+  }
+
+  agenda
+}
+
 fn Simulation.perform(edit self, action: Action) {
+  proved require @is_doing(action)
+  claim @agenda.current is none
+
   match action {
     :collect(stay) => @collect(stay)
     :remind(stay, position) => @remind(stay, position)
@@ -92,13 +127,19 @@ fn Simulation.perform(edit self, action: Action) {
     :arrive(overflow) => @arrive(overflow)
     :drop_off(parcel) => @drop_off(parcel)
   }
+
+  @agenda.finish()
 }
 
 fn Simulation.collect(edit self, stay: Int) {
+  proved require @is_doing(:collect(stay))
+
   if @network.collect(stay) { @statuses[@network.stays[stay].parcel] = :collected }
 }
 
 fn Simulation.remind(edit self, stay: Int, position: Int) {
+  proved require @is_doing(:remind(stay, position))
+
   now = @network.now
   if not @network.stays[stay].awaits_customer(now) { return }
 
@@ -109,6 +150,8 @@ fn Simulation.remind(edit self, stay: Int, position: Int) {
 }
 
 fn Simulation.load(edit self, round: Int) {
+  proved require @is_doing(:load(round))
+
   plan = @network.plan
   for position, stop in plan.rounds[round].stops {
     var parcels = @depot.hand_over(stop.site, @network.now)
@@ -122,6 +165,8 @@ fn Simulation.load(edit self, round: Int) {
 }
 
 fn Simulation.stop(edit self, round: Int, position: Int) {
+  proved require @is_doing(:stop(round, position))
+
   site = @network.plan.rounds[round].stops[position].site
   for stay in @network.clear(site) { @statuses[@network.stays[stay].parcel] = :removed }
   @chains.note_stop(site)
@@ -133,6 +178,8 @@ fn Simulation.stop(edit self, round: Int, position: Int) {
 }
 
 fn Simulation.arrive(edit self, overflow: Int) {
+  proved require @is_doing(:arrive(overflow))
+
   @deliver(@detours.swap_remove(overflow) else panic("a detour begins before it arrives"))
 }
 
@@ -180,6 +227,8 @@ fn Simulation.fail_delivery(edit self, parcel: Int, round: Int, overflow: Int) {
 }
 
 fn Simulation.drop_off(edit self, parcel: Int) {
+  proved require @is_doing(:drop_off(parcel))
+
   site = @network.plan.parcels[parcel].site
   if @network.place(parcel, site) is not none {
     @statuses[parcel] = :in_locker

@@ -1,0 +1,42 @@
+// When a stay may end. These terms are only for claims, and the simulation doesn't call them.
+
+import ../network { Stay }
+import ../plan { Habit, Plan, Stop }
+
+// Before its expiry only its customer ends a stay. Otherwise only a courier's stop at its site
+// does.
+pub spec fn ends_properly(plan: Plan, stay: Stay) -> Bool {
+  if stay.ended_at is some(end) {
+    if is_in_period(stay, end) {
+      customer_comes(plan, stay, end)
+    } else {
+      courier_comes(plan, stay.site, end)
+    }
+  }
+}
+
+// A return has no collection period.
+pub spec fn is_in_period(stay: Stay, time: Moment) -> Bool {
+  stay.expires_at is some(expiry) and time < expiry
+}
+
+// Says whether the customer's habit brings them at this time, by themselves or after a reminder.
+pub spec fn customer_comes(plan: Plan, stay: Stay, time: Moment) -> Bool {
+  habit = habit_for(plan, stay) else return false
+  time == stay.placed_at + habit.collects_after or any position, wait in habit.after_reminders {
+    position < plan.policy.reminders.size
+      and time == stay.placed_at + plan.policy.reminders[position] + wait
+  }
+}
+
+spec fn habit_for(plan: Plan, stay: Stay) -> Habit? {
+  parcel = try plan.parcels.get(stay.parcel)
+  customer = try plan.customers.get(parcel.customer)
+  if stay.site == parcel.site { customer.at_chosen_site } else { customer.when_redirected }
+}
+
+spec fn courier_comes(plan: Plan, site: Int, time: Moment) -> Bool {
+  any round in plan.rounds {
+    any stop in round.stops { stop.site == site and stop.at == time }
+  }
+}
