@@ -5,6 +5,7 @@ import ./src/network { fits_its_door, has_whole_period, never_share_a_door, take
 import ./src/plan { InvalidPlan, Plan }
 import ./src/report { Report }
 import ./src/rules/endings { ends_properly }
+import ./src/rules/parcels { statuses_match_stays }
 import ./src/simulation
 
 // Plays out a plan. Nothing is random, so the same plan always gives the same report.
@@ -28,6 +29,8 @@ export fn simulate(plan: Plan) -> Report fails InvalidPlan {
     every stay in result.stays { ends_properly(plan, stay) }
   }
 
+  claim if succeeds { result.statuses.size == plan.parcels.size }
+  claim if succeeds { statuses_match_stays(result.statuses, result.stays) }
   claim if succeeds { lead_back_to_shortages(result.overflows, result.shortages) }
 
   plan.validate()

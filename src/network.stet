@@ -198,6 +198,10 @@ pub fn Network.collect(edit self, number: Int) -> Bool {
 pub fn Network.clear(edit self, site: Int) -> List<Int> {
   require 0 <= site < @plan.sites.size
   claim @stays.size == (old @stays).size
+  claim every number: Int {
+    result.has(number) == (0 <= number < @stays.size and @stays[number] != (old @stays)[number])
+  }
+
   claim every i, stay in old @stays {
     @stays[i]
       == if stay.site == site and is_for_courier(stay, @now) {
@@ -210,6 +214,10 @@ pub fn Network.clear(edit self, site: Int) -> List<Int> {
   var removed = List<Int>()
   for door in 0..@holders[site].size {
     invariant @stays.size == (old @stays).size
+    invariant every number: Int {
+      removed.has(number) == (0 <= number < @stays.size and @stays[number] != (old @stays)[number])
+    }
+
     invariant every i, stay in old @stays {
       @stays[i]
         == if stay.site == site and stay.door < door and is_for_courier(stay, @now) {

@@ -11,6 +11,7 @@ import ./plan { Plan }
 import ./redirects
 import ./report { FailedDelivery, Reminder, Report, Status }
 import ./rules/endings { customer_comes, ends_properly }
+import ./rules/parcels { statuses_match_stays }
 
 type Simulation {
   network: Network,
@@ -26,6 +27,8 @@ type Simulation {
   failure_counts: List<Int>,
   reminders: List<Reminder>,
   failed_deliveries: List<FailedDelivery>,
+  // The parcels that have been taken out of a van, and are about to be offered to a site.
+  in_hand: ProofOnly<List<Int>>,
 }
   claim every _, trip in @detours { @network.plan.allows(trip.parcel, trip.site) }
   claim every shortage in @chains.shortages { shortage.at <= @network.now }
@@ -33,6 +36,21 @@ type Simulation {
     if @agenda.has(event) { @expects(event) }
   }
   claim every stay in @network.stays { ends_properly(@network.plan, stay) }
+  claim @statuses.size == @network.plan.parcels.size
+  claim statuses_match_stays(@statuses, @network.stays)
+  // A parcel is only in the depot, in a van or still with its customer if its status says so.
+  claim every parcel: Int {
+    @depot.slots.has(parcel) == @is_delivery_with(parcel, :pending)
+  }
+  claim every parcel: Int {
+    @times_carried(parcel) <= Int(@is_delivery_with(parcel, :on_the_road))
+  }
+  claim every event: Event {
+    if event.action is :drop_off(parcel) {
+      @agenda.count(event)
+        == Int(is_drop_off(@network.plan, event) and @statuses[parcel] is :pending)
+    }
+  }
 
 // A parcel on its way to a site. No door is kept for it there.
 type Trip {
@@ -66,7 +84,7 @@ pub fn run(plan: Plan) -> Report {
 }
 
 fn Simulation.new(plan: Plan) -> Simulation {
-  claim result.agenda.current is none
+  claim result.agenda.current is none and result.in_hand.is_empty()
 
   agenda = first_events(plan)
   Simulation {
@@ -80,6 +98,7 @@ fn Simulation.new(plan: Plan) -> Simulation {
     failure_counts: List.filled(plan.parcels.size, 0),
     reminders: [],
     failed_deliveries: [],
+    in_hand: proof_only([]),
   }
 }
 
@@ -116,8 +135,8 @@ fn first_events(plan: Plan) -> Agenda {
 }
 
 fn Simulation.perform(edit self, action: Action) {
-  proved require @is_doing(action)
-  claim @agenda.current is none
+  proved require @is_doing(action) and @in_hand.is_empty()
+  claim @agenda.current is none and @in_hand.is_empty()
 
   match action {
     :collect(stay) => @collect(stay)
@@ -127,19 +146,21 @@ fn Simulation.perform(edit self, action: Action) {
     :arrive(overflow) => @arrive(overflow)
     :drop_off(parcel) => @drop_off(parcel)
   }
-
-  @agenda.finish()
 }
 
 fn Simulation.collect(edit self, stay: Int) {
   proved require @is_doing(:collect(stay))
+  claim @agenda.current is none
 
   if @network.collect(stay) { @statuses[@network.stays[stay].parcel] = :collected }
+  @agenda.finish()
 }
 
 fn Simulation.remind(edit self, stay: Int, position: Int) {
   proved require @is_doing(:remind(stay, position))
+  claim @agenda.current is none
 
+  @agenda.finish()
   now = @network.now
   if not @network.stays[stay].awaits_customer(now) { return }
 
@@ -151,42 +172,94 @@ fn Simulation.remind(edit self, stay: Int, position: Int) {
 
 fn Simulation.load(edit self, round: Int) {
   proved require @is_doing(:load(round))
+  claim @agenda.current is none
+
+  for position in 0..@network.plan.rounds[round].stops.size { @load_for_stop(round, position) }
+  @agenda.finish()
+}
+
+fn Simulation.load_for_stop(edit self, round: Int, position: Int) {
+  proved require @is_doing(:load(round)) and has_stop(@network.plan, round, position)
+  claim @is_doing(:load(round))
 
   plan = @network.plan
-  for position, stop in plan.rounds[round].stops {
-    var parcels = @depot.hand_over(stop.site, @network.now)
+  stop = plan.rounds[round].stops[position]
+  var parcels = @depot.hand_over(stop.site, @network.now)
 
-    // The parcel that has waited longest gets the first choice of doors.
-    parcels.sort_by(parcel => (plan.parcels[parcel].ready_at, parcel))
-    for parcel in parcels { @statuses[parcel] = :on_the_road }
-    @cargo[(round, position)] = parcels
-    @agenda.add(stop.at, :stop(round, position))
+  // The parcel that has waited longest gets the first choice of doors.
+  parcels.sort_by(parcel => (plan.parcels[parcel].ready_at, parcel))
+  set_all(edit @statuses, parcels, :on_the_road)
+  @cargo[(round, position)] = parcels
+  @agenda.add(stop.at, :stop(round, position))
+}
+
+fn set_all(edit statuses: List<Status>, parcels: [Int], status: Status) {
+  claim statuses.size == (old statuses).size
+  claim every parcel, before in old statuses {
+    statuses[parcel] == if parcels.count_of(parcel) > 0 { status } else { before }
   }
+
+  for parcel in parcels { statuses[parcel] = status }
 }
 
 fn Simulation.stop(edit self, round: Int, position: Int) {
-  proved require @is_doing(:stop(round, position))
+  proved require @is_doing(:stop(round, position)) and @in_hand.is_empty()
+  claim @agenda.current is none and @in_hand.is_empty()
 
   site = @network.plan.rounds[round].stops[position].site
-  for stay in @network.clear(site) { @statuses[@network.stays[stay].parcel] = :removed }
-  @chains.note_stop(site)
-
+  @clear(site)
   parcels = @cargo.swap_remove((round, position)) else panic("a stop is loaded before it's made")
-  for parcel in parcels {
+  @in_hand = proof_only(parcels)
+  @agenda.finish()
+  for done, parcel in parcels {
+    invariant @agenda.current is none and @in_hand == parcels[done..]
+
     @deliver(Trip { parcel, round, site: @network.plan.parcels[parcel].site })
   }
 }
 
-fn Simulation.arrive(edit self, overflow: Int) {
-  proved require @is_doing(:arrive(overflow))
+fn Simulation.clear(edit self, site: Int) {
+  proved require @agenda.current is some(event)
+    and event.at == @network.now
+    and event.action is :stop(round, position)
+    and has_stop(@network.plan, round, position)
+    and @network.plan.rounds[round].stops[position].site == site
 
-  @deliver(@detours.swap_remove(overflow) else panic("a detour begins before it arrives"))
+  removed = @network.clear(site)
+  for done, stay in removed {
+    invariant @statuses.size == (old @statuses).size
+    invariant every parcel, before in old @statuses {
+      @statuses[parcel]
+        == if any i in 0..done { @network.stays[removed[i]].parcel == parcel } {
+          :removed
+        } else {
+          before
+        }
+    }
+
+    @statuses[@network.stays[stay].parcel] = :removed
+  }
+
+  @chains.note_stop(site)
+}
+
+fn Simulation.arrive(edit self, overflow: Int) {
+  proved require @is_doing(:arrive(overflow)) and @in_hand.is_empty()
+  claim @agenda.current is none and @in_hand.is_empty()
+
+  trip = @detours.swap_remove(overflow) else panic("a detour begins before it arrives")
+  @in_hand = proof_only([trip.parcel])
+  @agenda.finish()
+  @deliver(trip)
 }
 
 fn Simulation.deliver(edit self, trip: Trip) {
   proved require @network.plan.allows(trip.parcel, trip.site)
+  proved require @in_hand.first() == trip.parcel and @agenda.current is none
+  claim @in_hand == (old @in_hand)[1..] and @agenda.current is none
 
   stay = @network.place(trip.parcel, trip.site) else return @redirect(trip)
+  @in_hand = proof_only(@in_hand[1..])
   @statuses[trip.parcel] = :in_locker
   if trip.sent_by is some(overflow) { @chains.note_redirected_stay(stay, overflow) }
 
@@ -198,10 +271,14 @@ fn Simulation.deliver(edit self, trip: Trip) {
 }
 
 fn Simulation.redirect(edit self, trip: Trip) {
+  proved require @in_hand.first() == trip.parcel and @agenda.current is none
+  claim @in_hand == (old @in_hand)[1..] and @agenda.current is none
+
   tried = trip.tried + [trip.site]
   sent_to = redirects.next_site(@network, trip.parcel, tried)
   overflow = @chains.record(@network, trip.parcel, trip.site, trip.sent_by, sent_to)
   site = sent_to else return @fail_delivery(trip.parcel, trip.round, overflow)
+  @in_hand = proof_only(@in_hand[1..])
   @detours[overflow] = Trip {
     parcel: trip.parcel,
     round: trip.round,
@@ -214,7 +291,11 @@ fn Simulation.redirect(edit self, trip: Trip) {
 }
 
 fn Simulation.fail_delivery(edit self, parcel: Int, round: Int, overflow: Int) {
+  proved require @in_hand.first() == parcel
+  claim @in_hand == (old @in_hand)[1..]
+
   plan = @network.plan
+  @in_hand = proof_only(@in_hand[1..])
   @failure_counts[parcel] += 1
   attempt = @failure_counts[parcel]
   @failed_deliveries.push(FailedDelivery { parcel, round, at: @network.now, attempt, overflow })
@@ -228,7 +309,9 @@ fn Simulation.fail_delivery(edit self, parcel: Int, round: Int, overflow: Int) {
 
 fn Simulation.drop_off(edit self, parcel: Int) {
   proved require @is_doing(:drop_off(parcel))
+  claim @agenda.current is none
 
+  @agenda.finish()
   site = @network.plan.parcels[parcel].site
   if @network.place(parcel, site) is not none {
     @statuses[parcel] = :in_locker

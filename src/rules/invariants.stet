@@ -41,3 +41,17 @@ spec fn has_stop(plan: Plan, round: Int, position: Int) -> Bool {
 spec fn Simulation.is_doing(self, action: Action) -> Bool {
   @agenda.current == Event { at: @network.now, action }
 }
+
+spec fn Simulation.is_delivery_with(self, parcel: Int, status: Status) -> Bool {
+  0 <= parcel < @statuses.size
+    and parcel < @network.plan.parcels.size
+    and @network.plan.parcels[parcel].kind is :delivery
+    and @statuses[parcel] == status
+}
+
+// How many times a parcel is in a van, on a side trip or in a courier's hands.
+spec fn Simulation.times_carried(self, parcel: Int) -> Int {
+  @cargo.values().sum(parcels => parcels.count_of(parcel))
+    + @detours.values().count(trip => trip.parcel == parcel)
+    + @in_hand.count_of(parcel)
+}
