@@ -5,7 +5,7 @@ import ./src/network { fits_its_door, has_whole_period, never_share_a_door, take
 import ./src/plan { InvalidPlan, Plan }
 import ./src/report { Report }
 import ./src/rules/endings { ends_properly }
-import ./src/rules/parcels { statuses_match_stays }
+import ./src/rules/parcels { is_accounted_for, statuses_match_stays }
 import ./src/simulation
 
 // Plays out a plan. Nothing is random, so the same plan always gives the same report.
@@ -31,6 +31,12 @@ export fn simulate(plan: Plan) -> Report fails InvalidPlan {
 
   claim if succeeds { result.statuses.size == plan.parcels.size }
   claim if succeeds { statuses_match_stays(result.statuses, result.stays) }
+  claim if succeeds {
+    every parcel, status in result.statuses {
+      is_accounted_for(plan, parcel, status, result.overflows, result.failed_deliveries)
+    }
+  }
+
   claim if succeeds { lead_back_to_shortages(result.overflows, result.shortages) }
 
   plan.validate()

@@ -72,6 +72,10 @@ pub fn Chains.record(
   sent_to: Int?,
 ) -> Int {
   proved require every shortage in @shortages { shortage.at <= network.now }
+  claim result == (old @overflows).size and @overflows.size == result + 1
+  claim @overflows[..result] == old @overflows
+  claim @overflows[result]
+    == Overflow { ..@overflows[result], parcel, site, at: network.now, sent_to }
 
   cause = if sent_by is some(earlier) {
     Cause.continued(earlier)

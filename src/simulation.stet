@@ -4,14 +4,17 @@ part rules/invariants
 
 import ./agenda { Action, Agenda, Event }
 import ./chains { Chains }
-import ./depot { Depot }
+import ./depot { Depot, Slot }
 import ./network { Network }
 import ./occupancy
 import ./plan { Plan }
 import ./redirects
 import ./report { FailedDelivery, Reminder, Report, Status }
 import ./rules/endings { customer_comes, ends_properly }
-import ./rules/parcels { statuses_match_stays }
+import ./rules/parcels {
+  failure_count, is_accounted_for, is_on_a_side_trip, may_be_in_a_van, leaves_too_soon,
+  statuses_match_stays, was_turned_away,
+}
 
 type Simulation {
   network: Network,
@@ -29,6 +32,8 @@ type Simulation {
   failed_deliveries: List<FailedDelivery>,
   // The parcels that have been taken out of a van, and are about to be offered to a site.
   in_hand: ProofOnly<List<Int>>,
+  // While a round is leaving, how many of its stops have been loaded.
+  stops_loaded: ProofOnly<Int>,
 }
   claim every _, trip in @detours { @network.plan.allows(trip.parcel, trip.site) }
   claim every shortage in @chains.shortages { shortage.at <= @network.now }
@@ -43,14 +48,34 @@ type Simulation {
     @depot.slots.has(parcel) == @is_delivery_with(parcel, :pending)
   }
   claim every parcel: Int {
-    @times_carried(parcel) <= Int(@is_delivery_with(parcel, :on_the_road))
+    @times_carried(parcel) == Int(@is_delivery_with(parcel, :on_the_road))
   }
   claim every event: Event {
-    if event.action is :drop_off(parcel) {
-      @agenda.count(event)
-        == Int(is_drop_off(@network.plan, event) and @statuses[parcel] is :pending)
+    if @is_needed_once(event) is some(is_needed) { @agenda.count(event) == Int(is_needed) }
+  }
+  claim every event: Event {
+    if event.action is :load(_) { @agenda.count(event) <= 1 }
+  }
+  claim @network.plan.is_valid()
+  claim @agenda.current is none or @network.now < @network.plan.ends_at
+  claim @failure_counts.size == @statuses.size
+  claim every parcel, count in @failure_counts {
+    count == failure_count(@failed_deliveries, parcel)
+  }
+  claim every parcel, _ in @statuses { @has_reason_for_status(parcel) }
+  // A parcel is only left at the depot by a round that can't take it.
+  claim every parcel, slot in @depot.slots { @is_right_slot(parcel, slot) }
+  claim every round: Int {
+    every position: Int {
+      if @is_loaded(round, position) {
+        @has_left_on_time(round) and @left_nothing_behind(round, position)
+      }
     }
   }
+  claim every key, parcels in @cargo {
+    @is_loaded(key.0, key.1) and every parcel in parcels { @is_cargo_for(key.0, key.1, parcel) }
+  }
+  claim every overflow, trip in @detours { trip.sent_by == overflow and @is_real(trip) }
 
 // A parcel on its way to a site. No door is kept for it there.
 type Trip {
@@ -63,15 +88,11 @@ type Trip {
   tried: List<Int> = [],
 }
 
-pub fn run(plan: Plan) -> Report {
+// This is inline so that `simulate` can take its claims from those of a Simulation.
+pub inline fn run(plan: Plan) -> Report {
   proved require plan.is_valid()
 
-  var simulation = Simulation.new(plan)
-  while simulation.agenda.next_before(plan.ends_at) is some(event) {
-    simulation.network.advance_to(event.at)
-    simulation.perform(event.action)
-  }
-
+  simulation = play(plan)
   Report {
     statuses: simulation.statuses,
     occupancy: occupancy.readings(plan, simulation.network.stays),
@@ -83,8 +104,27 @@ pub fn run(plan: Plan) -> Report {
   }
 }
 
+fn play(plan: Plan) -> Simulation {
+  proved require plan.is_valid()
+  claim identical(result.network.plan, plan) and result.is_over()
+  claim every parcel, _ in result.statuses { result.accounts_for(parcel) }
+
+  var simulation = Simulation.new(plan)
+  while simulation.agenda.next_before(plan.ends_at) is some(event) {
+    simulation.network.advance_to(event.at)
+    simulation.perform(event.action)
+  }
+
+  prove every parcel, _ in simulation.statuses { simulation.accounts_for(parcel) } by {
+    none_is_forgotten(simulation, parcel)
+  }
+
+  simulation
+}
+
 fn Simulation.new(plan: Plan) -> Simulation {
-  claim result.agenda.current is none and result.in_hand.is_empty()
+  proved require plan.is_valid()
+  claim result.agenda.current is none and result.is_at_rest()
 
   agenda = first_events(plan)
   Simulation {
@@ -99,6 +139,7 @@ fn Simulation.new(plan: Plan) -> Simulation {
     reminders: [],
     failed_deliveries: [],
     in_hand: proof_only([]),
+    stops_loaded: proof_only(0),
   }
 }
 
@@ -135,8 +176,8 @@ fn first_events(plan: Plan) -> Agenda {
 }
 
 fn Simulation.perform(edit self, action: Action) {
-  proved require @is_doing(action) and @in_hand.is_empty()
-  claim @agenda.current is none and @in_hand.is_empty()
+  proved require @is_doing(action) and @is_at_rest()
+  claim @agenda.current is none and @is_at_rest()
 
   match action {
     :collect(stay) => @collect(stay)
@@ -171,16 +212,23 @@ fn Simulation.remind(edit self, stay: Int, position: Int) {
 }
 
 fn Simulation.load(edit self, round: Int) {
-  proved require @is_doing(:load(round))
-  claim @agenda.current is none
+  proved require @is_doing(:load(round)) and @stops_loaded == 0
+  claim @agenda.current is none and @stops_loaded == 0
 
-  for position in 0..@network.plan.rounds[round].stops.size { @load_for_stop(round, position) }
+  for position in 0..@network.plan.rounds[round].stops.size {
+    invariant @is_doing(:load(round)) and @stops_loaded == position
+
+    @load_for_stop(round, position)
+  }
+
+  @stops_loaded = proof_only(0)
   @agenda.finish()
 }
 
 fn Simulation.load_for_stop(edit self, round: Int, position: Int) {
   proved require @is_doing(:load(round)) and has_stop(@network.plan, round, position)
-  claim @is_doing(:load(round))
+  proved require @stops_loaded == position
+  claim @is_doing(:load(round)) and @stops_loaded == position + 1
 
   plan = @network.plan
   stop = plan.rounds[round].stops[position]
@@ -188,15 +236,18 @@ fn Simulation.load_for_stop(edit self, round: Int, position: Int) {
 
   // The parcel that has waited longest gets the first choice of doors.
   parcels.sort_by(parcel => (plan.parcels[parcel].ready_at, parcel))
+  prove every parcel in parcels { (old @depot).has_ready(parcel, stop.site, @network.now) }
+  prove every parcel in parcels { (old self).is_cargo_for(round, position, parcel) }
   set_all(edit @statuses, parcels, :on_the_road)
   @cargo[(round, position)] = parcels
   @agenda.add(stop.at, :stop(round, position))
+  @stops_loaded = proof_only(position + 1)
 }
 
 fn set_all(edit statuses: List<Status>, parcels: [Int], status: Status) {
   claim statuses.size == (old statuses).size
   claim every parcel, before in old statuses {
-    statuses[parcel] == if parcels.count_of(parcel) > 0 { status } else { before }
+    statuses[parcel] == if parcels.has(parcel) { status } else { before }
   }
 
   for parcel in parcels { statuses[parcel] = status }
@@ -226,18 +277,10 @@ fn Simulation.clear(edit self, site: Int) {
     and @network.plan.rounds[round].stops[position].site == site
 
   removed = @network.clear(site)
-  for done, stay in removed {
-    invariant @statuses.size == (old @statuses).size
-    invariant every parcel, before in old @statuses {
-      @statuses[parcel]
-        == if any i in 0..done { @network.stays[removed[i]].parcel == parcel } {
-          :removed
-        } else {
-          before
-        }
-    }
-
-    @statuses[@network.stays[stay].parcel] = :removed
+  set_all(edit @statuses, removed.map(stay => @network.stays[stay].parcel), :removed)
+  prove every i, stay in @network.stays {
+    @statuses[stay.parcel]
+      == if removed.has(i) { Status.removed } else { (old @statuses)[stay.parcel] }
   }
 
   @chains.note_stop(site)
@@ -254,10 +297,14 @@ fn Simulation.arrive(edit self, overflow: Int) {
 }
 
 fn Simulation.deliver(edit self, trip: Trip) {
+  proved require @is_real(trip)
   proved require @network.plan.allows(trip.parcel, trip.site)
   proved require @in_hand.first() == trip.parcel and @agenda.current is none
   claim @in_hand == (old @in_hand)[1..] and @agenda.current is none
 
+  prove @times_carried(trip.parcel) > 0
+  prove @statuses[trip.parcel] is :on_the_road
+  prove every stay in @network.stays { stay.parcel != trip.parcel }
   stay = @network.place(trip.parcel, trip.site) else return @redirect(trip)
   @in_hand = proof_only(@in_hand[1..])
   @statuses[trip.parcel] = :in_locker
@@ -271,6 +318,7 @@ fn Simulation.deliver(edit self, trip: Trip) {
 }
 
 fn Simulation.redirect(edit self, trip: Trip) {
+  proved require @is_real(trip)
   proved require @in_hand.first() == trip.parcel and @agenda.current is none
   claim @in_hand == (old @in_hand)[1..] and @agenda.current is none
 
@@ -291,6 +339,9 @@ fn Simulation.redirect(edit self, trip: Trip) {
 }
 
 fn Simulation.fail_delivery(edit self, parcel: Int, round: Int, overflow: Int) {
+  proved require 0 <= parcel < @network.plan.parcels.size
+    and @network.plan.rounds.get(round) is some(r)
+    and @network.plan.parcels[parcel].ready_at <= r.leaves_at
   proved require @in_hand.first() == parcel
   claim @in_hand == (old @in_hand)[1..]
 

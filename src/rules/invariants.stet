@@ -15,7 +15,8 @@ spec fn Simulation.expects(self, event: Event) -> Bool {
     :load(_) => is_departure(plan, event)
     :stop(round, position) =>
       has_stop(plan, round, position) and event.at == plan.rounds[round].stops[position].at
-    :arrive(_) => true
+    :arrive(number) => @chains.overflows.get(number) is some(overflow)
+      and event.at == overflow.at + plan.policy.detour
     :drop_off(_) => is_drop_off(plan, event)
   }
 }
@@ -54,4 +55,147 @@ spec fn Simulation.times_carried(self, parcel: Int) -> Int {
   @cargo.values().sum(parcels => parcels.count_of(parcel))
     + @detours.values().count(trip => trip.parcel == parcel)
     + @in_hand.count_of(parcel)
+}
+
+// For the events that move a parcel on, says whether a parcel is waiting for this one.
+spec fn Simulation.is_needed_once(self, event: Event) -> Bool? {
+  plan = @network.plan
+  match event.action {
+    :stop(round, position) => @cargo.has((round, position)) and @expects(event)
+    :arrive(overflow) => @detours.has(overflow) and @expects(event)
+    :drop_off(parcel) => is_drop_off(plan, event) and @statuses.get(parcel) == Status.pending
+    :collect(_) | :remind(_, _) | :load(_) => none
+  }
+}
+
+// Says whether every parcel has been put somewhere, as it has between events.
+spec fn Simulation.is_at_rest(self) -> Bool { @in_hand.is_empty() and @stops_loaded == 0 }
+
+spec fn Simulation.has_reason_for_status(self, number: Int) -> Bool {
+  parcel = @network.plan.parcels.get(number) else return false
+  status = @statuses.get(number) else return false
+  failures = @failure_counts.get(number) else return false
+  match status {
+    :undeliverable => parcel.kind is :delivery and failures == @network.plan.policy.max_attempts
+    :refused => parcel.kind is :customer_return
+      and was_turned_away(@chains.overflows, number, parcel.ready_at)
+    :on_the_road => parcel.kind is :delivery and failures < @network.plan.policy.max_attempts
+    else => failures < @network.plan.policy.max_attempts
+  }
+}
+
+spec fn Simulation.is_right_slot(self, number: Int, slot: Slot) -> Bool {
+  plan = @network.plan
+  parcel = plan.parcels.get(number) else return false
+  slot.site == parcel.site
+    and slot.since >= parcel.ready_at
+    and (slot.since == parcel.ready_at or any failure in @failed_deliveries {
+      failure.parcel == number
+        and plan.rounds.get(failure.round) is some(round)
+        and round.back_at == slot.since
+    })
+}
+
+spec fn Simulation.is_loaded(self, round: Int, position: Int) -> Bool {
+  has_stop(@network.plan, round, position)
+    and (not @agenda.has(Event { at: @network.plan.rounds[round].leaves_at, action: :load(round) })
+      or (@is_doing(:load(round)) and position < @stops_loaded))
+}
+
+spec fn Simulation.has_left_on_time(self, number: Int) -> Bool {
+  @network.plan.rounds.get(number) is some(round)
+    and round.leaves_at <= @network.now
+    and round.leaves_at < @network.plan.ends_at
+}
+
+spec fn Simulation.left_nothing_behind(self, round: Int, position: Int) -> Bool {
+  plan = @network.plan
+  has_stop(plan, round, position) and every parcel, slot in @depot.slots {
+    if slot.site == plan.rounds[round].stops[position].site {
+      leaves_too_soon(plan, @failed_deliveries, plan.rounds[round], parcel)
+    }
+  }
+}
+
+spec fn Simulation.is_cargo_for(self, round: Int, position: Int, number: Int) -> Bool {
+  plan = @network.plan
+  has_stop(plan, round, position)
+    and plan.parcels.get(number) is some(parcel)
+    and parcel.site == plan.rounds[round].stops[position].site
+    and parcel.ready_at <= plan.rounds[round].leaves_at
+}
+
+// Says whether a trip agrees with the plan, and with the overflow that it names.
+spec fn Simulation.is_real(self, trip: Trip) -> Bool {
+  parcel = @network.plan.parcels.get(trip.parcel) else return false
+  round = @network.plan.rounds.get(trip.round) else return false
+  parcel.ready_at <= round.leaves_at
+    and if trip.sent_by is some(number) {
+      @chains.overflows.get(number) is some(overflow)
+        and overflow.parcel == trip.parcel
+        and overflow.sent_to == trip.site
+    } else {
+      trip.site == parcel.site
+    }
+}
+
+spec fn Simulation.is_over(self) -> Bool {
+  @is_at_rest() and every event: Event {
+    if @agenda.has(event) { event.at >= @network.plan.ends_at }
+  }
+}
+
+spec fn Simulation.accounts_for(self, parcel: Int) -> Bool {
+  @statuses.get(parcel) is some(status)
+    and is_accounted_for(@network.plan, parcel, status, @chains.overflows, @failed_deliveries)
+}
+
+// A parcel that isn't in a door is waiting for some event, and all that are left come too late.
+proof fn none_is_forgotten(simulation: Simulation, number: Int) {
+  require simulation.is_over() and 0 <= number < simulation.statuses.size
+  claim simulation.accounts_for(number)
+
+  plan = simulation.network.plan
+  parcel = plan.parcels[number]
+  unfold is_accounted_for
+  prove simulation.has_reason_for_status(number)
+  if simulation.statuses[number] is :on_the_road {
+    prove simulation.times_carried(number) == 1
+    prove every key, parcels in simulation.cargo {
+      if parcels.count_of(number) > 0 { may_be_in_a_van(plan, number) }
+    } by {
+      prove simulation.is_cargo_for(key.0, key.1, number)
+      prove simulation.has_left_on_time(key.0)
+      prove simulation.agenda.has(Event {
+        at: plan.rounds[key.0].stops[key.1].at,
+        action: :stop(key.0, key.1),
+      })
+    }
+
+    prove every overflow, trip in simulation.detours {
+      if trip.parcel == number { is_on_a_side_trip(plan, simulation.chains.overflows, number) }
+    } by {
+      prove simulation.agenda.has(Event {
+        at: simulation.chains.overflows[overflow].at + plan.policy.detour,
+        action: :arrive(overflow),
+      })
+    }
+  }
+
+  if simulation.statuses[number] is :pending {
+    if parcel.kind is :customer_return {
+      prove simulation.agenda.has(Event { at: parcel.ready_at, action: :drop_off(number) })
+    } else {
+      prove simulation.depot.slots.get(number) is some(slot) and slot.site == parcel.site
+      prove every i, round in plan.rounds {
+        every position, stop in round.stops {
+          if round.leaves_at < plan.ends_at and stop.site == parcel.site {
+            leaves_too_soon(plan, simulation.failed_deliveries, round, number)
+          }
+        }
+      } by {
+        prove simulation.left_nothing_behind(i, position)
+      }
+    }
+  }
 }
