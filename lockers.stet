@@ -1,7 +1,9 @@
 // Simulates a neighborhood's parcel lockers for a planner that's written in Go.
 
 import ./src/chains { lead_back_to_shortages }
-import ./src/network { fits_its_door, has_whole_period, never_share_a_door, take_smallest_doors }
+import ./src/network {
+  Refusal, had_no_room, fits_its_door, has_whole_period, never_share_a_door, take_smallest_doors,
+}
 import ./src/plan { InvalidPlan, Plan }
 import ./src/report { Report }
 import ./src/rules/endings { ends_properly }
@@ -16,6 +18,16 @@ export fn simulate(plan: Plan) -> Report fails InvalidPlan {
   }
 
   claim if succeeds { take_smallest_doors(plan, result.stays) }
+  claim if succeeds {
+    every overflow in result.overflows {
+      had_no_room(plan, result.stays, Refusal {
+        parcel: overflow.parcel,
+        site: overflow.site,
+        at: overflow.at,
+      })
+    }
+  }
+
   claim if succeeds { never_share_a_door(result.stays) }
   claim if succeeds {
     every stay in result.stays { plan.allows(stay.parcel, stay.site) }

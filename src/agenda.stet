@@ -61,9 +61,11 @@ pub fn Agenda.next_before(edit self, end: Moment) -> Event? {
   claim @current == result
   claim every event: Event { @count(event) == (old self).count(event) }
   claim if result is some(next) { next.at < end }
-  claim every event: Event {
-    if @has(event) {
-      if result is some(next) { is_no_later(next, event) } else { event.at >= end }
+  claim if result is some(next) {
+    @has_nothing_before(next)
+  } else {
+    every event: Event {
+      if @has(event) { event.at >= end }
     }
   }
 
@@ -81,6 +83,12 @@ pub fn Agenda.finish(edit self) {
   }
 
   @current = proof_only(none)
+}
+
+pub spec fn Agenda.has_nothing_before(self, first: Event) -> Bool {
+  every event: Event {
+    if @has(event) { is_no_later(first, event) }
+  }
 }
 
 // At one moment, the customers come first, then the rounds, and then all else that brings a parcel.

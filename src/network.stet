@@ -16,6 +16,9 @@ pub data Stay {
   ended_at: Moment?,
 }
 
+// A time when a site had no free compartment that fitted a parcel.
+pub data Refusal { parcel: Int, site: Int, at: Moment }
+
 pub type Network {
   pub readonly plan: read Plan,
   pub readonly now: Moment,
@@ -23,6 +26,10 @@ pub type Network {
   pub readonly stays: List<Stay>,
   // For each site and door, the number of the stay that's going on there.
   pub readonly holders: List<List<Int?>>,
+  pub readonly refusals: ProofOnly<SpecSet<Refusal>>,
+  // The sites that have been offered a parcel at this moment. It's too late to empty their doors,
+  // since the record would then say that a door was free when it wasn't.
+  pub readonly offered: ProofOnly<SpecSet<Int>>,
 }
   claim @holders.size == @plan.sites.size
   claim every site, doors in @holders { doors.size == @plan.sites[site].compartments.size }
@@ -46,11 +53,22 @@ pub type Network {
   claim every stay in @stays { @plan.allows(stay.parcel, stay.site) }
   claim never_share_a_door(@stays)
   claim take_smallest_doors(@plan, @stays)
+  claim every stay in @stays { @is_closed_at(stay.site, stay.placed_at) }
+  claim every refusal: Refusal {
+    if @refusals.has(refusal) {
+      @is_closed_at(refusal.site, refusal.at) and had_no_room(@plan, @stays, refusal)
+    }
+  }
+
+// Says whether it's too late to change which of a site's doors were free at a time.
+pub spec fn Network.is_closed_at(self, site: Int, time: Moment) -> Bool {
+  time < @now or (time == @now and @offered.has(site))
+}
 
 spec fn is_in(stay: Stay, site: Int, door: Int) -> Bool { stay.site == site and stay.door == door }
 
 // Says whether the plan has this parcel and this door, and the one fits the other.
-spec fn fits(plan: Plan, parcel: Int, site: Int, door: Int) -> Bool {
+pub spec fn fits(plan: Plan, parcel: Int, site: Int, door: Int) -> Bool {
   0 <= parcel < plan.parcels.size
     and 0 <= site < plan.sites.size
     and 0 <= door < plan.sites[site].compartments.size
@@ -79,38 +97,66 @@ pub spec fn never_share_a_door(stays: [Stay]) -> Bool {
   }
 }
 
-// When each stay began, every smaller compartment that would have fitted held an earlier parcel.
+// When each stay began, an earlier parcel was in every compartment that fitted and was smaller, or
+// was as small and had a lower number.
 pub spec fn take_smallest_doors(plan: Plan, stays: [Stay]) -> Bool {
   every number, stay in stays {
     every door: Int {
-      if is_smaller_fit(plan, stay, door) {
+      if is_better_fit(plan, stay, door) {
         any earlier in 0..number {
-          is_in(stays[earlier], stay.site, door) and lasts_until(stays[earlier], stay.placed_at)
+          is_in(stays[earlier], stay.site, door) and holds_its_door(stays[earlier], stay.placed_at)
         }
       }
     }
   }
 }
 
-spec fn is_smaller_fit(plan: Plan, stay: Stay, door: Int) -> Bool {
+spec fn is_better_fit(plan: Plan, stay: Stay, door: Int) -> Bool {
   fits_its_door(plan, stay)
     and fits(plan, stay.parcel, stay.site, door)
-    and plan.sites[stay.site].compartments[door].volume()
-      < plan.sites[stay.site].compartments[stay.door].volume()
+    and comes_before(plan.sites[stay.site].compartments, door, stay.door)
 }
 
-spec fn lasts_until(stay: Stay, time: Moment) -> Bool {
-  stay.placed_at <= time and if stay.ended_at is some(end) { time <= end }
+// The order in which doors are chosen: by volume, and then by number.
+pub spec fn comes_before(compartments: [Shape], door: Int, other: Int) -> Bool {
+  a = compartments.get(door) else return false
+  b = compartments.get(other) else return false
+  a.volume() < b.volume() or (a.volume() == b.volume() and door < other)
+}
+
+// Every compartment that would have fitted held a parcel.
+pub spec fn had_no_room(plan: Plan, stays: [Stay], refusal: Refusal) -> Bool {
+  every door: Int {
+    if fits(plan, refusal.parcel, refusal.site, door) {
+      any stay in stays {
+        is_in(stay, refusal.site, door) and holds_its_door(stay, refusal.at)
+      }
+    }
+  }
+}
+
+// A door is free from the very moment at which it's emptied. The exception is a parcel that was
+// also placed at that moment, since times alone can't say what happened in between.
+pub spec fn holds_its_door(stay: Stay, time: Moment) -> Bool {
+  stay.placed_at == time or (stay.placed_at < time and if stay.ended_at is some(end) { time < end })
 }
 
 pub fn Network.new(plan: Plan, now: Moment) -> Network {
   holders = plan.sites.map(site => List<Int?>.filled(site.compartments.size, none))
-  Network { plan, now, stays: [], holders }
+  Network {
+    plan,
+    now,
+    stays: [],
+    holders,
+    refusals: proof_only(SpecSet()),
+    offered: proof_only(SpecSet()),
+  }
 }
 
 pub fn Network.advance_to(edit self, time: Moment) {
   require time >= @now
 
+  @offered = proof_only(if time == @now { @offered } else { SpecSet<Int>() })
   @now = time
 }
 
@@ -118,9 +164,9 @@ pub fn Network.advance_to(edit self, time: Moment) {
 pub fn Network.free_door(self, site: Int, shape: Shape) -> Int? {
   require 0 <= site < @plan.sites.size
   claim if result is some(door) { @is_free_for(site, door, shape) }
-  claim every other, compartment in @plan.sites[site].compartments {
+  claim every other, _ in @plan.sites[site].compartments {
     if @is_free_for(site, other, shape) {
-      result is some(door) and @plan.sites[site].compartments[door].volume() <= compartment.volume()
+      result is some(door) and not comes_before(@plan.sites[site].compartments, other, door)
     }
   }
 
@@ -167,7 +213,22 @@ pub fn Network.place(edit self, parcel: Int, site: Int) -> Int? {
       and @stays[number].placed_at == @now
   }
 
-  door = try @free_door(site, @plan.parcels[parcel].shape)
+  claim identical(@offered, (old @offered).with_key(site))
+  claim identical(
+    @refusals,
+    if result is none {
+      (old @refusals).with_key(Refusal { parcel, site, at: @now })
+    } else {
+      old @refusals
+    },
+  )
+
+  @offered = proof_only(@offered.with_key(site))
+  door = @free_door(site, @plan.parcels[parcel].shape) else {
+    @refusals = proof_only(@refusals.with_key(Refusal { parcel, site, at: @now }))
+    return none
+  }
+
   expires_at: Moment? = match @plan.parcels[parcel].kind {
     :delivery => @now + @plan.policy.collection_period
     :customer_return => none
@@ -182,6 +243,8 @@ pub fn Network.place(edit self, parcel: Int, site: Int) -> Int? {
 // Lets a customer take their parcel. Returns false if it has gone or expired.
 pub fn Network.collect(edit self, number: Int) -> Bool {
   require 0 <= number < @stays.size
+
+  proved require @may_end(@stays[number])
   spec before = old @stays[number]
   claim result == (before.ended_at is none and before.expires_at is some(expiry) and @now < expiry)
   claim @stays.size == (old @stays).size
@@ -197,6 +260,8 @@ pub fn Network.collect(edit self, number: Int) -> Bool {
 // Lets a courier take every return and expired parcel from a site, and gives their stays.
 pub fn Network.clear(edit self, site: Int) -> List<Int> {
   require 0 <= site < @plan.sites.size
+
+  proved require not @offered.has(site) or @is_cleared(site)
   claim @stays.size == (old @stays).size
   claim every number: Int {
     result.has(number) == (0 <= number < @stays.size and @stays[number] != (old @stays)[number])
@@ -236,6 +301,17 @@ pub fn Network.clear(edit self, site: Int) -> List<Int> {
   removed
 }
 
+// Says whether a site has nothing for a courier that was there before this moment.
+pub spec fn Network.is_cleared(self, site: Int) -> Bool {
+  every stay in @stays {
+    if stay.site == site and is_for_courier(stay, @now) { stay.placed_at == @now }
+  }
+}
+
+spec fn Network.may_end(self, stay: Stay) -> Bool {
+  stay.placed_at == @now or not @offered.has(stay.site)
+}
+
 spec fn is_for_courier(stay: Stay, now: Moment) -> Bool {
   stay.ended_at is none and if stay.expires_at is some(expiry) { expiry <= now }
 }
@@ -246,6 +322,7 @@ pub fn Stay.awaits_customer(self, now: Moment) -> Bool {
 
 fn Network.empty(edit self, number: Int) {
   proved require 0 <= number < @stays.size and @stays[number].ended_at is none
+  proved require @may_end(@stays[number])
 
   @stays[number].ended_at = @now
   @holders[@stays[number].site][@stays[number].door] = none

@@ -5,7 +5,7 @@ part rules/invariants
 import ./agenda { Action, Agenda, Event }
 import ./chains { Chains }
 import ./depot { Depot, Slot }
-import ./network { Network }
+import ./network { Network, Refusal }
 import ./occupancy
 import ./plan { Plan }
 import ./redirects
@@ -38,7 +38,7 @@ type Simulation {
   claim every _, trip in @detours { @network.plan.allows(trip.parcel, trip.site) }
   claim every shortage in @chains.shortages { shortage.at <= @network.now }
   claim every event: Event {
-    if @agenda.has(event) { @expects(event) }
+    if @agenda.has(event) { event.at >= @network.now and @expects(event) }
   }
   claim every stay in @network.stays { ends_properly(@network.plan, stay) }
   claim @statuses.size == @network.plan.parcels.size
@@ -76,6 +76,12 @@ type Simulation {
     @is_loaded(key.0, key.1) and every parcel in parcels { @is_cargo_for(key.0, key.1, parcel) }
   }
   claim every overflow, trip in @detours { trip.sent_by == overflow and @is_real(trip) }
+  claim every overflow in @chains.overflows {
+    @network.refusals.has(Refusal { parcel: overflow.parcel, site: overflow.site, at: overflow.at })
+  }
+  claim every site: Int {
+    if @network.offered.has(site) { @is_settled(site) }
+  }
 
 // A parcel on its way to a site. No door is kept for it there.
 type Trip {
@@ -176,7 +182,7 @@ fn first_events(plan: Plan) -> Agenda {
 }
 
 fn Simulation.perform(edit self, action: Action) {
-  proved require @is_doing(action) and @is_at_rest()
+  proved require @is_first(action) and @is_at_rest()
   claim @agenda.current is none and @is_at_rest()
 
   match action {
@@ -254,7 +260,7 @@ fn set_all(edit statuses: List<Status>, parcels: [Int], status: Status) {
 }
 
 fn Simulation.stop(edit self, round: Int, position: Int) {
-  proved require @is_doing(:stop(round, position)) and @in_hand.is_empty()
+  proved require @is_first(:stop(round, position)) and @in_hand.is_empty()
   claim @agenda.current is none and @in_hand.is_empty()
 
   site = @network.plan.rounds[round].stops[position].site
@@ -264,6 +270,7 @@ fn Simulation.stop(edit self, round: Int, position: Int) {
   @agenda.finish()
   for done, parcel in parcels {
     invariant @agenda.current is none and @in_hand == parcels[done..]
+    invariant @is_settled(site)
 
     @deliver(Trip { parcel, round, site: @network.plan.parcels[parcel].site })
   }
@@ -275,6 +282,7 @@ fn Simulation.clear(edit self, site: Int) {
     and event.action is :stop(round, position)
     and has_stop(@network.plan, round, position)
     and @network.plan.rounds[round].stops[position].site == site
+  claim @network.is_cleared(site)
 
   removed = @network.clear(site)
   set_all(edit @statuses, removed.map(stay => @network.stays[stay].parcel), :removed)
@@ -287,7 +295,7 @@ fn Simulation.clear(edit self, site: Int) {
 }
 
 fn Simulation.arrive(edit self, overflow: Int) {
-  proved require @is_doing(:arrive(overflow)) and @in_hand.is_empty()
+  proved require @is_first(:arrive(overflow)) and @in_hand.is_empty()
   claim @agenda.current is none and @in_hand.is_empty()
 
   trip = @detours.swap_remove(overflow) else panic("a detour begins before it arrives")
@@ -297,10 +305,12 @@ fn Simulation.arrive(edit self, overflow: Int) {
 }
 
 fn Simulation.deliver(edit self, trip: Trip) {
+  proved require @is_settled(trip.site)
   proved require @is_real(trip)
   proved require @network.plan.allows(trip.parcel, trip.site)
   proved require @in_hand.first() == trip.parcel and @agenda.current is none
   claim @in_hand == (old @in_hand)[1..] and @agenda.current is none
+  claim @network.offered.has(trip.site)
 
   prove @times_carried(trip.parcel) > 0
   prove @statuses[trip.parcel] is :on_the_road
@@ -318,6 +328,12 @@ fn Simulation.deliver(edit self, trip: Trip) {
 }
 
 fn Simulation.redirect(edit self, trip: Trip) {
+  proved require @network.refusals.has(Refusal {
+    parcel: trip.parcel,
+    site: trip.site,
+    at: @network.now,
+  })
+
   proved require @is_real(trip)
   proved require @in_hand.first() == trip.parcel and @agenda.current is none
   claim @in_hand == (old @in_hand)[1..] and @agenda.current is none
@@ -359,7 +375,7 @@ fn Simulation.fail_delivery(edit self, parcel: Int, round: Int, overflow: Int) {
 }
 
 fn Simulation.drop_off(edit self, parcel: Int) {
-  proved require @is_doing(:drop_off(parcel))
+  proved require @is_first(:drop_off(parcel))
   claim @agenda.current is none
 
   @agenda.finish()

@@ -199,3 +199,22 @@ proof fn none_is_forgotten(simulation: Simulation, number: Int) {
     }
   }
 }
+
+// Says whether this is the event that's being played out, and none should have come before it.
+spec fn Simulation.is_first(self, action: Action) -> Bool {
+  @is_doing(action) and @agenda.has_nothing_before(Event { at: @network.now, action })
+}
+
+// Says whether nothing that's still to come at this moment will free a door that was taken before
+// it.
+spec fn Simulation.is_settled(self, site: Int) -> Bool {
+  every action: Action {
+    if @agenda.has(Event { at: @network.now, action }) {
+      match action {
+        :collect(stay) | :remind(stay, _) => @network.stays.get(stay)?.placed_at == @network.now
+        :load(_) | :stop(_, _) => @network.is_cleared(site)
+        :arrive(_) | :drop_off(_) => true
+      }
+    }
+  }
+}
