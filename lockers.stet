@@ -7,6 +7,7 @@ import ./src/network {
 import ./src/plan { InvalidPlan, Plan }
 import ./src/report { Report }
 import ./src/rules/endings { ends_properly }
+import ./src/rules/links { has_real_cause, is_explained, is_sent_properly }
 import ./src/rules/parcels { is_accounted_for, statuses_match_stays }
 import ./src/simulation
 
@@ -50,6 +51,19 @@ export fn simulate(plan: Plan) -> Report fails InvalidPlan {
   }
 
   claim if succeeds { lead_back_to_shortages(result.overflows, result.shortages) }
+  claim if succeeds {
+    every overflow in result.overflows {
+      has_real_cause(plan, result.stays, result.overflows, overflow)
+    }
+  }
+
+  claim if succeeds {
+    every overflow in result.overflows { is_sent_properly(plan, overflow) }
+  }
+
+  claim if succeeds {
+    every stay in result.stays { is_explained(plan, result.overflows, stay) }
+  }
 
   plan.validate()
   simulation.run(plan)

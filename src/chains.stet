@@ -1,6 +1,7 @@
 // Traces each parcel that's turned away back to the shortage that began it.
 
-import ./network { Network }
+import ./network { Network, comes_before, fits }
+import ./rules/links { has_door_for }
 
 // A parcel that found no room at a site.
 pub data Overflow {
@@ -29,7 +30,7 @@ pub type Chains {
   pub readonly overflows: List<Overflow> = [],
   pub readonly shortages: List<Shortage> = [],
   // The overflow behind each stay of a redirected parcel.
-  guests: Map<Int, Int> = Map(),
+  pub readonly guests: Map<Int, Int> = Map(),
   // For each site, the stays that have been blamed since a courier last stopped there. One door
   // can only have kept one parcel out, however many were turned away.
   blamed: Map<Int, Set<Int>> = Map(),
@@ -76,6 +77,11 @@ pub fn Chains.record(
   claim @overflows[..result] == old @overflows
   claim @overflows[result]
     == Overflow { ..@overflows[result], parcel, site, at: network.now, sent_to }
+  claim if sent_by is some(earlier) {
+    @overflows[result].cause == :continued(earlier)
+  } else {
+    (old self).is_right_blame(network, parcel, site, @overflows[result].cause)
+  }
 
   cause = if sent_by is some(earlier) {
     Cause.continued(earlier)
@@ -95,21 +101,93 @@ pub fn Chains.record(
 // Blames the redirected parcel in the smallest door that fits, since that's the door it would get.
 // A tie goes to the lower number, as it does when a door is chosen.
 fn Chains.blame(edit self, network: Network, parcel: Int, site: Int) -> Cause {
+  claim (old self).is_right_blame(network, parcel, site, result)
+
   shape = network.plan.parcels[parcel].shape
   compartments = network.plan.sites[site].compartments
   if not compartments.any(compartment => shape.fits_in(compartment)) { return :too_large }
 
-  edit blamed = @blamed.get_or_insert(site, Set())
-  suspects = network.holders[site].filter_map(holder => holder).filter(stay => {
-    @guests.has(stay)
-      and not blamed.has(stay)
-      and shape.fits_in(compartments[network.stays[stay].door])
-  })
-
-  culprit =
-    suspects.min_by(stay => compartments[network.stays[stay].door].volume()) else return :full
-  blamed.add(culprit)
+  culprit = @first_suspect(network, parcel, site) else return :full
+  @blamed.get_or_insert(site, Set()).add(culprit)
   :displaced(@guests.get(culprit) else panic("every suspect is a guest"))
+}
+
+fn Chains.first_suspect(self, network: Network, parcel: Int, site: Int) -> Int? {
+  claim if result is some(stay) {
+    @is_first_suspect(network, parcel, site, stay)
+  } else {
+    every number, _ in network.stays { not @is_suspect(network, parcel, site, number) }
+  }
+
+  shape = network.plan.parcels[parcel].shape
+  compartments = network.plan.sites[site].compartments
+  var best: Int? = none
+  for door, holder in network.holders[site] {
+    invariant if best is some(stay) {
+      @is_suspect(network, parcel, site, stay) and network.stays[stay].door < door
+    }
+
+    invariant every number, stay in network.stays {
+      if stay.door < door and @is_suspect(network, parcel, site, number) {
+        best is some(other) and not comes_before(compartments, stay.door, network.stays[other].door)
+      }
+    }
+
+    stay = holder else continue
+    if not shape.fits_in(compartments[door]) or not @guests.has(stay) { continue }
+    if @blamed.get(site) is some(blamed) and blamed.has(stay) { continue }
+    if best is some(other)
+        and compartments[network.stays[other].door].volume() <= compartments[door].volume() {
+      continue
+    }
+
+    best = stay
+  }
+
+  best
+}
+
+pub spec fn Chains.is_right_blame(
+  self,
+  network: Network,
+  parcel: Int,
+  site: Int,
+  cause: Cause,
+) -> Bool {
+  match cause {
+    :too_large => not has_door_for(network.plan, parcel, site)
+    :full => has_door_for(network.plan, parcel, site)
+      and every number, _ in network.stays { not @is_suspect(network, parcel, site, number) }
+    :displaced(overflow) => any number, _ in network.stays {
+      @guests.get(number) == overflow and @is_first_suspect(network, parcel, site, number)
+    }
+    :continued(_) => false
+  }
+}
+
+spec fn Chains.is_first_suspect(
+  self,
+  network: Network,
+  parcel: Int,
+  site: Int,
+  number: Int,
+) -> Bool {
+  @is_suspect(network, parcel, site, number) and every other, stay in network.stays {
+    if @is_suspect(network, parcel, site, other) {
+      not comes_before(network.plan.sites[site].compartments, stay.door, network.stays[number].door)
+    }
+  }
+}
+
+// Says whether a stay is a redirected parcel's, has a door that this one fits, and may still be
+// blamed.
+spec fn Chains.is_suspect(self, network: Network, parcel: Int, site: Int, number: Int) -> Bool {
+  network.stays.get(number) is some(stay)
+    and stay.site == site
+    and stay.ended_at is none
+    and fits(network.plan, parcel, site, stay.door)
+    and @guests.has(number)
+    and not (@blamed.get(site) is some(blamed) and blamed.has(number))
 }
 
 fn Chains.shortage_at(edit self, site: Int, at: Moment) -> Int {

@@ -6,7 +6,7 @@ import ./plan { Neighbor }
 // Returns the nearest site that the customer allows, and that has room for the parcel now. A tie
 // goes to the lower number. Distances are from the site that they chose, wherever the parcel is.
 pub fn next_site(network: Network, parcel: Int, tried: [Int]) -> Int? {
-  claim if result is some(site) { network.plan.allows(parcel, site) }
+  claim if result is some(site) { network.plan.allows(parcel, site) and not tried.has(site) }
 
   // It gives up only if no untried site within the distance has a free compartment that fits.
   claim if result is none {

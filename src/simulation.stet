@@ -11,6 +11,7 @@ import ./plan { Plan }
 import ./redirects
 import ./report { FailedDelivery, Reminder, Report, Status }
 import ./rules/endings { customer_comes, ends_properly }
+import ./rules/links { brings, has_real_cause, is_sent_properly, led_to }
 import ./rules/parcels {
   failure_count, is_accounted_for, is_on_a_side_trip, may_be_in_a_van, leaves_too_soon,
   statuses_match_stays, was_turned_away,
@@ -82,6 +83,14 @@ type Simulation {
   claim every site: Int {
     if @network.offered.has(site) { @is_settled(site) }
   }
+  claim every overflow in @chains.overflows {
+    has_real_cause(@network.plan, @network.stays, @chains.overflows, overflow)
+  }
+  claim every overflow in @chains.overflows { is_sent_properly(@network.plan, overflow) }
+  claim every number, stay in @network.stays {
+    @chains.guests.has(number) or @network.plan.parcels.get(stay.parcel)?.site == stay.site
+  }
+  claim every stay, overflow in @chains.guests { @is_guest_of(stay, overflow) }
 
 // A parcel on its way to a site. No door is kept for it there.
 type Trip {
@@ -306,7 +315,7 @@ fn Simulation.arrive(edit self, overflow: Int) {
 
 fn Simulation.deliver(edit self, trip: Trip) {
   proved require @is_settled(trip.site)
-  proved require @is_real(trip)
+  proved require @is_arriving(trip)
   proved require @network.plan.allows(trip.parcel, trip.site)
   proved require @in_hand.first() == trip.parcel and @agenda.current is none
   claim @in_hand == (old @in_hand)[1..] and @agenda.current is none
@@ -334,7 +343,7 @@ fn Simulation.redirect(edit self, trip: Trip) {
     at: @network.now,
   })
 
-  proved require @is_real(trip)
+  proved require @is_arriving(trip)
   proved require @in_hand.first() == trip.parcel and @agenda.current is none
   claim @in_hand == (old @in_hand)[1..] and @agenda.current is none
 

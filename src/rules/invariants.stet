@@ -218,3 +218,16 @@ spec fn Simulation.is_settled(self, site: Int) -> Bool {
     }
   }
 }
+
+spec fn Simulation.is_guest_of(self, stay: Int, overflow: Int) -> Bool {
+  0 <= stay < @network.stays.size
+    and 0 <= overflow < @chains.overflows.size
+    and led_to(@network.plan, @chains.overflows[overflow], @network.stays[stay])
+}
+
+spec fn Simulation.is_arriving(self, trip: Trip) -> Bool {
+  @is_real(trip)
+    and if trip.sent_by is some(number) {
+      brings(@network.plan, @chains.overflows[number], trip.parcel, trip.site, @network.now)
+    }
+}

@@ -1,0 +1,64 @@
+// How overflows are tied to each other, to stays and to failed deliveries. These terms are only for
+// claims.
+
+import ../chains { Overflow }
+import ../network { Stay, fits, holds_its_door }
+import ../plan { Kind, Plan }
+
+// Says whether the cause that an overflow names is borne out by the rest of the report.
+pub spec fn has_real_cause(
+  plan: Plan,
+  stays: [Stay],
+  overflows: [Overflow],
+  overflow: Overflow,
+) -> Bool {
+  is_at_chosen_site = plan.parcels.get(overflow.parcel)?.site == overflow.site
+  match overflow.cause {
+    :full => is_at_chosen_site and has_door_for(plan, overflow.parcel, overflow.site)
+    :too_large => is_at_chosen_site and not has_door_for(plan, overflow.parcel, overflow.site)
+    :continued(number) => overflows.get(number) is some(earlier)
+      and brings(plan, earlier, overflow.parcel, overflow.site, overflow.at)
+    :displaced(number) => is_at_chosen_site
+      and overflows.get(number) is some(earlier)
+      and any stay in stays {
+        led_to(plan, earlier, stay) and keeps_out(plan, stay, overflow)
+      }
+  }
+}
+
+pub spec fn has_door_for(plan: Plan, parcel: Int, site: Int) -> Bool {
+  any door: Int { fits(plan, parcel, site, door) }
+}
+
+// Says whether an overflow sent this parcel on a side trip that gets to this site at this time.
+pub spec fn brings(plan: Plan, overflow: Overflow, parcel: Int, site: Int, time: Moment) -> Bool {
+  overflow.parcel == parcel
+    and overflow.sent_to == site
+    and time == overflow.at + plan.policy.detour
+}
+
+pub spec fn led_to(plan: Plan, overflow: Overflow, stay: Stay) -> Bool {
+  brings(plan, overflow, stay.parcel, stay.site, stay.placed_at)
+}
+
+// Says whether a stay had a door that the overflow's parcel would have fitted, there and then.
+pub spec fn keeps_out(plan: Plan, stay: Stay, overflow: Overflow) -> Bool {
+  stay.site == overflow.site
+    and holds_its_door(stay, overflow.at)
+    and fits(plan, overflow.parcel, stay.site, stay.door)
+}
+
+// A parcel is only left away from the site that was chosen if an overflow sent it there.
+pub spec fn is_explained(plan: Plan, overflows: [Overflow], stay: Stay) -> Bool {
+  plan.parcels.get(stay.parcel)?.site == stay.site
+    or any overflow in overflows { led_to(plan, overflow, stay) }
+}
+
+// Only a delivery is redirected, and only to another site that its customer allows.
+pub spec fn is_sent_properly(plan: Plan, overflow: Overflow) -> Bool {
+  if overflow.sent_to is some(site) {
+    plan.parcels.get(overflow.parcel)?.kind == Kind.delivery
+      and site != overflow.site
+      and plan.allows(overflow.parcel, site)
+  }
+}
