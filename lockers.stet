@@ -7,7 +7,10 @@ import ./src/network {
 import ./src/plan { InvalidPlan, Plan }
 import ./src/report { Report }
 import ./src/rules/endings { ends_properly }
-import ./src/rules/links { has_real_cause, is_explained, is_sent_properly }
+import ./src/rules/links {
+  failures_match_overflows, name_rounds_and_attempts, has_real_cause, is_explained,
+  is_sent_properly,
+}
 import ./src/rules/parcels { is_accounted_for, statuses_match_stays }
 import ./src/simulation
 
@@ -64,6 +67,12 @@ export fn simulate(plan: Plan) -> Report fails InvalidPlan {
   claim if succeeds {
     every stay in result.stays { is_explained(plan, result.overflows, stay) }
   }
+
+  claim if succeeds {
+    failures_match_overflows(plan, result.overflows, result.failed_deliveries)
+  }
+
+  claim if succeeds { name_rounds_and_attempts(plan, result.failed_deliveries) }
 
   plan.validate()
   simulation.run(plan)

@@ -11,7 +11,10 @@ import ./plan { Plan }
 import ./redirects
 import ./report { FailedDelivery, Reminder, Report, Status }
 import ./rules/endings { customer_comes, ends_properly }
-import ./rules/links { brings, has_real_cause, is_sent_properly, led_to }
+import ./rules/links {
+  brings, could_have_brought, failures_match_overflows, has_real_cause, name_rounds_and_attempts,
+  is_sent_properly, led_to,
+}
 import ./rules/parcels {
   failure_count, is_accounted_for, is_on_a_side_trip, may_be_in_a_van, leaves_too_soon,
   statuses_match_stays, was_turned_away,
@@ -91,6 +94,8 @@ type Simulation {
     @chains.guests.has(number) or @network.plan.parcels.get(stay.parcel)?.site == stay.site
   }
   claim every stay, overflow in @chains.guests { @is_guest_of(stay, overflow) }
+  claim failures_match_overflows(@network.plan, @chains.overflows, @failed_deliveries)
+  claim name_rounds_and_attempts(@network.plan, @failed_deliveries)
 
 // A parcel on its way to a site. No door is kept for it there.
 type Trip {
@@ -337,20 +342,12 @@ fn Simulation.deliver(edit self, trip: Trip) {
 }
 
 fn Simulation.redirect(edit self, trip: Trip) {
-  proved require @network.refusals.has(Refusal {
-    parcel: trip.parcel,
-    site: trip.site,
-    at: @network.now,
-  })
-
-  proved require @is_arriving(trip)
-  proved require @in_hand.first() == trip.parcel and @agenda.current is none
+  proved require @was_just_refused(trip) and @agenda.current is none
   claim @in_hand == (old @in_hand)[1..] and @agenda.current is none
 
   tried = trip.tried + [trip.site]
-  sent_to = redirects.next_site(@network, trip.parcel, tried)
-  overflow = @chains.record(@network, trip.parcel, trip.site, trip.sent_by, sent_to)
-  site = sent_to else return @fail_delivery(trip.parcel, trip.round, overflow)
+  site = redirects.next_site(@network, trip.parcel, tried) else return @fail_delivery(trip)
+  overflow = @chains.record(@network, trip.parcel, trip.site, trip.sent_by, sent_to: site)
   @in_hand = proof_only(@in_hand[1..])
   @detours[overflow] = Trip {
     parcel: trip.parcel,
@@ -363,13 +360,12 @@ fn Simulation.redirect(edit self, trip: Trip) {
   @agenda.add(@network.now + @network.plan.policy.detour, :arrive(overflow))
 }
 
-fn Simulation.fail_delivery(edit self, parcel: Int, round: Int, overflow: Int) {
-  proved require 0 <= parcel < @network.plan.parcels.size
-    and @network.plan.rounds.get(round) is some(r)
-    and @network.plan.parcels[parcel].ready_at <= r.leaves_at
-  proved require @in_hand.first() == parcel
+fn Simulation.fail_delivery(edit self, trip: Trip) {
+  proved require @was_just_refused(trip)
   claim @in_hand == (old @in_hand)[1..]
 
+  Trip { parcel, round, .. } = trip
+  overflow = @chains.record(@network, parcel, trip.site, trip.sent_by, sent_to: none)
   plan = @network.plan
   @in_hand = proof_only(@in_hand[1..])
   @failure_counts[parcel] += 1

@@ -128,8 +128,7 @@ spec fn Simulation.is_cargo_for(self, round: Int, position: Int, number: Int) ->
 // Says whether a trip agrees with the plan, and with the overflow that it names.
 spec fn Simulation.is_real(self, trip: Trip) -> Bool {
   parcel = @network.plan.parcels.get(trip.parcel) else return false
-  round = @network.plan.rounds.get(trip.round) else return false
-  parcel.ready_at <= round.leaves_at
+  could_have_brought(@network.plan, trip.round, trip.parcel, @network.now)
     and if trip.sent_by is some(number) {
       @chains.overflows.get(number) is some(overflow)
         and overflow.parcel == trip.parcel
@@ -230,4 +229,10 @@ spec fn Simulation.is_arriving(self, trip: Trip) -> Bool {
     and if trip.sent_by is some(number) {
       brings(@network.plan, @chains.overflows[number], trip.parcel, trip.site, @network.now)
     }
+}
+
+spec fn Simulation.was_just_refused(self, trip: Trip) -> Bool {
+  @is_arriving(trip)
+    and @in_hand.first() == trip.parcel
+    and @network.refusals.has(Refusal { parcel: trip.parcel, site: trip.site, at: @network.now })
 }

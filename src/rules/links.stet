@@ -4,6 +4,8 @@
 import ../chains { Overflow }
 import ../network { Stay, fits, holds_its_door }
 import ../plan { Kind, Plan }
+import ../report { FailedDelivery }
+import ./parcels { failure_count }
 
 // Says whether the cause that an overflow names is borne out by the rest of the report.
 pub spec fn has_real_cause(
@@ -61,4 +63,52 @@ pub spec fn is_sent_properly(plan: Plan, overflow: Overflow) -> Bool {
       and site != overflow.site
       and plan.allows(overflow.parcel, site)
   }
+}
+
+// Each delivery that was turned away and sent nowhere has one failure, and there are no others.
+pub spec fn failures_match_overflows(
+  plan: Plan,
+  overflows: [Overflow],
+  failures: [FailedDelivery],
+) -> Bool {
+  (every failure in failures {
+    overflows.get(failure.overflow) is some(overflow)
+      and is_dead_end(plan, overflow)
+      and overflow.parcel == failure.parcel
+      and overflow.at == failure.at
+  })
+    and (every later, failure in failures {
+      every earlier in 0..later { failures[earlier].overflow < failure.overflow }
+    })
+    and every number, overflow in overflows {
+      if is_dead_end(plan, overflow) {
+        any failure in failures { failure.overflow == number }
+      }
+    }
+}
+
+spec fn is_dead_end(plan: Plan, overflow: Overflow) -> Bool {
+  overflow.sent_to is none and plan.parcels.get(overflow.parcel)?.kind == Kind.delivery
+}
+
+// A failure names a round that could have had its parcel, and counts that parcel's failures so far.
+pub spec fn name_rounds_and_attempts(plan: Plan, failures: [FailedDelivery]) -> Bool {
+  every number, failure in failures {
+    could_have_brought(plan, failure.round, failure.parcel, failure.at)
+      and failure.attempt == failure_count(failures[..number], failure.parcel) + 1
+      and failure.attempt <= plan.policy.max_attempts
+  }
+}
+
+// Says whether a round left once a parcel was ready, and had been to its site by this time.
+pub spec fn could_have_brought(
+  plan: Plan,
+  round_number: Int,
+  parcel_number: Int,
+  time: Moment,
+) -> Bool {
+  round = plan.rounds.get(round_number) else return false
+  parcel = plan.parcels.get(parcel_number) else return false
+  parcel.ready_at <= round.leaves_at
+    and any stop in round.stops { stop.site == parcel.site and stop.at <= time }
 }
