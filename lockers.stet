@@ -6,7 +6,7 @@ import ./src/network {
 }
 import ./src/plan { InvalidPlan, Plan }
 import ./src/report { Report }
-import ./src/rules/endings { ends_properly }
+import ./src/rules/endings { ends_promptly, ends_properly }
 import ./src/rules/links {
   failures_match_overflows, name_rounds_and_attempts, has_real_cause, is_explained,
   is_sent_properly,
@@ -42,7 +42,7 @@ export fn simulate(plan: Plan) -> Report fails InvalidPlan {
   }
 
   claim if succeeds {
-    every stay in result.stays { ends_properly(plan, stay) }
+    every stay in result.stays { ends_properly(plan, stay) and ends_promptly(plan, stay) }
   }
 
   claim if succeeds { result.statuses.size == plan.parcels.size }

@@ -10,7 +10,9 @@ import ./occupancy
 import ./plan { Plan }
 import ./redirects
 import ./report { FailedDelivery, Reminder, Report, Status }
-import ./rules/endings { customer_comes, ends_properly }
+import ./rules/endings {
+  customer_comes, ends_promptly, ends_properly, habit_for, has_ended_by, is_in_period,
+}
 import ./rules/links {
   brings, could_have_brought, failures_match_overflows, has_real_cause, name_rounds_and_attempts,
   is_sent_properly, led_to,
@@ -96,6 +98,14 @@ type Simulation {
   claim every stay, overflow in @chains.guests { @is_guest_of(stay, overflow) }
   claim failures_match_overflows(@network.plan, @chains.overflows, @failed_deliveries)
   claim name_rounds_and_attempts(@network.plan, @failed_deliveries)
+  claim every stay, _ in @network.stays { @customer_is_coming(stay) }
+  claim every round: Int {
+    every position: Int {
+      if @is_loaded(round, position) and not @cargo.has((round, position)) {
+        @was_made(round, position)
+      }
+    }
+  }
 
 // A parcel on its way to a site. No door is kept for it there.
 type Trip {
@@ -128,6 +138,7 @@ fn play(plan: Plan) -> Simulation {
   proved require plan.is_valid()
   claim identical(result.network.plan, plan) and result.is_over()
   claim every parcel, _ in result.statuses { result.accounts_for(parcel) }
+  claim every stay in result.network.stays { ends_promptly(plan, stay) }
 
   var simulation = Simulation.new(plan)
   while simulation.agenda.next_before(plan.ends_at) is some(event) {
@@ -137,6 +148,10 @@ fn play(plan: Plan) -> Simulation {
 
   prove every parcel, _ in simulation.statuses { simulation.accounts_for(parcel) } by {
     none_is_forgotten(simulation, parcel)
+  }
+
+  prove every number, stay in simulation.network.stays { ends_promptly(plan, stay) } by {
+    none_is_left_waiting(simulation, number)
   }
 
   simulation
@@ -335,9 +350,26 @@ fn Simulation.deliver(edit self, trip: Trip) {
   if trip.sent_by is some(overflow) { @chains.note_redirected_stay(stay, overflow) }
 
   plan = @network.plan
-  @agenda.add(@network.now + plan.habit(trip.parcel, trip.site).collects_after, :collect(stay))
-  for position, delay in plan.policy.reminders {
-    @agenda.add(@network.now + delay, :remind(stay, position))
+  wait = plan.habit(trip.parcel, trip.site).collects_after
+  @agenda.add(@network.now + wait, :collect(stay))
+  add_reminders(edit @agenda, stay, @network.now, plan.policy.reminders)
+}
+
+fn add_reminders(edit agenda: Agenda, stay: Int, placed_at: Moment, delays: [Duration]) {
+  claim agenda.current == old agenda.current
+  claim every event: Event {
+    agenda.count(event)
+      == (old agenda).count(event) + Int(is_reminder(event, stay, placed_at, delays))
+  }
+
+  for position, delay in delays {
+    invariant agenda.current == old agenda.current
+    invariant every event: Event {
+      agenda.count(event)
+        == (old agenda).count(event) + Int(is_reminder(event, stay, placed_at, delays[..position]))
+    }
+
+    agenda.add(placed_at + delay, :remind(stay, position))
   }
 }
 

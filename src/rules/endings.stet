@@ -15,6 +15,26 @@ pub spec fn ends_properly(plan: Plan, stay: Stay) -> Bool {
   }
 }
 
+// A customer who comes in time gets their parcel, and a courier who comes leaves nothing that's
+// due.
+pub spec fn ends_promptly(plan: Plan, stay: Stay) -> Bool {
+  every time: Moment {
+    if time < plan.ends_at and is_wanted(plan, stay, time) { has_ended_by(stay, time) }
+  }
+}
+
+spec fn is_wanted(plan: Plan, stay: Stay, time: Moment) -> Bool {
+  if is_in_period(stay, time) {
+    customer_comes(plan, stay, time)
+  } else {
+    stay.placed_at < time and courier_comes(plan, stay.site, time)
+  }
+}
+
+pub spec fn has_ended_by(stay: Stay, time: Moment) -> Bool {
+  stay.ended_at is some(end) and end <= time
+}
+
 // A return has no collection period.
 pub spec fn is_in_period(stay: Stay, time: Moment) -> Bool {
   stay.expires_at is some(expiry) and time < expiry
@@ -29,7 +49,7 @@ pub spec fn customer_comes(plan: Plan, stay: Stay, time: Moment) -> Bool {
   }
 }
 
-spec fn habit_for(plan: Plan, stay: Stay) -> Habit? {
+pub spec fn habit_for(plan: Plan, stay: Stay) -> Habit? {
   parcel = try plan.parcels.get(stay.parcel)
   customer = try plan.customers.get(parcel.customer)
   if stay.site == parcel.site { customer.at_chosen_site } else { customer.when_redirected }

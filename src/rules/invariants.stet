@@ -34,6 +34,13 @@ spec fn is_drop_off(plan: Plan, event: Event) -> Bool {
     and event.at == plan.parcels[parcel].ready_at
 }
 
+spec fn is_reminder(event: Event, stay: Int, placed_at: Moment, delays: [Duration]) -> Bool {
+  event.action is :remind(number, position)
+    and number == stay
+    and 0 <= position < delays.size
+    and event.at == placed_at + delays[position]
+}
+
 spec fn has_stop(plan: Plan, round: Int, position: Int) -> Bool {
   0 <= round < plan.rounds.size and 0 <= position < plan.rounds[round].stops.size
 }
@@ -235,4 +242,54 @@ spec fn Simulation.was_just_refused(self, trip: Trip) -> Bool {
   @is_arriving(trip)
     and @in_hand.first() == trip.parcel
     and @network.refusals.has(Refusal { parcel: trip.parcel, site: trip.site, at: @network.now })
+}
+
+// Each visit that would get the customer their parcel is on the agenda, or its reminder is.
+spec fn Simulation.customer_is_coming(self, number: Int) -> Bool {
+  stay = @network.stays.get(number) else return false
+  habit = habit_for(@network.plan, stay) else return false
+  reminders = @network.plan.policy.reminders
+  @has_visit(number, stay.placed_at + habit.collects_after)
+    and every position, wait in habit.after_reminders {
+      if position < reminders.size {
+        at = stay.placed_at + reminders[position]
+        @has_visit(number, at + wait)
+          or @agenda.has(Event { at, action: :remind(number, position) })
+      }
+    }
+}
+
+spec fn Simulation.has_visit(self, number: Int, at: Moment) -> Bool {
+  stay = @network.stays.get(number) else return false
+  not is_in_period(stay, at)
+    or has_ended_by(stay, at)
+    or @agenda.has(Event { at, action: :collect(number) })
+}
+
+// Says whether a stop is in the past, and took all that was due.
+spec fn Simulation.was_made(self, round: Int, position: Int) -> Bool {
+  if not has_stop(@network.plan, round, position) { return false }
+  stop = @network.plan.rounds[round].stops[position]
+  stop.at <= @network.now and every stay in @network.stays {
+    if stay.site == stop.site and stay.placed_at < stop.at and not is_in_period(stay, stop.at) {
+      has_ended_by(stay, stop.at)
+    }
+  }
+}
+
+// Every customer and courier who was due before the end has been.
+proof fn none_is_left_waiting(simulation: Simulation, number: Int) {
+  require simulation.is_over() and 0 <= number < simulation.network.stays.size
+  claim ends_promptly(simulation.network.plan, simulation.network.stays[number])
+
+  plan = simulation.network.plan
+  prove simulation.customer_is_coming(number)
+  prove every i, round in plan.rounds {
+    every position, stop in round.stops {
+      if stop.at < plan.ends_at { simulation.was_made(i, position) }
+    }
+  } by {
+    prove simulation.is_loaded(i, position)
+    prove not simulation.agenda.has(Event { at: stop.at, action: :stop(i, position) })
+  }
 }
