@@ -8,27 +8,51 @@ import ./plan { Neighbor }
 pub fn next_site(network: Network, parcel: Int, tried: [Int]) -> Int? {
   claim if result is some(site) { network.plan.allows(parcel, site) and not tried.has(site) }
 
-  // It gives up only if no untried site within the distance has a free compartment that fits.
-  claim if result is none {
-    every neighbor in network.plan.sites[network.plan.parcels[parcel].site].neighbors {
-      neighbor.meters > network.plan.customer_of(parcel).allowed_meters
-        or tried.has(neighbor.site)
-        or every door: Int {
-          not network.is_free_for(neighbor.site, door, network.plan.parcels[parcel].shape)
+  // It takes the nearest option, and only gives up if there's none.
+  spec neighbors = network.plan.sites[network.plan.parcels[parcel].site].neighbors
+  claim if result is some(site) {
+    any chosen in neighbors {
+      chosen.site == site
+        and is_option(network, parcel, tried, chosen)
+        and every other in neighbors {
+          if is_option(network, parcel, tried, other) {
+            (chosen.meters, chosen.site) <= (other.meters, other.site)
+          }
         }
     }
+  } else {
+    every neighbor in neighbors { not is_option(network, parcel, tried, neighbor) }
   }
 
   plan = network.plan
   allowed_meters = plan.customer_of(parcel).allowed_meters
   var best: Neighbor? = none
-  for neighbor in plan.sites[plan.parcels[parcel].site].neighbors {
+  for done, neighbor in plan.sites[plan.parcels[parcel].site].neighbors {
+    invariant if best is some(chosen) {
+      neighbors.has(chosen) and is_option(network, parcel, tried, chosen)
+    }
+
+    invariant every i in 0..done {
+      if is_option(network, parcel, tried, neighbors[i]) {
+        best is some(chosen) and not is_nearer(neighbors[i], chosen)
+      }
+    }
+
     if neighbor.meters > allowed_meters or tried.has(neighbor.site) { continue }
     if best is some(other) and not is_nearer(neighbor, other) { continue }
     if network.free_door(neighbor.site, plan.parcels[parcel].shape) is not none { best = neighbor }
   }
 
   best?.site
+}
+
+// Says whether a site is untried, within the customer's distance, and has a free door that fits.
+spec fn is_option(network: Network, number: Int, tried: [Int], neighbor: Neighbor) -> Bool {
+  parcel = network.plan.parcels.get(number) else return false
+  customer = network.plan.customers.get(parcel.customer) else return false
+  neighbor.meters <= customer.allowed_meters
+    and not tried.has(neighbor.site)
+    and any door: Int { network.is_free_for(neighbor.site, door, parcel.shape) }
 }
 
 fn is_nearer(a: Neighbor, b: Neighbor) -> Bool {
