@@ -4,6 +4,7 @@ import ./src/chains { lead_back_to_shortages }
 import ./src/network {
   Refusal, had_no_room, fits_its_door, has_whole_period, never_share_a_door, take_smallest_doors,
 }
+import ./src/occupancy { Reading }
 import ./src/plan { InvalidPlan, Plan }
 import ./src/report { Report }
 import ./src/rules/endings { ends_promptly, ends_properly }
@@ -16,6 +17,7 @@ import ./src/simulation
 
 // Plays out a plan. Nothing is random, so the same plan always gives the same report.
 export fn simulate(plan: Plan) -> Report fails InvalidPlan {
+  claim never panics except [Reading.apply]
   claim succeeds == plan.is_valid()
   claim if succeeds {
     every stay in result.stays { fits_its_door(plan, stay) }

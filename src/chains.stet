@@ -38,6 +38,7 @@ pub type Chains {
   latest: Map<Int, Int> = Map(),
 }
   claim lead_back_to_shortages(@overflows, @shortages)
+  claim every _, overflow in @guests { 0 <= overflow < @overflows.size }
   claim every _, number in @latest { 0 <= number < @shortages.size }
   claim every site, number in @latest { @shortages[number].site == site }
 
@@ -60,7 +61,11 @@ pub fn Chains.new() -> Chains { Chains {} }
 
 pub fn Chains.note_stop(edit self, site: Int) { _ = @blamed.swap_remove(site) }
 
-pub fn Chains.note_redirected_stay(edit self, stay: Int, overflow: Int) { @guests[stay] = overflow }
+pub fn Chains.note_redirected_stay(edit self, stay: Int, overflow: Int) {
+  proved require 0 <= overflow < @overflows.size
+
+  @guests[stay] = overflow
+}
 
 // Records that a site has just turned a parcel away, and returns the overflow's number. `sent_by`
 // is the overflow that redirected the parcel to this site, if one did.
@@ -72,6 +77,8 @@ pub fn Chains.record(
   sent_by: Int?,
   sent_to: Int?,
 ) -> Int {
+  proved require 0 <= parcel < network.plan.parcels.size and 0 <= site < network.plan.sites.size
+  proved require if sent_by is some(earlier) { 0 <= earlier < @overflows.size }
   proved require every shortage in @shortages { shortage.at <= network.now }
   claim result == (old @overflows).size and @overflows.size == result + 1
   claim @overflows[..result] == old @overflows
@@ -101,6 +108,7 @@ pub fn Chains.record(
 // Blames the redirected parcel in the smallest door that fits, since that's the door it would get.
 // A tie goes to the lower number, as it does when a door is chosen.
 fn Chains.blame(edit self, network: Network, parcel: Int, site: Int) -> Cause {
+  proved require 0 <= parcel < network.plan.parcels.size and 0 <= site < network.plan.sites.size
   claim (old self).is_right_blame(network, parcel, site, result)
 
   shape = network.plan.parcels[parcel].shape
@@ -113,6 +121,7 @@ fn Chains.blame(edit self, network: Network, parcel: Int, site: Int) -> Cause {
 }
 
 fn Chains.first_suspect(self, network: Network, parcel: Int, site: Int) -> Int? {
+  proved require 0 <= parcel < network.plan.parcels.size and 0 <= site < network.plan.sites.size
   claim if result is some(stay) {
     @is_first_suspect(network, parcel, site, stay)
   } else {

@@ -22,6 +22,8 @@ pub data Slot { site: Int, since: Moment }
 
 // Starts with each of the plan's deliveries.
 pub fn Depot.new(plan: Plan) -> Depot {
+  proved require plan.is_valid()
+  claim result.site_count() == plan.sites.size
   claim every parcel: Int { result.slots.get(parcel) == first_slot(plan, parcel) }
 
   var depot = Depot { shelves: plan.sites.map(_ => Heap<Shelved>()), slots: proof_only(SpecMap()) }
@@ -43,7 +45,8 @@ spec fn first_slot(plan: Plan, number: Int) -> Slot? {
 
 // Makes a parcel available to the rounds that leave at `since` or later.
 pub fn Depot.shelve(edit self, parcel: Int, site: Int, since: Moment) {
-  proved require not @slots.has(parcel)
+  proved require 0 <= site < @site_count() and not @slots.has(parcel)
+  claim @site_count() == (old self).site_count()
   claim identical(@slots, (old @slots).with_entry(parcel, Slot { site, since }))
 
   @shelves[site].push(Shelved { since, parcel }, is_earlier)
@@ -52,6 +55,8 @@ pub fn Depot.shelve(edit self, parcel: Int, site: Int, since: Moment) {
 
 // Takes every parcel for a site that's at the depot now.
 pub fn Depot.hand_over(edit self, site: Int, now: Moment) -> List<Int> {
+  proved require 0 <= site < @site_count()
+  claim @site_count() == (old self).site_count()
   claim every parcel: Int {
     result.count_of(parcel) == Int((old self).has_ready(parcel, site, now))
   }
@@ -80,6 +85,8 @@ pub fn Depot.hand_over(edit self, site: Int, now: Moment) -> List<Int> {
 }
 
 fn Depot.take_one(edit self, site: Int, now: Moment) -> Int? {
+  proved require 0 <= site < @site_count()
+  claim @site_count() == (old self).site_count()
   claim if result is some(parcel) {
     (old self).has_ready(parcel, site, now) and identical(@slots, (old @slots).without(parcel))
   } else {
@@ -100,6 +107,8 @@ fn Depot.take_one(edit self, site: Int, now: Moment) -> Int? {
   @slots = proof_only(@slots.without(parcel))
   parcel
 }
+
+pub spec fn Depot.site_count(self) -> Int { @shelves.size }
 
 pub spec fn Depot.has_ready(self, parcel: Int, site: Int, now: Moment) -> Bool {
   @slots.get(parcel) is some(slot) and slot.site == site and slot.since <= now

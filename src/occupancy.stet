@@ -1,6 +1,6 @@
 // How full each site was, worked out from the stays.
 
-import ./network { Stay }
+import ./network { Stay, fits_its_door }
 import ./plan { Plan }
 
 // What a site holds once everything at this moment has happened, and until its next reading. Each
@@ -20,12 +20,16 @@ type Change { at: Moment, content: Content, amount: Int }
 
 // Gives each site a reading for every moment at which its counts changed. Sites start empty.
 pub fn readings(plan: Plan, stays: [Stay]) -> List<List<Reading>> {
+  proved require every stay in stays { fits_its_door(plan, stay) }
+
   var changes = plan.sites.map(_ => List<Change>())
   for stay in stays { add_changes(edit changes[stay.site], plan, stay) }
   changes.map(of_site => running_totals(of_site.sorted_by(change => change.at)))
 }
 
 fn add_changes(edit changes: List<Change>, plan: Plan, stay: Stay) {
+  proved require fits_its_door(plan, stay)
+
   var content = first_content(plan, stay)
   changes.push(Change { at: stay.placed_at, content, amount: 1 })
   if stay.expires_at is some(at) and at < (stay.ended_at else plan.ends_at) {
@@ -38,6 +42,8 @@ fn add_changes(edit changes: List<Change>, plan: Plan, stay: Stay) {
 }
 
 fn first_content(plan: Plan, stay: Stay) -> Content {
+  proved require fits_its_door(plan, stay)
+
   match plan.parcels[stay.parcel].kind {
     :customer_return => :returns
     :delivery if plan.is_redirected(stay.parcel, stay.site) => :redirected

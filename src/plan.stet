@@ -69,6 +69,7 @@ pub data Policy {
 }
 
 pub fn Plan.customer_of(self, parcel: Int) -> read Customer {
+  proved require 0 <= parcel < @parcels.size and 0 <= @parcels[parcel].customer < @customers.size
   claim result == @customers[@parcels[parcel].customer]
 
   @customers[@parcels[parcel].customer]
@@ -89,6 +90,8 @@ pub spec fn Plan.allows(self, number: Int, site: Int) -> Bool {
 
 // How the customer behaves when their parcel is at this site.
 pub fn Plan.habit(self, parcel: Int, site: Int) -> read Habit {
+  proved require 0 <= parcel < @parcels.size and 0 <= @parcels[parcel].customer < @customers.size
+
   customer = @customer_of(parcel)
   if @is_redirected(parcel, site) { customer.when_redirected } else { customer.at_chosen_site }
 }

@@ -6,6 +6,7 @@ import ./plan { Neighbor }
 // Returns the nearest site that the customer allows, and that has room for the parcel now. A tie
 // goes to the lower number. Distances are from the site that they chose, wherever the parcel is.
 pub fn next_site(network: Network, parcel: Int, tried: [Int]) -> Int? {
+  proved require network.plan.is_valid() and 0 <= parcel < network.plan.parcels.size
   claim if result is some(site) { network.plan.allows(parcel, site) and not tried.has(site) }
 
   // It takes the nearest option, and only gives up if there's none.

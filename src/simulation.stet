@@ -64,6 +64,7 @@ type Simulation {
   }
   claim @network.plan.is_valid()
   claim @agenda.current is none or @network.now < @network.plan.ends_at
+  claim @depot.site_count() == @network.plan.sites.size
   claim @failure_counts.size == @statuses.size
   claim every parcel, count in @failure_counts {
     count == failure_count(@failed_deliveries, parcel)
