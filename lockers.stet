@@ -2,43 +2,50 @@
 
 import ./src/chains { lead_back_to_shortages }
 import ./src/network {
-  Refusal, had_no_room, fits_its_door, has_whole_period, never_share_a_door, take_smallest_doors,
+  fits_its_door, had_no_room, has_whole_period, never_share_a_door, take_smallest_doors,
 }
 import ./src/occupancy { Reading }
 import ./src/plan { InvalidPlan, Plan }
 import ./src/report { Report }
 import ./src/rules/endings { ends_promptly, ends_properly }
 import ./src/rules/links {
-  failures_match_overflows, name_rounds_and_attempts, has_real_cause, is_explained,
-  is_sent_properly,
+  failures_match_overflows, has_real_cause, is_explained, is_sent_properly,
+  name_rounds_and_attempts,
 }
 import ./src/rules/parcels { is_accounted_for, statuses_match_stays }
 import ./src/simulation
 
 // Plays out a plan. Nothing is random, so the same plan always gives the same report.
 export fn simulate(plan: Plan) -> Report fails InvalidPlan {
+  // The exception is because occupancy's counts aren't proved to fit in 64 bits.
   claim never panics except [Reading.apply]
   claim succeeds == plan.is_valid()
+
+  // The numbers are those of the rules in NOTES.md.
+  // 1. A parcel goes into the smallest free door that fits, and is only turned away if there's
+  //    none.
   claim if succeeds {
     every stay in result.stays { fits_its_door(plan, stay) }
   }
 
   claim if succeeds { take_smallest_doors(plan, result.stays) }
   claim if succeeds {
-    every overflow in result.overflows {
-      had_no_room(plan, result.stays, Refusal {
-        parcel: overflow.parcel,
-        site: overflow.site,
-        at: overflow.at,
-      })
-    }
+    every overflow in result.overflows { had_no_room(plan, result.stays, overflow.refusal()) }
   }
 
+  // 2. No compartment holds two parcels.
   claim if succeeds { never_share_a_door(result.stays) }
+
+  // 3. Nobody is sent further than they allowed.
   claim if succeeds {
     every stay in result.stays { plan.allows(stay.parcel, stay.site) }
   }
 
+  claim if succeeds {
+    every overflow in result.overflows { is_sent_properly(plan, overflow) }
+  }
+
+  // 4 and 5. A customer gets the whole period, and after it only a courier frees the door.
   claim if succeeds {
     every stay in result.stays { has_whole_period(plan, stay) }
   }
@@ -47,6 +54,7 @@ export fn simulate(plan: Plan) -> Report fails InvalidPlan {
     every stay in result.stays { ends_properly(plan, stay) and ends_promptly(plan, stay) }
   }
 
+  // 6. No parcel is lost, or is in two places.
   claim if succeeds { result.statuses.size == plan.parcels.size }
   claim if succeeds { statuses_match_stays(result.statuses, result.stays) }
   claim if succeeds {
@@ -55,15 +63,12 @@ export fn simulate(plan: Plan) -> Report fails InvalidPlan {
     }
   }
 
+  // 7. Every redirection and failed delivery leads back to one shortage.
   claim if succeeds { lead_back_to_shortages(result.overflows, result.shortages) }
   claim if succeeds {
     every overflow in result.overflows {
       has_real_cause(plan, result.stays, result.overflows, overflow)
     }
-  }
-
-  claim if succeeds {
-    every overflow in result.overflows { is_sent_properly(plan, overflow) }
   }
 
   claim if succeeds {

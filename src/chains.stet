@@ -1,6 +1,6 @@
 // Traces each parcel that's turned away back to the shortage that began it.
 
-import ./network { Network, comes_before, fits }
+import ./network { Network, Refusal, comes_before, fits }
 import ./rules/links { has_door_for }
 
 // A parcel that found no room at a site.
@@ -14,6 +14,8 @@ pub data Overflow {
   // Where it was redirected to. With none, its delivery failed, or it's a return that was refused.
   sent_to: Int?,
 }
+
+pub spec fn Overflow.refusal(self) -> Refusal { Refusal { parcel: @parcel, site: @site, at: @at } }
 
 // The first two causes begin a chain. The others hold the overflow before this one in its chain.
 pub type Cause =
@@ -156,6 +158,7 @@ fn Chains.first_suspect(self, network: Network, parcel: Int, site: Int) -> Int? 
   best
 }
 
+// The cause to give when a site turns away one of its own parcels now.
 pub spec fn Chains.is_right_blame(
   self,
   network: Network,

@@ -1,6 +1,6 @@
 // Plays a plan out, one event at a time.
 
-part rules/invariants
+part rules/invariants, rules/at_the_end
 
 import ./agenda { Action, Agenda, Event }
 import ./chains { Chains }
@@ -14,11 +14,11 @@ import ./rules/endings {
   customer_comes, ends_promptly, ends_properly, habit_for, has_ended_by, is_in_period,
 }
 import ./rules/links {
-  brings, could_have_brought, failures_match_overflows, has_real_cause, name_rounds_and_attempts,
-  is_sent_properly, led_to,
+  brings, could_have_brought, failures_match_overflows, has_real_cause, is_sent_properly, led_to,
+  name_rounds_and_attempts,
 }
 import ./rules/parcels {
-  failure_count, is_accounted_for, is_on_a_side_trip, may_be_in_a_van, leaves_too_soon,
+  failure_count, is_accounted_for, is_on_a_side_trip, leaves_too_soon, may_be_in_a_van,
   statuses_match_stays, was_turned_away,
 }
 
@@ -41,20 +41,14 @@ type Simulation {
   // While a round is leaving, how many of its stops have been loaded.
   stops_loaded: ProofOnly<Int>,
 }
-  claim every _, trip in @detours { @network.plan.allows(trip.parcel, trip.site) }
-  claim every shortage in @chains.shortages { shortage.at <= @network.now }
+  claim @network.plan.is_valid()
+  claim @statuses.size == @network.plan.parcels.size
+  claim @failure_counts.size == @statuses.size
+  claim @depot.site_count() == @network.plan.sites.size
+  // The agenda has only events that belong there, and has each one that something is waiting for.
+  claim @agenda.current is none or @network.now < @network.plan.ends_at
   claim every event: Event {
     if @agenda.has(event) { event.at >= @network.now and @expects(event) }
-  }
-  claim every stay in @network.stays { ends_properly(@network.plan, stay) }
-  claim @statuses.size == @network.plan.parcels.size
-  claim statuses_match_stays(@statuses, @network.stays)
-  // A parcel is only in the depot, in a van or still with its customer if its status says so.
-  claim every parcel: Int {
-    @depot.slots.has(parcel) == @is_delivery_with(parcel, :pending)
-  }
-  claim every parcel: Int {
-    @times_carried(parcel) == Int(@is_delivery_with(parcel, :on_the_road))
   }
   claim every event: Event {
     if @is_needed_once(event) is some(is_needed) { @agenda.count(event) == Int(is_needed) }
@@ -62,15 +56,20 @@ type Simulation {
   claim every event: Event {
     if event.action is :load(_) { @agenda.count(event) <= 1 }
   }
-  claim @network.plan.is_valid()
-  claim @agenda.current is none or @network.now < @network.plan.ends_at
-  claim @depot.site_count() == @network.plan.sites.size
-  claim @failure_counts.size == @statuses.size
-  claim every parcel, count in @failure_counts {
-    count == failure_count(@failed_deliveries, parcel)
+  // Within one moment, a site's doors are emptied before they're filled.
+  claim every site: Int {
+    if @network.offered.has(site) { @is_settled(site) }
+  }
+  // Each parcel is in just the place that its status says.
+  claim statuses_match_stays(@statuses, @network.stays)
+  claim every parcel: Int {
+    @depot.slots.has(parcel) == @is_delivery_with(parcel, :pending)
+  }
+  claim every parcel: Int {
+    @times_carried(parcel) == Int(@is_delivery_with(parcel, :on_the_road))
   }
   claim every parcel, _ in @statuses { @has_reason_for_status(parcel) }
-  // A parcel is only left at the depot by a round that can't take it.
+  // A round takes every parcel that it can, and no other.
   claim every parcel, slot in @depot.slots { @is_right_slot(parcel, slot) }
   claim every round: Int {
     every position: Int {
@@ -82,23 +81,8 @@ type Simulation {
   claim every key, parcels in @cargo {
     @is_loaded(key.0, key.1) and every parcel in parcels { @is_cargo_for(key.0, key.1, parcel) }
   }
-  claim every overflow, trip in @detours { trip.sent_by == overflow and @is_real(trip) }
-  claim every overflow in @chains.overflows {
-    @network.refusals.has(Refusal { parcel: overflow.parcel, site: overflow.site, at: overflow.at })
-  }
-  claim every site: Int {
-    if @network.offered.has(site) { @is_settled(site) }
-  }
-  claim every overflow in @chains.overflows {
-    has_real_cause(@network.plan, @network.stays, @chains.overflows, overflow)
-  }
-  claim every overflow in @chains.overflows { is_sent_properly(@network.plan, overflow) }
-  claim every number, stay in @network.stays {
-    @chains.guests.has(number) or @network.plan.parcels.get(stay.parcel)?.site == stay.site
-  }
-  claim every stay, overflow in @chains.guests { @is_guest_of(stay, overflow) }
-  claim failures_match_overflows(@network.plan, @chains.overflows, @failed_deliveries)
-  claim name_rounds_and_attempts(@network.plan, @failed_deliveries)
+  // A stay ends when its customer or a courier comes for it, and not otherwise.
+  claim every stay in @network.stays { ends_properly(@network.plan, stay) }
   claim every stay, _ in @network.stays { @customer_is_coming(stay) }
   claim every round: Int {
     every position: Int {
@@ -106,6 +90,26 @@ type Simulation {
         @was_made(round, position)
       }
     }
+  }
+  // Each overflow really happened, for the reason that it gives.
+  claim every shortage in @chains.shortages { shortage.at <= @network.now }
+  claim every overflow in @chains.overflows { @network.refusals.has(overflow.refusal()) }
+  claim every overflow in @chains.overflows {
+    has_real_cause(@network.plan, @network.stays, @chains.overflows, overflow)
+  }
+  // A parcel only leaves its chosen site by an overflow, for a site that its customer allows.
+  claim every overflow in @chains.overflows { is_sent_properly(@network.plan, overflow) }
+  claim every _, trip in @detours { @network.plan.allows(trip.parcel, trip.site) }
+  claim every overflow, trip in @detours { trip.sent_by == overflow and @is_real(trip) }
+  claim every number, stay in @network.stays {
+    @chains.guests.has(number) or @network.plan.parcels.get(stay.parcel)?.site == stay.site
+  }
+  claim every stay, overflow in @chains.guests { @is_guest_of(stay, overflow) }
+  // Every failed delivery is recorded and counted once.
+  claim failures_match_overflows(@network.plan, @chains.overflows, @failed_deliveries)
+  claim name_rounds_and_attempts(@network.plan, @failed_deliveries)
+  claim every parcel, count in @failure_counts {
+    count == failure_count(@failed_deliveries, parcel)
   }
 
 // A parcel on its way to a site. No door is kept for it there.
@@ -266,6 +270,9 @@ fn Simulation.load_for_stop(edit self, round: Int, position: Int) {
   proved require @stops_loaded == position
   claim @is_doing(:load(round)) and @stops_loaded == position + 1
 
+  // The stop hasn't been loaded before, so no cargo is overwritten.
+  prove not @cargo.has((round, position))
+
   plan = @network.plan
   stop = plan.rounds[round].stops[position]
   var parcels = @depot.hand_over(stop.site, @network.now)
@@ -278,6 +285,9 @@ fn Simulation.load_for_stop(edit self, round: Int, position: Int) {
   @cargo[(round, position)] = parcels
   @agenda.add(stop.at, :stop(round, position))
   @stops_loaded = proof_only(position + 1)
+  prove every parcel, status in old @statuses {
+    @statuses[parcel] == status or @network.plan.parcels[parcel].kind is :delivery
+  }
 }
 
 fn set_all(edit statuses: List<Status>, parcels: [Int], status: Status) {
@@ -295,23 +305,44 @@ fn Simulation.stop(edit self, round: Int, position: Int) {
 
   site = @network.plan.rounds[round].stops[position].site
   @clear(site)
+  parcels = @unload(round, position)
+  @deliver_all(parcels, round, site)
+}
+
+fn Simulation.unload(edit self, round: Int, position: Int) -> List<Int> {
+  proved require @is_doing(:stop(round, position)) and @in_hand.is_empty()
+  proved require has_stop(@network.plan, round, position)
+  proved require @network.is_cleared(@network.plan.rounds[round].stops[position].site)
+  claim @agenda.current is none and @in_hand == result
+  claim every parcel in result { @is_cargo_for(round, position, parcel) }
+  claim every event: Event {
+    if @agenda.has(event) { (old @agenda).has(event) }
+  }
+
   parcels = @cargo.swap_remove((round, position)) else panic("a stop is loaded before it's made")
   @in_hand = proof_only(parcels)
   @agenda.finish()
-  for done, parcel in parcels {
-    invariant @agenda.current is none and @in_hand == parcels[done..]
-    invariant @is_settled(site)
+  parcels
+}
 
-    @deliver(Trip { parcel, round, site: @network.plan.parcels[parcel].site })
+fn Simulation.deliver_all(edit self, parcels: [Int], round: Int, site: Int) {
+  proved require @agenda.current is none and @in_hand == parcels and @is_settled(site)
+  proved require every parcel in parcels {
+    could_have_brought(@network.plan, round, parcel, @network.now)
+      and @network.plan.parcels[parcel].site == site
+  }
+
+  claim @agenda.current is none and @in_hand.is_empty()
+
+  for done, parcel in parcels {
+    invariant @agenda.current is none and @in_hand == parcels[done..] and @is_settled(site)
+
+    @deliver(Trip { parcel, round, site })
   }
 }
 
 fn Simulation.clear(edit self, site: Int) {
-  proved require @agenda.current is some(event)
-    and event.at == @network.now
-    and event.action is :stop(round, position)
-    and has_stop(@network.plan, round, position)
-    and @network.plan.rounds[round].stops[position].site == site
+  proved require @is_stopping_at(site)
   claim @network.is_cleared(site)
 
   removed = @network.clear(site)
@@ -335,16 +366,18 @@ fn Simulation.arrive(edit self, overflow: Int) {
 }
 
 fn Simulation.deliver(edit self, trip: Trip) {
-  proved require @is_settled(trip.site)
-  proved require @is_arriving(trip)
+  proved require @is_arriving(trip) and @is_settled(trip.site)
   proved require @network.plan.allows(trip.parcel, trip.site)
   proved require @in_hand.first() == trip.parcel and @agenda.current is none
   claim @in_hand == (old @in_hand)[1..] and @agenda.current is none
   claim @network.offered.has(trip.site)
 
+  // These steps only keep the proof quick.
+  prove trip.sent_by is not none or @network.plan.parcels.get(trip.parcel)?.site == trip.site
   prove @times_carried(trip.parcel) > 0
   prove @statuses[trip.parcel] is :on_the_road
   prove every stay in @network.stays { stay.parcel != trip.parcel }
+
   stay = @network.place(trip.parcel, trip.site) else return @redirect(trip)
   @in_hand = proof_only(@in_hand[1..])
   @statuses[trip.parcel] = :in_locker
@@ -416,12 +449,23 @@ fn Simulation.drop_off(edit self, parcel: Int) {
   proved require @is_first(:drop_off(parcel))
   claim @agenda.current is none
 
-  @agenda.finish()
+  // These steps only keep the proof quick.
+  prove is_drop_off(@network.plan, Event { at: @network.now, action: :drop_off(parcel) })
+  prove @statuses[parcel] is :pending and @times_carried(parcel) == 0
+  prove every stay in @network.stays { stay.parcel != parcel }
+
   site = @network.plan.parcels[parcel].site
-  if @network.place(parcel, site) is not none {
-    @statuses[parcel] = :in_locker
-  } else {
-    @statuses[parcel] = :refused
-    _ = @chains.record(@network, parcel, site, sent_by: none, sent_to: none)
-  }
+  if @network.place(parcel, site) is none { return @refuse_return(parcel, site) }
+  @statuses[parcel] = :in_locker
+  @agenda.finish()
+}
+
+fn Simulation.refuse_return(edit self, parcel: Int, site: Int) {
+  proved require @is_doing(:drop_off(parcel)) and @network.plan.parcels.get(parcel)?.site == site
+  proved require @network.refusals.has(Refusal { parcel, site, at: @network.now })
+  claim @agenda.current is none
+
+  _ = @chains.record(@network, parcel, site, sent_by: none, sent_to: none)
+  @statuses[parcel] = :refused
+  @agenda.finish()
 }

@@ -1,7 +1,7 @@
 // When a stay may end. These terms are only for claims, and the simulation doesn't call them.
 
 import ../network { Stay }
-import ../plan { Habit, Plan, Stop }
+import ../plan { Habit, Plan }
 
 // Before its expiry only its customer ends a stay. Otherwise only a courier's stop at its site
 // does.

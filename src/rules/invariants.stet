@@ -1,7 +1,27 @@
-// The terms of the claims that hold throughout a simulation. The claims on a report follow from
-// them.
+// The terms of the claims that hold throughout a simulation.
 
 part of simulation
+
+// Says whether every parcel has been put somewhere, as it has between events.
+spec fn Simulation.is_at_rest(self) -> Bool { @in_hand.is_empty() and @stops_loaded == 0 }
+
+// Says whether this is the event that's being played out.
+spec fn Simulation.is_doing(self, action: Action) -> Bool {
+  @agenda.current == Event { at: @network.now, action }
+}
+
+// Says whether this is the event that's being played out, and none should have come before it.
+spec fn Simulation.is_first(self, action: Action) -> Bool {
+  @is_doing(action) and @agenda.has_nothing_before(Event { at: @network.now, action })
+}
+
+spec fn Simulation.is_stopping_at(self, site: Int) -> Bool {
+  @agenda.current is some(event)
+    and event.at == @network.now
+    and event.action is :stop(round, position)
+    and has_stop(@network.plan, round, position)
+    and @network.plan.rounds[round].stops[position].site == site
+}
 
 // Says whether an event belongs on the agenda.
 spec fn Simulation.expects(self, event: Event) -> Bool {
@@ -45,9 +65,29 @@ spec fn has_stop(plan: Plan, round: Int, position: Int) -> Bool {
   0 <= round < plan.rounds.size and 0 <= position < plan.rounds[round].stops.size
 }
 
-// Says whether this is the event that's being played out.
-spec fn Simulation.is_doing(self, action: Action) -> Bool {
-  @agenda.current == Event { at: @network.now, action }
+// For the events that move a parcel on, says whether a parcel is waiting for this one.
+spec fn Simulation.is_needed_once(self, event: Event) -> Bool? {
+  plan = @network.plan
+  match event.action {
+    :stop(round, position) => @cargo.has((round, position)) and @expects(event)
+    :arrive(overflow) => @detours.has(overflow) and @expects(event)
+    :drop_off(parcel) => is_drop_off(plan, event) and @statuses.get(parcel) == Status.pending
+    :collect(_) | :remind(_, _) | :load(_) => none
+  }
+}
+
+// Says whether nothing that's still to come at this moment will free a door that was taken before
+// it.
+spec fn Simulation.is_settled(self, site: Int) -> Bool {
+  every action: Action {
+    if @agenda.has(Event { at: @network.now, action }) {
+      match action {
+        :collect(stay) | :remind(stay, _) => @network.stays.get(stay)?.placed_at == @network.now
+        :load(_) | :stop(_, _) => @network.is_cleared(site)
+        :arrive(_) | :drop_off(_) => true
+      }
+    }
+  }
 }
 
 spec fn Simulation.is_delivery_with(self, parcel: Int, status: Status) -> Bool {
@@ -64,20 +104,6 @@ spec fn Simulation.times_carried(self, parcel: Int) -> Int {
     + @in_hand.count_of(parcel)
 }
 
-// For the events that move a parcel on, says whether a parcel is waiting for this one.
-spec fn Simulation.is_needed_once(self, event: Event) -> Bool? {
-  plan = @network.plan
-  match event.action {
-    :stop(round, position) => @cargo.has((round, position)) and @expects(event)
-    :arrive(overflow) => @detours.has(overflow) and @expects(event)
-    :drop_off(parcel) => is_drop_off(plan, event) and @statuses.get(parcel) == Status.pending
-    :collect(_) | :remind(_, _) | :load(_) => none
-  }
-}
-
-// Says whether every parcel has been put somewhere, as it has between events.
-spec fn Simulation.is_at_rest(self) -> Bool { @in_hand.is_empty() and @stops_loaded == 0 }
-
 spec fn Simulation.has_reason_for_status(self, number: Int) -> Bool {
   parcel = @network.plan.parcels.get(number) else return false
   status = @statuses.get(number) else return false
@@ -91,6 +117,7 @@ spec fn Simulation.has_reason_for_status(self, number: Int) -> Bool {
   }
 }
 
+// A parcel is shelved for its chosen site, from when it's ready or a failed round is back.
 spec fn Simulation.is_right_slot(self, number: Int, slot: Slot) -> Bool {
   plan = @network.plan
   parcel = plan.parcels.get(number) else return false
@@ -103,6 +130,7 @@ spec fn Simulation.is_right_slot(self, number: Int, slot: Slot) -> Bool {
     })
 }
 
+// Says whether a round has taken on its parcels for a stop, whether or not it has made it yet.
 spec fn Simulation.is_loaded(self, round: Int, position: Int) -> Bool {
   has_stop(@network.plan, round, position)
     and (not @agenda.has(Event { at: @network.plan.rounds[round].leaves_at, action: :load(round) })
@@ -130,118 +158,6 @@ spec fn Simulation.is_cargo_for(self, round: Int, position: Int, number: Int) ->
     and plan.parcels.get(number) is some(parcel)
     and parcel.site == plan.rounds[round].stops[position].site
     and parcel.ready_at <= plan.rounds[round].leaves_at
-}
-
-// Says whether a trip agrees with the plan, and with the overflow that it names.
-spec fn Simulation.is_real(self, trip: Trip) -> Bool {
-  parcel = @network.plan.parcels.get(trip.parcel) else return false
-  could_have_brought(@network.plan, trip.round, trip.parcel, @network.now)
-    and if trip.sent_by is some(number) {
-      @chains.overflows.get(number) is some(overflow)
-        and overflow.parcel == trip.parcel
-        and overflow.sent_to == trip.site
-    } else {
-      trip.site == parcel.site
-    }
-}
-
-spec fn Simulation.is_over(self) -> Bool {
-  @is_at_rest() and every event: Event {
-    if @agenda.has(event) { event.at >= @network.plan.ends_at }
-  }
-}
-
-spec fn Simulation.accounts_for(self, parcel: Int) -> Bool {
-  @statuses.get(parcel) is some(status)
-    and is_accounted_for(@network.plan, parcel, status, @chains.overflows, @failed_deliveries)
-}
-
-// A parcel that isn't in a door is waiting for some event, and all that are left come too late.
-proof fn none_is_forgotten(simulation: Simulation, number: Int) {
-  require simulation.is_over() and 0 <= number < simulation.statuses.size
-  claim simulation.accounts_for(number)
-
-  plan = simulation.network.plan
-  parcel = plan.parcels[number]
-  unfold is_accounted_for
-  prove simulation.has_reason_for_status(number)
-  if simulation.statuses[number] is :on_the_road {
-    prove simulation.times_carried(number) == 1
-    prove every key, parcels in simulation.cargo {
-      if parcels.count_of(number) > 0 { may_be_in_a_van(plan, number) }
-    } by {
-      prove simulation.is_cargo_for(key.0, key.1, number)
-      prove simulation.has_left_on_time(key.0)
-      prove simulation.agenda.has(Event {
-        at: plan.rounds[key.0].stops[key.1].at,
-        action: :stop(key.0, key.1),
-      })
-    }
-
-    prove every overflow, trip in simulation.detours {
-      if trip.parcel == number { is_on_a_side_trip(plan, simulation.chains.overflows, number) }
-    } by {
-      prove simulation.agenda.has(Event {
-        at: simulation.chains.overflows[overflow].at + plan.policy.detour,
-        action: :arrive(overflow),
-      })
-    }
-  }
-
-  if simulation.statuses[number] is :pending {
-    if parcel.kind is :customer_return {
-      prove simulation.agenda.has(Event { at: parcel.ready_at, action: :drop_off(number) })
-    } else {
-      prove simulation.depot.slots.get(number) is some(slot) and slot.site == parcel.site
-      prove every i, round in plan.rounds {
-        every position, stop in round.stops {
-          if round.leaves_at < plan.ends_at and stop.site == parcel.site {
-            leaves_too_soon(plan, simulation.failed_deliveries, round, number)
-          }
-        }
-      } by {
-        prove simulation.left_nothing_behind(i, position)
-      }
-    }
-  }
-}
-
-// Says whether this is the event that's being played out, and none should have come before it.
-spec fn Simulation.is_first(self, action: Action) -> Bool {
-  @is_doing(action) and @agenda.has_nothing_before(Event { at: @network.now, action })
-}
-
-// Says whether nothing that's still to come at this moment will free a door that was taken before
-// it.
-spec fn Simulation.is_settled(self, site: Int) -> Bool {
-  every action: Action {
-    if @agenda.has(Event { at: @network.now, action }) {
-      match action {
-        :collect(stay) | :remind(stay, _) => @network.stays.get(stay)?.placed_at == @network.now
-        :load(_) | :stop(_, _) => @network.is_cleared(site)
-        :arrive(_) | :drop_off(_) => true
-      }
-    }
-  }
-}
-
-spec fn Simulation.is_guest_of(self, stay: Int, overflow: Int) -> Bool {
-  0 <= stay < @network.stays.size
-    and 0 <= overflow < @chains.overflows.size
-    and led_to(@network.plan, @chains.overflows[overflow], @network.stays[stay])
-}
-
-spec fn Simulation.is_arriving(self, trip: Trip) -> Bool {
-  @is_real(trip)
-    and if trip.sent_by is some(number) {
-      brings(@network.plan, @chains.overflows[number], trip.parcel, trip.site, @network.now)
-    }
-}
-
-spec fn Simulation.was_just_refused(self, trip: Trip) -> Bool {
-  @is_arriving(trip)
-    and @in_hand.first() == trip.parcel
-    and @network.refusals.has(Refusal { parcel: trip.parcel, site: trip.site, at: @network.now })
 }
 
 // Each visit that would get the customer their parcel is on the agenda, or its reminder is.
@@ -277,19 +193,34 @@ spec fn Simulation.was_made(self, round: Int, position: Int) -> Bool {
   }
 }
 
-// Every customer and courier who was due before the end has been.
-proof fn none_is_left_waiting(simulation: Simulation, number: Int) {
-  require simulation.is_over() and 0 <= number < simulation.network.stays.size
-  claim ends_promptly(simulation.network.plan, simulation.network.stays[number])
-
-  plan = simulation.network.plan
-  prove simulation.customer_is_coming(number)
-  prove every i, round in plan.rounds {
-    every position, stop in round.stops {
-      if stop.at < plan.ends_at { simulation.was_made(i, position) }
+// Says whether a trip agrees with the plan, and with the overflow that it names.
+spec fn Simulation.is_real(self, trip: Trip) -> Bool {
+  parcel = @network.plan.parcels.get(trip.parcel) else return false
+  could_have_brought(@network.plan, trip.round, trip.parcel, @network.now)
+    and if trip.sent_by is some(number) {
+      @chains.overflows.get(number) is some(overflow)
+        and overflow.parcel == trip.parcel
+        and overflow.sent_to == trip.site
+    } else {
+      trip.site == parcel.site
     }
-  } by {
-    prove simulation.is_loaded(i, position)
-    prove not simulation.agenda.has(Event { at: stop.at, action: :stop(i, position) })
-  }
+}
+
+spec fn Simulation.is_arriving(self, trip: Trip) -> Bool {
+  @is_real(trip)
+    and if trip.sent_by is some(number) {
+      brings(@network.plan, @chains.overflows[number], trip.parcel, trip.site, @network.now)
+    }
+}
+
+spec fn Simulation.was_just_refused(self, trip: Trip) -> Bool {
+  @is_arriving(trip)
+    and @in_hand.first() == trip.parcel
+    and @network.refusals.has(Refusal { parcel: trip.parcel, site: trip.site, at: @network.now })
+}
+
+spec fn Simulation.is_guest_of(self, stay: Int, overflow: Int) -> Bool {
+  0 <= stay < @network.stays.size
+    and 0 <= overflow < @chains.overflows.size
+    and led_to(@network.plan, @chains.overflows[overflow], @network.stays[stay])
 }
