@@ -51,7 +51,6 @@ pub fn Agenda.next_time(self) -> Moment? {
     if @has(event) { result is some(time) and time <= event.at }
   }
 
-  proof heap_root_is_minimum(@events.items(), comes_first)
   @events.peek()?.at
 }
 

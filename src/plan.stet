@@ -174,8 +174,6 @@ fn Plan.check_site(self, site: Site, number: Int) {
   claim succeeds == @is_valid_site(site, number)
 
   for door, shape in site.compartments {
-    invariant every earlier in 0..door { is_solid(site.compartments[earlier]) }
-
     if shape.volume() == 0 {
       refuse("sites[{number}].compartments[{door}]", "has a side of 0")
     }
@@ -187,8 +185,6 @@ fn Plan.check_site(self, site: Site, number: Int) {
       seen.has(other)
         == (other == number or any earlier in 0..position { site.neighbors[earlier].site == other })
     }
-
-    invariant every earlier in 0..position { site.neighbors[earlier].site != number }
 
     path = "sites[{number}].neighbors[{position}]"
     if not @has_site(neighbor.site) { refuse("{path}.site", "isn't a site") }

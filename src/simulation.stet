@@ -191,7 +191,6 @@ fn first_events(plan: Plan) -> Agenda {
 
   var agenda = Agenda.new()
   for number, round in plan.rounds {
-    invariant agenda.current is none
     invariant every event: Event {
       agenda.count(event)
         == Int(is_departure(plan, event) and event.action is :load(i) and i < number)
@@ -201,7 +200,6 @@ fn first_events(plan: Plan) -> Agenda {
   }
 
   for number, parcel in plan.parcels {
-    invariant agenda.current is none
     invariant every event: Event {
       agenda.count(event) == Int(
         is_departure(plan, event)
@@ -396,15 +394,7 @@ fn add_reminders(edit agenda: Agenda, stay: Int, placed_at: Moment, delays: [Dur
       == (old agenda).count(event) + Int(is_reminder(event, stay, placed_at, delays))
   }
 
-  for position, delay in delays {
-    invariant agenda.current == old agenda.current
-    invariant every event: Event {
-      agenda.count(event)
-        == (old agenda).count(event) + Int(is_reminder(event, stay, placed_at, delays[..position]))
-    }
-
-    agenda.add(placed_at + delay, :remind(stay, position))
-  }
+  for position, delay in delays { agenda.add(placed_at + delay, :remind(stay, position)) }
 }
 
 fn Simulation.redirect(edit self, trip: Trip) {

@@ -20,15 +20,12 @@ proof fn none_is_forgotten(simulation: Simulation, number: Int) {
 
   plan = simulation.network.plan
   parcel = plan.parcels[number]
-  unfold is_accounted_for
-  prove simulation.has_reason_for_status(number)
   if simulation.statuses[number] is :on_the_road {
     prove simulation.times_carried(number) == 1
     prove every key, parcels in simulation.cargo {
       if parcels.count_of(number) > 0 { may_be_in_a_van(plan, number) }
     } by {
       prove simulation.is_cargo_for(key.0, key.1, number)
-      prove simulation.has_left_on_time(key.0)
       prove simulation.agenda.has(Event {
         at: plan.rounds[key.0].stops[key.1].at,
         action: :stop(key.0, key.1),
@@ -50,14 +47,12 @@ proof fn none_is_forgotten(simulation: Simulation, number: Int) {
       prove simulation.agenda.has(Event { at: parcel.ready_at, action: :drop_off(number) })
     } else {
       prove simulation.depot.slots.get(number) is some(slot) and slot.site == parcel.site
+
+      // Every round that leaves before the end has been loaded, and took all that it could.
       prove every i, round in plan.rounds {
-        every position, stop in round.stops {
-          if round.leaves_at < plan.ends_at and stop.site == parcel.site {
-            leaves_too_soon(plan, simulation.failed_deliveries, round, number)
-          }
+        every position, _ in round.stops {
+          if round.leaves_at < plan.ends_at { simulation.left_nothing_behind(i, position) }
         }
-      } by {
-        prove simulation.left_nothing_behind(i, position)
       }
     }
   }
@@ -69,13 +64,14 @@ proof fn none_is_left_waiting(simulation: Simulation, number: Int) {
   claim ends_promptly(simulation.network.plan, simulation.network.stays[number])
 
   plan = simulation.network.plan
+
+  // A visit that would end the stay is on the agenda, and so comes too late.
   prove simulation.customer_is_coming(number)
   prove every i, round in plan.rounds {
     every position, stop in round.stops {
       if stop.at < plan.ends_at { simulation.was_made(i, position) }
     }
   } by {
-    prove simulation.is_loaded(i, position)
     prove not simulation.agenda.has(Event { at: stop.at, action: :stop(i, position) })
   }
 }
