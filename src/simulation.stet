@@ -146,10 +146,7 @@ fn play(plan: Plan) -> Simulation {
   claim every stay in result.network.stays { ends_promptly(plan, stay) }
 
   var simulation = Simulation.new(plan)
-  while simulation.agenda.next_before(plan.ends_at) is some(event) {
-    simulation.network.advance_to(event.at)
-    simulation.perform(event.action)
-  }
+  while simulation.begin_next() is some(action) { simulation.perform(action) }
 
   prove every parcel, _ in simulation.statuses { simulation.accounts_for(parcel) } by {
     none_is_forgotten(simulation, parcel)
@@ -211,6 +208,16 @@ fn first_events(plan: Plan) -> Agenda {
   }
 
   agenda
+}
+
+// Moves the clock on to the next event, unless the plan ends first.
+fn Simulation.begin_next(edit self) -> Action? {
+  proved require @agenda.current is none and @is_at_rest()
+  claim if result is some(action) { @is_first(action) } else { @is_over() }
+
+  event = try @agenda.next_before(@network.plan.ends_at)
+  @network.advance_to(event.at)
+  event.action
 }
 
 fn Simulation.perform(edit self, action: Action) {
@@ -283,6 +290,12 @@ fn Simulation.load_for_stop(edit self, round: Int, position: Int) {
   @cargo[(round, position)] = parcels
   @agenda.add(stop.at, :stop(round, position))
   @stops_loaded = proof_only(position + 1)
+
+  // These steps only keep the proof quick.
+  prove every key: (Int, Int) {
+    @cargo.has(key) == ((old @cargo).has(key) or key == (round, position))
+  }
+
   prove every parcel, status in old @statuses {
     @statuses[parcel] == status or @network.plan.parcels[parcel].kind is :delivery
   }
@@ -345,9 +358,15 @@ fn Simulation.clear(edit self, site: Int) {
 
   removed = @network.clear(site)
   set_all(edit @statuses, removed.map(stay => @network.stays[stay].parcel), :removed)
+
+  // Only the parcels that were removed have a new status.
   prove every i, stay in @network.stays {
     @statuses[stay.parcel]
       == if removed.has(i) { Status.removed } else { (old @statuses)[stay.parcel] }
+  }
+
+  prove every parcel, status in old @statuses {
+    (@statuses[parcel] is :pending) == (status is :pending)
   }
 
   @chains.note_stop(site)
@@ -380,6 +399,12 @@ fn Simulation.deliver(edit self, trip: Trip) {
   @in_hand = proof_only(@in_hand[1..])
   @statuses[trip.parcel] = :in_locker
   if trip.sent_by is some(overflow) { @chains.note_redirected_stay(stay, overflow) }
+
+  // The earlier stays are as they were. Saying so keeps the proof quick.
+  prove every number in 0..stay {
+    @network.stays[number] == (old @network.stays)[number]
+      and @chains.guests.get(number) == (old @chains.guests).get(number)
+  }
 
   plan = @network.plan
   wait = plan.habit(trip.parcel, trip.site).collects_after
