@@ -19,6 +19,7 @@
 
 ## Other rules
 - Things that fall at one moment happen in this order: collections, reminders, rounds leaving, stops, redirected parcels arriving, and returns. Within a kind, the lower number goes first.
+- A customer whose wait is zero collects once the stop that brought their parcel is over. The door is free for whatever comes later at that moment, but not for the rest of that stop's parcels.
 - A customer who comes exactly as the period ends is too late, and a courier who comes then removes the parcel.
 - A reminder is only sent while the parcel can be collected, so one that's set for the end of the period or later never is.
 - Only a round's own stops remove returns and expired parcels. A side trip with a redirected parcel doesn't.

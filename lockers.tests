@@ -1,3 +1,4 @@
+import ./src/plan { Policy }
 import ./src/report { FailedDelivery }
 import ./src/samples {
   absent, customer_return, delivery, hour, link, plan_with, prompt, round, small,
@@ -151,4 +152,43 @@ test "a return isn't redirected" {
   link(edit plan, 0, 1, 0)
   plan.parcels = [customer_return(0, at: 1)]
   expect simulate(plan).statuses == [:refused]
+}
+
+// The claims count such a door as taken for the whole moment, so they can't tell these apart.
+test "a customer who doesn't wait frees the door for the next stop, but not for the same one" {
+  var plan = plan_with([[small]])
+  plan.customers[prompt].at_chosen_site.collects_after = 0s
+  plan.parcels = [delivery(prompt, 0), delivery(prompt, 0), delivery(prompt, 0, ready: 1)]
+  plan.rounds = [round(0, [0]), round(0, [0])]
+  plan.rounds[1].leaves_at = hour(1)
+
+  report = simulate(plan)
+  expect report.stays.map(stay => (stay.parcel, stay.placed_at)) == [(0, hour(1)), (2, hour(1))]
+  expect report.statuses == [:collected, :pending, :collected]
+}
+
+// The claims add times as the code does, stopping at the end of their range.
+test "a wait that runs past the last time that can be held never ends" {
+  forever = Duration.from_ms(Int.max_value())
+  last = Moment.checked_from_micros(1 << 59) else panic("it's in range")
+  var plan = plan_with([[small], [small]])
+  link(edit plan, 0, 1, 100)
+  plan.policy = Policy {
+    collection_period: 1us,
+    reminders: [forever],
+    detour: forever,
+    max_attempts: 1,
+  }
+
+  plan.customers[prompt].at_chosen_site.collects_after = forever
+  plan.ends_at = last - 1us
+  plan.parcels = [delivery(prompt, 0), delivery(prompt, 0)]
+  plan.rounds = [round(0, [0])]
+  plan.rounds[0].stops[0].at = last - 2us
+  plan.rounds[0].back_at = last
+
+  report = simulate(plan)
+  expect report.statuses == [:in_locker, :on_the_road] and report.reminders.is_empty()
+  expect report.stays[0].expires_at == plan.ends_at
+  expect report.occupancy[0].map(reading => (reading.at, reading.waiting)) == [(last - 2us, 1)]
 }
