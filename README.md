@@ -95,18 +95,34 @@ Everything is known by its position in its slice. Nothing is random, and any num
 [NOTES.md](NOTES.md) has the finer rules, and the questions that the spec leaves open.
 
 ## How sure it is
-**Proved,** of every report that the library returns:
-- Each parcel fits its compartment, and every smaller one that fits was taken when it was placed.
-- No compartment holds two parcels at once.
-- A parcel is only placed at the site that its customer chose, or within their allowed distance of it.
-- A delivery expires exactly one collection period after it's placed.
-- Following any overflow back ends at the site and time of the shortage that it names, which came no later. Which parcel gets the blame is only tested.
+The claims are on `simulate` in [lockers.stet](lockers.stet). They cover the Stet library, and stop where Go begins.
+
+**Proved,** of every plan: it's refused if it makes no sense, and not otherwise. No plan makes the library panic, unless an occupancy count passes 64 bits. This assumes that memory doesn't run out, and that Stet's own library works as it says.
+
+**Proved,** of every report:
+- **Doors.** Each parcel fits its compartment. When it was placed, every smaller one that fits was taken, and so was every equal one with a lower number. A site only turns a parcel away if every door that fits is taken. A door that's emptied at that very moment counts as free. But one that's filled at that moment counts as taken for all of it, since a report has no finer order than its times.
+- **Sharing.** No compartment holds two parcels at once.
+- **Distance.** A parcel is only sent to, or placed at, the site that its customer chose or one within their allowed distance of it. A return is never redirected.
+- **Collection.** A delivery expires exactly one collection period after it's placed. Until then only its customer takes it, at the first time that their habit or a reminder brings them.
+- **Removal.** An expired parcel or a return only leaves at a courier's stop at that site. It's gone by the first stop once it has expired, or after the moment at which it was returned.
+- **No parcel is doubled.** It has at most one stay. Its status is in a locker, collected or removed exactly when its stay says so.
+- **No parcel is lost.** Every other status has a reason:
+  - A pending return isn't due before the end. A pending delivery has attempts left, and no round to its site left between the time that it was ready, or back from its last failure, and the end.
+  - For a parcel on the road, a round that left once it was ready has yet to reach its site, or it was redirected too late to arrive.
+  - An undeliverable parcel has used up its attempts, and a refused return has an overflow.
+- **Chains.** Following any overflow back ends at the site and time of the shortage that it names, which came no later. A continued overflow is the same parcel, arriving where and when the previous one sent it. A displaced one's culprit was sent to that site by the previous one, and was then in a door that would have fitted. Every stay away from the chosen site has an overflow that sent it there.
+- **Failed deliveries.** There's one for each overflow that left a delivery with nowhere to go, with the same parcel and time, and there are no others. Attempts count up from 1. The round that it names could have brought the parcel. That it's the round that did is only tested.
 
 **Proved,** of single steps:
-- A site only turns a parcel away if no free compartment fits it.
-- The search for another site only gives up if no untried one within the distance has room. That it picks the nearest is only tested.
-- A customer can collect exactly while the parcel is there and hasn't expired. Clearing a site removes its expired parcels and returns, and nothing else.
+- An overflow is only recorded for a site that, at that point within the moment, had no free door that fits.
+- The search for another site picks the nearest untried one within the distance that has room, and only gives up if there's none. Keeping track of which were tried is only tested.
+- Blame goes to the redirected parcel in the smallest door that fits, of those that may still be blamed, and a site is only called full if there's none. That each is blamed at most once between stops is only tested.
 
-**Only tested:** that a valid plan always gives a report, that no parcel is lost or doubled, when each step happens, reminders, retries, occupancy, the checks on a plan, and all of the Go code. Whole reports are compared with a plain model on thousands of small, crowded plans. A week of 2,500 sites and 486,000 parcels takes about 2 seconds and 400 MB.
+**Only tested:**
+- That a simulation ends, which round takes a parcel, when it's first offered to its site, and the order of unloading.
+- The list of reminders, occupancy, which overflows share a shortage, the order of the report's lists, and which mistake a refusal names.
+- All of the Go code. Its tests cover each field that's copied, to the microsecond, and with glibc they check that a call leaves no memory behind.
 
-**Checked at run time:** indexes, and that simulated time never goes back. If one of those checks failed, `Simulate` would return an error.
+Whole reports are compared with a plain model on thousands of small, crowded plans. A week of 2,500 sites and 486,000 parcels takes about 3 seconds and 400 MB.
+
+**Checked at run time:** Go refuses a time that's unset or out of range, and the library checks that occupancy's counts don't overflow. If a check in the library failed, `Simulate` would return an error.
