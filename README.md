@@ -114,7 +114,7 @@ The claims are on `simulate` in [lockers.stet](lockers.stet). They cover the Ste
 - **Failed deliveries.** There's one for each overflow that left a delivery with nowhere to go, with the same parcel and time, and there are no others. Attempts count up from 1. The round that it names could have brought the parcel. That it's the round that did is only tested.
 
 **Proved,** of single steps:
-- An overflow is only recorded for a site that, at that point within the moment, had no free door that fits.
+- An overflow is only recorded if the site had no free door that fits when the parcel was offered, whatever was filled later at that moment.
 - The search for another site picks the nearest untried one within the distance that has room, and only gives up if there's none. Keeping track of which were tried is only tested.
 - Blame goes to the redirected parcel in the smallest door that fits, of those that may still be blamed, and a site is only called full if there's none. That each is blamed at most once between stops is only tested.
 
