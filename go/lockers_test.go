@@ -157,6 +157,9 @@ func TestMistakes(t *testing.T) {
 	for want, spoil := range map[PlanError]func(*Plan){
 		{"parcels[2].site", "isn't a site"}:     func(p *Plan) { p.Parcels[2].Site = -1 },
 		{"ends_at", "is unset or out of range"}: func(p *Plan) { p.EndsAt = time.Time{} },
+		{"customers[1].at_chosen_site.collects_after", "is negative"}: func(p *Plan) {
+			p.Customers[absent].AtChosenSite.CollectsAfter = None
+		},
 		{"rounds[0].stops[0].at", "is unset or out of range"}: func(p *Plan) {
 			p.Rounds[0].Stops[0].At = hour(0).AddDate(600_000, 0, 0)
 		},
