@@ -4,7 +4,13 @@ package lockers
 // report would differ if it were copied to the wrong field, rounded or dropped.
 
 import (
+	"errors"
+	"fmt"
+	"math"
+	"math/rand/v2"
+	"reflect"
 	"runtime"
+	"strings"
 	"testing"
 	"time"
 
@@ -75,6 +81,65 @@ func TestTimesAreKeptToTheMicrosecond(t *testing.T) {
 
 	plan.EndsAt = at(22, 2211)
 	expect(t, simulate(t, plan).Statuses[2], InLocker)
+}
+
+// eachDuration visits every duration in a value, so a field that's added later is tested too.
+func eachDuration(value reflect.Value, path string, visit func(path string, d *time.Duration)) {
+	switch {
+	case value.Type() == reflect.TypeFor[time.Duration]():
+		visit(path, value.Addr().Interface().(*time.Duration))
+	case value.Kind() == reflect.Slice:
+		for i := range value.Len() {
+			eachDuration(value.Index(i), fmt.Sprintf("%s[%d]", path, i), visit)
+		}
+	case value.Kind() == reflect.Struct:
+		for i := range value.NumField() {
+			name := strings.TrimPrefix(path+"."+value.Type().Field(i).Name, ".")
+			eachDuration(value.Field(i), name, visit)
+		}
+	}
+}
+
+// reminded is spilling, with something in each of its lists of durations.
+func reminded() Plan {
+	plan := spilling()
+	plan.Policy.Reminders = []time.Duration{time.Hour, 20 * time.Hour}
+	for i := range plan.Customers {
+		plan.Customers[i].AtChosenSite.AfterReminders = []time.Duration{30 * time.Hour, 0}
+		plan.Customers[i].WhenRedirected.AfterReminders = []time.Duration{25 * time.Hour, time.Hour}
+	}
+	return plan
+}
+
+func TestEveryNegativeDurationIsRefused(t *testing.T) {
+	random := rand.New(rand.NewPCG(1, 0))
+	negatives := []time.Duration{math.MinInt64}
+	for bits := range 63 {
+		negatives = append(negatives, -1<<bits, -1<<bits-time.Duration(random.Int64N(1<<bits)))
+	}
+
+	plan := reminded()
+	eachDuration(reflect.ValueOf(&plan).Elem(), "", func(path string, d *time.Duration) {
+		before := *d
+		for _, negative := range negatives {
+			*d = negative
+			_, err := Simulate(plan)
+			var got *PlanError
+			if !errors.As(err, &got) || !strings.EqualFold(strings.ReplaceAll(got.Field, "_", ""), path) {
+				t.Errorf("%s is %v, and the error is %v", path, negative, err)
+				break
+			}
+		}
+		*d = before
+	})
+}
+
+func TestAFractionOfAMicrosecondIsDropped(t *testing.T) {
+	plan := reminded()
+	plan.Customers[absent].AtChosenSite.CollectsAfter = 1000 * time.Hour // Never can't be added to.
+	want := simulate(t, plan)
+	eachDuration(reflect.ValueOf(&plan).Elem(), "", func(_ string, d *time.Duration) { *d += tick - 1 })
+	expect(t, simulate(t, plan), want)
 }
 
 func TestPositionsOtherThanZeroAndOne(t *testing.T) {
