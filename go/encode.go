@@ -109,7 +109,14 @@ func (e *encoder) durations(all []time.Duration) (*C.lockers_Duration, C.size_t)
 	return encodeAll(e, all, func(_ int, d time.Duration) C.lockers_Duration { return duration(d) })
 }
 
-func duration(d time.Duration) C.lockers_Duration { return C.lockers_Duration(d.Microseconds()) }
+// duration rounds down, and not toward zero, so that the library sees and refuses any negative one.
+func duration(d time.Duration) C.lockers_Duration {
+	micros := d.Microseconds()
+	if d%time.Microsecond < 0 {
+		micros--
+	}
+	return C.lockers_Duration(micros)
+}
 
 func shape(s Shape) C.lockers_Shape {
 	return C.lockers_Shape{

@@ -9,7 +9,8 @@ import (
 const Never time.Duration = math.MaxInt64
 
 // A Plan is what the planner supplies. Sites, doors, customers, parcels and rounds are known by
-// their positions in its slices. Every time has to be set, and is kept to the microsecond.
+// their positions in its slices. Every time has to be set, and no duration may be negative. Both
+// are rounded down to the microsecond.
 type Plan struct {
 	Sites     []Site
 	Customers []Customer
