@@ -115,7 +115,7 @@ The claims are on `simulate` in [lockers.stet](lockers.stet). They cover the Ste
 
 **Proved,** of single steps:
 - An overflow is only recorded if the site had no free door that fits when the parcel was offered, whatever was filled later at that moment.
-- The search for another site picks the nearest untried one within the distance that has room, and only gives up if there's none. Keeping track of which were tried is only tested.
+- A delivery that's turned away is sent to the nearest untried site within the distance that has room just then, and only fails if there's none. Keeping track of which were tried is only tested.
 - Blame goes to the redirected parcel in the smallest door that fits, of those that may still be blamed, and a site is only called full if there's none. That each is blamed at most once between stops is only tested.
 
 **Only tested:**

@@ -8,22 +8,9 @@ import ./plan { Neighbor }
 pub fn next_site(network: Network, parcel: Int, tried: [Int]) -> Int? {
   proved require network.plan.is_valid() and 0 <= parcel < network.plan.parcels.size
   claim if result is some(site) { network.plan.allows(parcel, site) and not tried.has(site) }
+  claim is_right_choice(network, parcel, tried, result)
 
-  // It takes the nearest option, and only gives up if there's none.
   spec neighbors = network.plan.sites[network.plan.parcels[parcel].site].neighbors
-  claim if result is some(site) {
-    any chosen in neighbors {
-      chosen.site == site
-        and is_option(network, parcel, tried, chosen)
-        and every other in neighbors {
-          if is_option(network, parcel, tried, other) {
-            (chosen.meters, chosen.site) <= (other.meters, other.site)
-          }
-        }
-    }
-  } else {
-    every neighbor in neighbors { not is_option(network, parcel, tried, neighbor) }
-  }
 
   plan = network.plan
   allowed_meters = plan.customer_of(parcel).allowed_meters
@@ -45,6 +32,25 @@ pub fn next_site(network: Network, parcel: Int, tried: [Int]) -> Int? {
   }
 
   best?.site
+}
+
+// A parcel is sent to the nearest option, and only goes nowhere if there's none.
+pub spec fn is_right_choice(network: Network, number: Int, tried: [Int], sent_to: Int?) -> Bool {
+  parcel = network.plan.parcels.get(number) else return false
+  chosen_site = network.plan.sites.get(parcel.site) else return false
+  if sent_to is some(site) {
+    any nearest in chosen_site.neighbors {
+      nearest.site == site
+        and is_option(network, number, tried, nearest)
+        and every other in chosen_site.neighbors {
+          if is_option(network, number, tried, other) {
+            (nearest.meters, nearest.site) <= (other.meters, other.site)
+          }
+        }
+    }
+  } else {
+    every neighbor in chosen_site.neighbors { not is_option(network, number, tried, neighbor) }
+  }
 }
 
 // Says whether a site is untried, within the customer's distance, and has a free door that fits.

@@ -425,6 +425,8 @@ fn add_reminders(edit agenda: Agenda, stay: Int, placed_at: Moment, delays: [Dur
 fn Simulation.redirect(edit self, trip: Trip) {
   proved require @was_just_refused(trip) and @agenda.current is none
   claim @in_hand == (old @in_hand)[1..] and @agenda.current is none
+  claim @chains.overflows.get((old @chains.overflows).size) is some(overflow)
+    and (old self).goes_next_to(trip, overflow.sent_to)
 
   tried = trip.tried + [trip.site]
   site = redirects.next_site(@network, trip.parcel, tried) else return @fail_delivery(trip)
@@ -442,7 +444,7 @@ fn Simulation.redirect(edit self, trip: Trip) {
 }
 
 fn Simulation.fail_delivery(edit self, trip: Trip) {
-  proved require @was_just_refused(trip)
+  proved require @was_just_refused(trip) and @goes_next_to(trip, none)
   claim @in_hand == (old @in_hand)[1..]
 
   Trip { parcel, round, .. } = trip

@@ -219,6 +219,11 @@ spec fn Simulation.was_just_refused(self, trip: Trip) -> Bool {
     and @network.refusals.has(Refusal { parcel: trip.parcel, site: trip.site, at: @network.now })
 }
 
+// Says whether this is where a parcel that's just been turned away should be sent.
+spec fn Simulation.goes_next_to(self, trip: Trip, site: Int?) -> Bool {
+  redirects.is_right_choice(@network, trip.parcel, trip.tried + [trip.site], site)
+}
+
 spec fn Simulation.is_guest_of(self, stay: Int, overflow: Int) -> Bool {
   0 <= stay < @network.stays.size
     and 0 <= overflow < @chains.overflows.size
