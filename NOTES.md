@@ -3,9 +3,12 @@
 ## Open questions about the spec
 - **Where is a customer's allowed distance measured from?** Here it's from the site that they chose, by the planner's own distances. It might mean from their home.
 - **What is the "smallest" compartment?** Here it's the least volume, and the lower door number in a tie. A parcel may be turned onto any side, but not tilted.
-- **How does a redirected parcel travel?** Here it takes a side trip of a fixed length, which doesn't delay the rest of the round. No door is reserved for it.
+- **How does a redirected parcel travel?** Here it takes a side trip of a fixed length, which doesn't delay the rest of the round.
+- **Should a door be reserved for a redirected parcel?** Here none is, so many parcels may set off for one free door, and all but one go on. In an overloaded city one parcel can be turned away dozens of times, and each counts as an overflow. Reserving would remove those overflows, but changes the number of failed deliveries very little.
 - **When does one redirection count as causing another?** Here, when a redirected parcel holds a door that the next parcel would have fitted. A longer cause isn't followed, such as a redirected parcel that pushed a small one into the only large door.
+- **May one redirected parcel be blamed more than once?** Here it may, once after each courier's stop, even if two couriers come at the same moment. That can hide a site's own shortage, since one door would only have held one of those parcels. In the demo, a quarter of all blame is a repeat. The alternative is once for its whole stay.
 - **Can a customer still collect an expired parcel that's in its locker?** Here they can't.
+- **Should a habit that's left unset in Go be refused?** Here it's a wait of zero. So a planner who forgets `WhenRedirected` gets customers who collect redirected parcels at once, and no shortage spreads.
 - **Is a return redirected?** Here it's refused if its site has no room, and the customer doesn't try again.
 
 ## Rules that must always hold
@@ -19,6 +22,7 @@
 
 ## Other rules
 - Things that fall at one moment happen in this order: collections, reminders, rounds leaving, stops, redirected parcels arriving, and returns. Within a kind, the lower number goes first.
+- The search for another site sees its doors as they are just then. It doesn't count on a door that a courier is about to empty, even later at the same moment.
 - A customer whose wait is zero collects once the stop that brought their parcel is over. The door is free for whatever comes later at that moment, but not for the rest of that stop's parcels.
 - A customer who comes exactly as the period ends is too late, and a courier who comes then removes the parcel.
 - A reminder is only sent while the parcel can be collected, so one that's set for the end of the period or later never is.
@@ -26,6 +30,7 @@
 - Vans and the depot have no limit on what they hold.
 - If a round stops at a site twice, its parcels are only offered at the first stop.
 - After a failed delivery, a parcel can go out again once its round is back and its side trips are over. It starts again from the site that was chosen.
+- A parcel is pending or undeliverable from the moment that its delivery fails, though its van may still be out.
 - A parcel that no round takes out stays pending, and isn't a failed delivery.
 - A parcel that's too large for every door at its site is redirected like any other, and counts as a shortage there.
 - Neighbors are one-way, and a site that isn't listed is too far. A site at exactly the allowed distance is allowed, and of two at one distance, the lower number is tried first.

@@ -80,7 +80,7 @@ Everything is known by its position in its slice. Nothing is random, and any num
 
 | In the report | What it has |
 |-|-|
-| `Occupancy`, `OccupancyAt(site, time)` | Each site's waiting, redirected, expired and returned parcels, at any moment |
+| `Occupancy`, `OccupancyAt(site, time)` | Each site's waiting, redirected, expired and returned parcels, at any moment before `EndsAt` |
 | `FailedDeliveries` | Each time that a round found nowhere to leave a parcel, and the overflow that led to it |
 | `Overflows`, `Chain(n)` | Each time that a site turned a parcel away: why, where it went, and its original shortage |
 | `Shortages` | Where and when each chain began |
@@ -123,6 +123,6 @@ The claims are on `simulate` in [lockers.stet](lockers.stet). They cover the Ste
 - The list of reminders, occupancy, which overflows share a shortage, the order of the report's lists, and which mistake a refusal names.
 - All of the Go code. Its tests cover each field that's copied, to the microsecond, and with glibc they check that a call leaves no memory behind.
 
-Whole reports are compared with a plain model on thousands of small, crowded plans. A week of 2,500 sites and 486,000 parcels takes about 3 seconds and 400 MB.
+Whole reports are compared with a plain model on thousands of small, crowded plans. A week of 2,500 sites and 486,000 parcels takes about 3 seconds and 400 MB. A city that's nearly full takes much longer if customers will travel far, since parcels go from site to site: 400 sites at twice the demand, with distances of up to 5 km, give 7 million overflows in about 50 seconds and 1.2 GB.
 
 **Checked at run time:** Go refuses a time that's unset or out of range, and the library checks that occupancy's counts don't overflow. If a check in the library failed, `Simulate` would return an error.

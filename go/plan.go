@@ -5,7 +5,7 @@ import (
 	"time"
 )
 
-// Never is the wait of a customer who doesn't come.
+// Never is the wait of a customer who doesn't come. Adding to it or multiplying it overflows.
 const Never time.Duration = math.MaxInt64
 
 // A Plan is what the planner supplies. Sites, doors, customers, parcels and rounds are known by
@@ -39,7 +39,7 @@ type Customer struct {
 	WhenRedirected Habit
 }
 
-// A Habit says when a customer comes.
+// A Habit says when a customer comes. One that's left unset means that they come at once.
 type Habit struct {
 	CollectsAfter time.Duration // How long after a parcel is placed they come for it.
 
