@@ -1,6 +1,7 @@
-import ./plan { Plan }
+import ./plan { Kind, Plan }
 import ./samples {
-  absent, customer_return, delivery, hour, large, link, plan_with, prompt, round, small,
+  absent, bring, customer_return, delivery, hour, large, link, plan_with, prompt, round, small,
+  two_doors,
 }
 import ./simulation { run }
 
@@ -80,4 +81,66 @@ test "blame goes to the smallest door and then the lower number, whoever came fi
   expect report.stays[1..].map(stay => stay.door) == [2, 3, 0, 1]
   expect report.overflows[4..].map(o => o.cause)
     == [:displaced(3), :displaced(0), :displaced(1), :displaced(2), :full]
+}
+
+// Parcels 2, 3 and so on come to the site whose only door parcel 1 was redirected to.
+fn with_arrivals(arrivals: [(Kind, Moment)]) -> Plan {
+  var plan = two_doors()
+  for (kind, at) in arrivals { bring(edit plan, kind, at) }
+  plan
+}
+
+// Gives the cause of each of those parcels' overflows, and checks the shortage behind it.
+fn causes(plan: Plan) -> List<Cause> {
+  report = run(plan)
+  expect report.overflows.map(o => o.parcel) == List.filled_by(plan.parcels.size - 1, i => i + 1)
+  for overflow in report.overflows[1..] {
+    expect report.shortages[overflow.shortage]
+      == if overflow.cause is :full {
+        Shortage { site: 1, at: overflow.at }
+      } else {
+        Shortage { site: 0, at: hour(9) }
+      }
+  }
+
+  report.overflows[1..].map(o => o.cause)
+}
+
+test "one door isn't blamed for the parcels of two couriers who come at once" {
+  plan = with_arrivals([(:delivery, hour(12)), (:delivery, hour(12))])
+  expect causes(plan) == [:displaced(0), :full]
+}
+
+test "blame is possible again from the moment that the parcel kept out would have been collected" {
+  plan = with_arrivals([(:delivery, hour(12)), (:delivery, hour(20) - 1m), (:delivery, hour(20))])
+  expect causes(plan) == [:displaced(0), :full, :displaced(0)]
+}
+
+test "a reminder would have brought that collection forward" {
+  var plan =
+    with_arrivals([(:delivery, hour(12)), (:delivery, hour(15) - 1m), (:delivery, hour(15))])
+  plan.policy.reminders = [2h]
+  plan.customers[2].at_chosen_site.after_reminders = [1h]
+  expect causes(plan) == [:displaced(0), :full, :displaced(0)]
+}
+
+test "a return that was kept out would have had the door until the next stop" {
+  plan = with_arrivals([
+    (:customer_return, hour(12)),
+    (:customer_return, hour(13)),
+    (:delivery, hour(14)),
+  ])
+
+  expect causes(plan) == [:displaced(0), :full, :displaced(0)]
+}
+
+test "a collection would have freed the door without a courier" {
+  plan = with_arrivals([(:delivery, hour(12)), (:customer_return, hour(21))])
+  expect causes(plan) == [:displaced(0), :displaced(0)]
+}
+
+test "there's no more blame after a parcel whose customer would never have come" {
+  var plan = with_arrivals([(:delivery, hour(12)), (:delivery, hour(36))])
+  plan.customers[2].at_chosen_site.collects_after = Duration.from_ms(Int.max_value())
+  expect causes(plan) == [:displaced(0), :full]
 }
