@@ -7,6 +7,7 @@ import ./src/network {
 import ./src/occupancy { Reading }
 import ./src/plan { InvalidPlan, Plan }
 import ./src/report { Report }
+import ./src/rules/blame { could_take_turns }
 import ./src/rules/endings { ends_promptly, ends_properly }
 import ./src/rules/links {
   failures_match_overflows, has_real_cause, is_explained, is_sent_properly,
@@ -80,6 +81,9 @@ export fn simulate(plan: Plan) -> Report fails InvalidPlan {
   }
 
   claim if succeeds { name_rounds_and_attempts(plan, result.failed_deliveries) }
+
+  // 8. A redirected parcel isn't blamed for two that would have needed its door at the same time.
+  claim if succeeds { could_take_turns(plan, result.overflows) }
 
   plan.validate()
   simulation.run(plan)

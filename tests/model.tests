@@ -22,8 +22,12 @@ type Model {
   loaded: List<Int> = [],
   stopped: List<(Int, Int)> = [],
   reminded: List<(Int, Int)> = [],
-  blamed: List<Int> = [],
+  // The parcels that were kept out, for as long as they would have had the door.
+  ghosts: List<Ghost> = [],
 }
+
+// The culprit is the stay that was blamed.
+type Ghost { culprit: Int, parcel: Int, since: Moment }
 
 // All of the plan's times have to be whole hours from the epoch on.
 pub fn model_report(plan: Plan) -> Report {
@@ -50,6 +54,7 @@ pub fn model_report(plan: Plan) -> Report {
 
   while model.now < plan.ends_at {
     while model.collect()
+      or model.collect_ghost()
       or model.remind()
       or model.load()
       or model.stop()
@@ -62,7 +67,8 @@ pub fn model_report(plan: Plan) -> Report {
   model.report
 }
 
-// Each of the next six does the first thing of its kind that's due, and says whether there was one.
+// Each of the next seven does the first thing of its kind that's due, and says whether there was
+// one.
 fn Model.collect(edit self) -> Bool {
   for number, stay in copy @report.stays {
     if not @is_collectable(stay) { continue }
@@ -84,6 +90,27 @@ fn Model.collect(edit self) -> Bool {
 
     if comes {
       @end_stay(number, :collected)
+      return true
+    }
+  }
+
+  false
+}
+
+fn Model.collect_ghost(edit self) -> Bool {
+  for number, ghost in copy @ghosts {
+    parcel = @plan.parcels[ghost.parcel]
+    waited = @now - ghost.since
+    if parcel.kind is :customer_return or waited >= @plan.policy.collection_period { continue }
+
+    habit = @plan.customers[parcel.customer].at_chosen_site
+    var comes = habit.collects_after == waited
+    for position, delay in @plan.policy.reminders {
+      if habit.after_reminders.get(position) == waited - delay { comes = true }
+    }
+
+    if comes {
+      _ = @ghosts.remove(number)
       return true
     }
   }
@@ -131,9 +158,13 @@ fn Model.stop(edit self) -> Bool {
       @stopped.push((number, position))
       for stay_number, stay in copy @report.stays {
         if stay.site != stop.site { continue }
-        @blamed.retain(other => other != stay_number)
         if stay.ended_at is none and not @is_collectable(stay) { @end_stay(stay_number, :removed) }
       }
+
+      @ghosts = @ghosts.filter(ghost => {
+        parcel = @plan.parcels[ghost.parcel]
+        parcel.kind is :delivery or parcel.site != stop.site
+      })
 
       aboard = numbers(@places.size).filter(parcel => @places[parcel] == :van(number, position))
       for parcel in aboard.sorted_by(parcel => @plan.parcels[parcel].ready_at) {
@@ -230,8 +261,8 @@ fn Model.cause(edit self, parcel: Int, site: Int) -> Cause {
   for door in doors {
     stay = @stay_in(site, door) else panic("the site is full")
     holder = @report.stays[stay].parcel
-    if @plan.parcels[holder].site == site or @blamed.has(stay) { continue }
-    @blamed.push(stay)
+    if @plan.parcels[holder].site == site or @ghosts.any(g => g.culprit == stay) { continue }
+    @ghosts.push(Ghost { culprit: stay, parcel, since: @now })
     return :displaced(
       @report.overflows.find_last_where(o => o.parcel == holder) else panic("it was sent")
     )

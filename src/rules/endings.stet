@@ -23,7 +23,7 @@ pub spec fn ends_promptly(plan: Plan, stay: Stay) -> Bool {
   }
 }
 
-spec fn is_wanted(plan: Plan, stay: Stay, time: Moment) -> Bool {
+pub spec fn is_wanted(plan: Plan, stay: Stay, time: Moment) -> Bool {
   if is_in_period(stay, time) {
     customer_comes(plan, stay, time)
   } else {

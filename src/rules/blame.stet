@@ -1,0 +1,33 @@
+// How much can be blamed on one redirected parcel. These terms are only for claims.
+
+import ../chains { Overflow }
+import ../network { Stay }
+import ../plan { Plan }
+import ./endings { is_wanted }
+
+// The parcels that are blamed on one redirected parcel could have taken turns in its door.
+pub spec fn could_take_turns(plan: Plan, overflows: [Overflow]) -> Bool {
+  every later, second in overflows {
+    every earlier in 0..later {
+      if second.cause is :displaced(_) and overflows[earlier].cause == second.cause {
+        would_have_left(plan, overflows[earlier], second.at)
+      }
+    }
+  }
+}
+
+// Says whether a customer or a courier would have come for a parcel by this time, had it been
+// placed when it was turned away.
+pub spec fn would_have_left(plan: Plan, overflow: Overflow, time: Moment) -> Bool {
+  any visit: Moment {
+    visit <= time and is_wanted(plan, missed_stay(plan, overflow), visit)
+  }
+}
+
+// The stay that a parcel would have begun. Its door makes no difference to when it would end.
+pub spec fn missed_stay(plan: Plan, overflow: Overflow) -> Stay {
+  Overflow { parcel, site, at, .. } = overflow
+  is_delivery = plan.parcels.get(parcel) is some(item) and item.kind is :delivery
+  expires_at: Moment? = if is_delivery { at + plan.policy.collection_period } else { none }
+  Stay { parcel, site, door: 0, placed_at: at, expires_at, ended_at: none }
+}
