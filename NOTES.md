@@ -6,7 +6,6 @@
 - **How does a redirected parcel travel?** Here it takes a side trip of a fixed length, which doesn't delay the rest of the round.
 - **Should a door be reserved for a redirected parcel?** Here none is, so many parcels may set off for one free door, and all but one go on. In an overloaded city one parcel can be turned away dozens of times, and each counts as an overflow. Reserving would remove those overflows, but changes the number of failed deliveries very little.
 - **When does one redirection count as causing another?** Here, when a redirected parcel holds a door that the next parcel would have fitted. A longer cause isn't followed, such as a redirected parcel that pushed a small one into the only large door.
-- **May one redirected parcel be blamed more than once?** Here it may, once after each courier's stop, even if two couriers come at the same moment. That can hide a site's own shortage, since one door would only have held one of those parcels. In the demo, a quarter of all blame is a repeat. The alternative is once for its whole stay.
 - **Can a customer still collect an expired parcel that's in its locker?** Here they can't.
 - **Should a habit that's left unset in Go be refused?** Here it's a wait of zero. So a planner who forgets `WhenRedirected` gets customers who collect redirected parcels at once, and no shortage spreads.
 - **Is a return redirected?** Here it's refused if its site has no room, and the customer doesn't try again.
@@ -36,5 +35,7 @@
 - A parcel that's too large for every door at its site is redirected like any other, and counts as a shortage there.
 - Neighbors are one-way, and a site that isn't listed is too far. A site at exactly the allowed distance is allowed, and of two at one distance, the lower number is tried first.
 - If several redirected parcels could be blamed, it's the one in the smallest door that fits. Of two doors of one volume it's the lower number, whichever parcel came first. An expired one still counts.
+- A parcel that was kept out is imagined in the door from that moment, whatever really becomes of it. A delivery's customer follows their habit for the chosen site, reminders included, and a return leaves at the site's next stop, before the unloading.
+- That keeps the usual order within a moment. So blame is possible again at the very moment of the collection, but after a wait of zero, only once the stop is over.
 - A refused return is an overflow too, so it can begin or join a chain.
 - All that a site turns away at one moment, with no redirected parcel to blame, shares one shortage.

@@ -32,7 +32,7 @@ The shortage at Rynek on Thursday is behind 43 of 137 overflows. Its longest cha
 At a second-choice site, people are   3x slower just as fast
 Hours in a locker, if not redirected         15           15
 Hours in a locker, if redirected             26           12
-Kept out by a redirected parcel              53           35
+Kept out by a redirected parcel              50           34
 Failed deliveries                            64           46
 ```
 
@@ -90,7 +90,8 @@ Everything is known by its position in its slice. Nothing is random, and any num
 - **Rounds.** A parcel goes on the first round to its site that leaves once it's ready. At a stop, the courier removes returns and expired parcels, and then unloads, oldest first.
 - **Customers** come when their habit says, or sooner if they answer a reminder. They have one habit for the site that they chose, and one for any other.
 - **Overflow** goes to the nearest site within the customer's distance that has room, and gets there after `Detour`. If the room has gone by then, it goes on to the nearest such site that it hasn't tried. With none left, the delivery fails, and a later round tries again, up to `MaxAttempts` in all.
-- **Chains.** If a redirected parcel holds a door that would have fitted, the new overflow joins that parcel's chain. Each is blamed for at most one parcel from one courier's stop to the next, since it only took one door. Any other overflow at a parcel's chosen site belongs to that site's own shortage.
+- **Chains.** If a redirected parcel holds a door that would have fitted, the new overflow joins that parcel's chain. It only took one door, so it isn't blamed again until the parcel that it kept out would have left: a delivery when its customer came, and a return at the next courier's stop. If that customer wouldn't have come in time, it's never blamed again. Any other overflow at a parcel's chosen site belongs to that site's own shortage.
+- **Blame is an estimate.** The site isn't replayed without its redirected parcels, so the number of displaced overflows may differ from the number that would have been avoided.
 
 [NOTES.md](NOTES.md) has the finer rules, and the questions that the spec leaves open.
 
@@ -111,12 +112,14 @@ The claims are on `simulate` in [lockers.stet](lockers.stet). They cover the Ste
   - For a parcel on the road, a round that left once it was ready has yet to reach its site, or it was redirected too late to arrive.
   - An undeliverable parcel has used up its attempts, and a refused return has an overflow.
 - **Chains.** Following any overflow back ends at the site and time of the shortage that it names, which came no later. A continued overflow is the same parcel, arriving where and when the previous one sent it. A displaced one's culprit was sent to that site by the previous one, and was then in a door that would have fitted. Every stay away from the chosen site has an overflow that sent it there.
+- **Blame.** Of any two parcels that are blamed on one redirected parcel, a customer or a courier would have come for the first by the time that the second was turned away. The order within one moment is only tested, such as that a wait of zero lasts until the stop is over.
 - **Failed deliveries.** There's one for each overflow that left a delivery with nowhere to go, with the same parcel and time, and there are no others. Attempts count up from 1. The round that it names could have brought the parcel. That it's the round that did is only tested.
 
 **Proved,** of single steps:
 - An overflow is only recorded if the site had no free door that fits when the parcel was offered, whatever was filled later at that moment.
 - A delivery that's turned away is sent to the nearest untried site within the distance that has room just then, and only fails if there's none. Keeping track of which were tried is only tested.
-- Blame goes to the redirected parcel in the smallest door that fits, of those that may still be blamed, and a site is only called full if there's none. That each is blamed at most once between stops is only tested.
+- Blame goes to the redirected parcel in the smallest door that fits, of those that may still be blamed, and a site is only called full if there's none. That it may be blamed again as soon as the parcel that it kept out would have left is only tested.
+- The time at which a delivery that was kept out would have been collected is the first that its customer's habit for the chosen site or a reminder brings them, and there's none if that's too late.
 
 **Only tested:**
 - That a simulation ends, which round takes a parcel, when it's first offered to its site, and the order of unloading.

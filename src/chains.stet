@@ -1,6 +1,10 @@
 // Traces each parcel that's turned away back to the shortage that began it.
 
+import ./kept_out { Leaving }
 import ./network { Network, Refusal, comes_before, fits }
+import ./plan { Kind, Plan }
+import ./rules/blame { could_take_turns, would_have_left }
+import ./rules/endings { courier_comes }
 import ./rules/links { has_door_for }
 
 // A parcel that found no room at a site.
@@ -33,9 +37,14 @@ pub type Chains {
   pub readonly shortages: List<Shortage> = [],
   // The overflow behind each stay of a redirected parcel.
   pub readonly guests: Map<Int, Int> = Map(),
-  // For each site, the stays that have been blamed since a courier last stopped there. One door
-  // can only have kept one parcel out, however many were turned away.
-  blamed: Map<Int, Set<Int>> = Map(),
+  // One door can only have held one parcel at a time. So for each guest that has been blamed, by
+  // its overflow, this has when the last parcel that it kept out would have left.
+  blamed: Map<Int, Leaving> = Map(),
+  // The guests that have been blamed during the stop that's being made. Nobody collects until it's
+  // over, even after a wait of zero.
+  blamed_at_this_stop: Set<Int> = Set(),
+  // When a courier last stopped at each site.
+  last_stops: Map<Int, Moment> = Map(),
   // Each site's latest shortage.
   latest: Map<Int, Int> = Map(),
 }
@@ -59,9 +68,33 @@ pub spec fn lead_back_to_shortages(overflows: [Overflow], shortages: [Shortage])
   }
 }
 
+// Says whether what's kept is enough to stop a guest from being blamed again too soon.
+pub spec fn Chains.remembers_blame(self, plan: Plan, now: Moment) -> Bool {
+  (every site, at in @last_stops { at <= now and courier_comes(plan, site, at) })
+    and every overflow in @overflows {
+      if overflow.cause is :displaced(guest) {
+        @blamed.get(guest) is some(leaving) and is_gone_by(plan, overflow, leaving)
+      }
+    }
+}
+
+// Says whether a parcel that was kept out would have left by then, or sooner.
+spec fn is_gone_by(plan: Plan, overflow: Overflow, leaving: Leaving) -> Bool {
+  match leaving {
+    :collected(at) => would_have_left(plan, overflow, at)
+    :uncollected => true
+    :next_stop(site, since) => would_have_left(plan, overflow, since)
+      or (plan.parcels.get(overflow.parcel)?.kind == Kind.customer_return
+        and overflow.site == site
+        and overflow.at == since)
+  }
+}
+
 pub fn Chains.new() -> Chains { Chains {} }
 
-pub fn Chains.note_stop(edit self, site: Int) { _ = @blamed.swap_remove(site) }
+pub fn Chains.begin_stop(edit self, site: Int, now: Moment) { @last_stops[site] = now }
+
+pub fn Chains.end_stop(edit self) { @blamed_at_this_stop = Set() }
 
 pub fn Chains.note_redirected_stay(edit self, stay: Int, overflow: Int) {
   proved require 0 <= overflow < @overflows.size
@@ -82,6 +115,12 @@ pub fn Chains.record(
   proved require 0 <= parcel < network.plan.parcels.size and 0 <= site < network.plan.sites.size
   proved require if sent_by is some(earlier) { 0 <= earlier < @overflows.size }
   proved require every shortage in @shortages { shortage.at <= network.now }
+  proved require network.plan.is_valid()
+  proved require sent_by is not none or site == network.plan.parcels[parcel].site
+  proved require @remembers_blame(network.plan, network.now)
+  proved require could_take_turns(network.plan, @overflows)
+  claim @remembers_blame(network.plan, network.now)
+  claim could_take_turns(network.plan, @overflows)
   claim result == (old @overflows).size and @overflows.size == result + 1
   claim @overflows[..result] == old @overflows
   claim @overflows[result]
@@ -111,6 +150,7 @@ pub fn Chains.record(
 // A tie goes to the lower number, as it does when a door is chosen.
 fn Chains.blame(edit self, network: Network, parcel: Int, site: Int) -> Cause {
   proved require 0 <= parcel < network.plan.parcels.size and 0 <= site < network.plan.sites.size
+  proved require network.plan.is_valid()
   claim (old self).is_right_blame(network, parcel, site, result)
 
   shape = network.plan.parcels[parcel].shape
@@ -118,8 +158,20 @@ fn Chains.blame(edit self, network: Network, parcel: Int, site: Int) -> Cause {
   if not compartments.any(compartment => shape.fits_in(compartment)) { return :too_large }
 
   culprit = @first_suspect(network, parcel, site) else return :full
-  @blamed.get_or_insert(site, Set()).add(culprit)
-  :displaced(@guests.get(culprit) else panic("every suspect is a guest"))
+  guest = @guests.get(culprit) else panic("every suspect is a guest")
+  @blamed[guest] = kept_out.leaving(network.plan, parcel, network.now)
+  if network.plan.parcels[parcel].kind is :delivery { @blamed_at_this_stop.add(guest) }
+  :displaced(guest)
+}
+
+// Says whether every parcel that a guest has kept out would have left its door by now.
+fn Chains.may_blame(self, guest: Int, now: Moment) -> Bool {
+  leaving = @blamed.get(guest) else return true
+  match leaving {
+    :collected(at) => at <= now and not @blamed_at_this_stop.has(guest)
+    :uncollected => false
+    :next_stop(site, since) => @last_stops.get(site) is some(stop) and stop > since
+  }
 }
 
 fn Chains.first_suspect(self, network: Network, parcel: Int, site: Int) -> Int? {
@@ -145,8 +197,9 @@ fn Chains.first_suspect(self, network: Network, parcel: Int, site: Int) -> Int? 
     }
 
     stay = holder else continue
-    if not shape.fits_in(compartments[door]) or not @guests.has(stay) { continue }
-    if @blamed.get(site) is some(blamed) and blamed.has(stay) { continue }
+    if not shape.fits_in(compartments[door]) { continue }
+    guest = @guests.get(stay) else continue
+    if not @may_blame(guest, network.now) { continue }
     if best is some(other)
         and compartments[network.stays[other].door].volume() <= compartments[door].volume() {
       continue
@@ -198,8 +251,8 @@ spec fn Chains.is_suspect(self, network: Network, parcel: Int, site: Int, number
     and stay.site == site
     and stay.ended_at is none
     and fits(network.plan, parcel, site, stay.door)
-    and @guests.has(number)
-    and not (@blamed.get(site) is some(blamed) and blamed.has(number))
+    and @guests.get(number) is some(guest)
+    and @may_blame(guest, network.now)
 }
 
 fn Chains.shortage_at(edit self, site: Int, at: Moment) -> Int {

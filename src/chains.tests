@@ -1,4 +1,4 @@
-import ./plan { Kind, Plan }
+import ./plan { Habit, Kind, Plan }
 import ./samples {
   absent, bring, customer_return, delivery, hour, large, link, plan_with, prompt, round, small,
   two_doors,
@@ -41,9 +41,9 @@ fn with_guest() -> Plan {
   plan
 }
 
-test "a redirected parcel is blamed for one parcel at each stop, and the rest are the site's own" {
+test "a redirected parcel is blamed for one parcel at a time, and the rest are the site's own" {
   var plan = with_guest()
-  plan.parcels += List.filled(4, delivery(absent, 1))
+  plan.parcels += [delivery(absent, 1)] + List.filled(3, delivery(prompt, 1))
 
   report = run(plan)
   expect report.overflows.map(o => (o.cause, o.shortage)) == [
@@ -143,4 +143,34 @@ test "there's no more blame after a parcel whose customer would never have come"
   var plan = with_arrivals([(:delivery, hour(12)), (:delivery, hour(36))])
   plan.customers[2].at_chosen_site.collects_after = Duration.from_ms(Int.max_value())
   expect causes(plan) == [:displaced(0), :full]
+}
+
+test "a customer who would have come as the period ended is too late to end the blame" {
+  var plan = with_arrivals([(:delivery, hour(12)), (:customer_return, hour(100))])
+  plan.customers[1].when_redirected.collects_after = 48h
+  plan.customers[2].at_chosen_site.collects_after = 48h - 1us
+  expect causes(plan) == [:displaced(0), :displaced(0)]
+
+  plan.customers[2].at_chosen_site.collects_after = 48h
+  expect causes(plan) == [:displaced(0), :full]
+}
+
+// The claims can't tell one stop from another at the same moment.
+test "after a wait of zero, blame is possible again once the stop is over" {
+  next = each(Kind.delivery, Kind.customer_return)
+  var plan = with_arrivals([(:delivery, hour(12)), (:delivery, hour(12)), (next, hour(12))])
+  plan.customers[2].at_chosen_site = Habit { collects_after: 0s, after_reminders: [0s] }
+
+  // Parcel 3 comes on parcel 2's round.
+  plan.parcels[3].ready_at = plan.parcels[2].ready_at
+  expect causes(plan) == [:displaced(0), :full, :displaced(0)]
+}
+
+test "a return that's kept out as the courier comes would have been left for the next one" {
+  var plan = with_arrivals([(:customer_return, hour(12)), (:customer_return, hour(20))])
+  plan.rounds += [round(11, [1]), round(15, [0])]
+  expect causes(plan) == [:displaced(0), :full]
+
+  plan.rounds.push(round(19, [1]))
+  expect causes(plan) == [:displaced(0), :displaced(0)]
 }

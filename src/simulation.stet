@@ -10,6 +10,7 @@ import ./occupancy
 import ./plan { Plan }
 import ./redirects
 import ./report { FailedDelivery, Reminder, Report, Status }
+import ./rules/blame { could_take_turns }
 import ./rules/endings {
   customer_comes, ends_promptly, ends_properly, habit_for, has_ended_by, is_in_period,
 }
@@ -97,6 +98,9 @@ type Simulation {
   claim every overflow in @chains.overflows {
     has_real_cause(@network.plan, @network.stays, @chains.overflows, overflow)
   }
+  // A redirected parcel is only blamed for one parcel at a time.
+  claim could_take_turns(@network.plan, @chains.overflows)
+  claim @chains.remembers_blame(@network.plan, @network.now)
   // A parcel only leaves its chosen site by an overflow, for a site that its customer allows.
   claim every overflow in @chains.overflows { is_sent_properly(@network.plan, overflow) }
   claim every _, trip in @detours { @network.plan.allows(trip.parcel, trip.site) }
@@ -318,6 +322,7 @@ fn Simulation.stop(edit self, round: Int, position: Int) {
   @clear(site)
   parcels = @unload(round, position)
   @deliver_all(parcels, round, site)
+  @chains.end_stop()
 }
 
 fn Simulation.unload(edit self, round: Int, position: Int) -> List<Int> {
@@ -369,7 +374,7 @@ fn Simulation.clear(edit self, site: Int) {
     (@statuses[parcel] is :pending) == (status is :pending)
   }
 
-  @chains.note_stop(site)
+  @chains.begin_stop(site, @network.now)
 }
 
 fn Simulation.arrive(edit self, overflow: Int) {

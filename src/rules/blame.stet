@@ -19,14 +19,12 @@ pub spec fn could_take_turns(plan: Plan, overflows: [Overflow]) -> Bool {
 // Says whether a customer or a courier would have come for a parcel by this time, had it been
 // placed when it was turned away.
 pub spec fn would_have_left(plan: Plan, overflow: Overflow, time: Moment) -> Bool {
-  any visit: Moment {
-    visit <= time and is_wanted(plan, missed_stay(plan, overflow), visit)
-  }
+  stay = missed_stay(plan, overflow.parcel, overflow.site, overflow.at)
+  any visit: Moment { visit <= time and is_wanted(plan, stay, visit) }
 }
 
 // The stay that a parcel would have begun. Its door makes no difference to when it would end.
-pub spec fn missed_stay(plan: Plan, overflow: Overflow) -> Stay {
-  Overflow { parcel, site, at, .. } = overflow
+pub spec fn missed_stay(plan: Plan, parcel: Int, site: Int, at: Moment) -> Stay {
   is_delivery = plan.parcels.get(parcel) is some(item) and item.kind is :delivery
   expires_at: Moment? = if is_delivery { at + plan.policy.collection_period } else { none }
   Stay { parcel, site, door: 0, placed_at: at, expires_at, ended_at: none }

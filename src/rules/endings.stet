@@ -55,7 +55,7 @@ pub spec fn habit_for(plan: Plan, stay: Stay) -> Habit? {
   if stay.site == parcel.site { customer.at_chosen_site } else { customer.when_redirected }
 }
 
-spec fn courier_comes(plan: Plan, site: Int, time: Moment) -> Bool {
+pub spec fn courier_comes(plan: Plan, site: Int, time: Moment) -> Bool {
   any round in plan.rounds {
     any stop in round.stops { stop.site == site and stop.at == time }
   }

@@ -1,0 +1,54 @@
+// How long a parcel that's turned away would have had a door at the site that was chosen.
+
+import ./plan { Plan }
+import ./rules/blame { missed_stay }
+import ./rules/endings { customer_comes, is_in_period }
+
+// When a parcel would have left a door.
+pub type Leaving =
+  | collected(Moment)
+  | uncollected             // Its customer wouldn't have come in time.
+  | next_stop(Int, Moment)  // It's a return, for the first stop at this site after this time.
+
+// Says when a parcel would have left, had it been placed at its chosen site now.
+pub fn leaving(plan: Plan, number: Int, now: Moment) -> Leaving {
+  proved require plan.is_valid() and 0 <= number < plan.parcels.size
+  claim is_right_leaving(plan, number, now, result)
+
+  parcel = plan.parcels[number]
+  if parcel.kind is :customer_return { return :next_stop(parcel.site, now) }
+
+  habit = plan.customer_of(number).at_chosen_site
+  reminders = plan.policy.reminders
+  var first = now + habit.collects_after
+  for position, wait in habit.after_reminders {
+    invariant first >= now
+      and customer_comes(plan, missed_stay(plan, number, parcel.site, now), first)
+    invariant first <= now + habit.collects_after and every i in 0..position {
+      if i < reminders.size { first <= now + reminders[i] + habit.after_reminders[i] }
+    }
+
+    if reminders.get(position) is some(delay) { first = min(first, now + delay + wait) }
+  }
+
+  if first < now + plan.policy.collection_period { :collected(first) } else { :uncollected }
+}
+
+// A delivery would have left at its customer's first visit, if that's within its period.
+pub spec fn is_right_leaving(plan: Plan, number: Int, now: Moment, leaving: Leaving) -> Bool {
+  parcel = plan.parcels.get(number) else return false
+  stay = missed_stay(plan, number, parcel.site, now)
+  match leaving {
+    :collected(at) => at >= now
+      and is_in_period(stay, at)
+      and customer_comes(plan, stay, at)
+      and every time: Moment {
+        if customer_comes(plan, stay, time) { at <= time }
+      }
+    :uncollected => parcel.kind is :delivery and every time: Moment {
+      if customer_comes(plan, stay, time) { not is_in_period(stay, time) }
+    }
+    :next_stop(site, since) =>
+      parcel.kind is :customer_return and site == parcel.site and since == now
+  }
+}
