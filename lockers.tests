@@ -1,7 +1,7 @@
-import ./src/plan { Policy }
+import ./src/plan { Habit, Kind, Policy }
 import ./src/report { FailedDelivery }
 import ./src/samples {
-  absent, customer_return, delivery, hour, link, plan_with, prompt, round, small,
+  absent, bring, customer_return, delivery, hour, link, plan_with, prompt, round, small, two_doors,
 }
 
 test "a plan with a mistake isn't run" {
@@ -191,4 +191,44 @@ test "a wait that runs past the last time that can be held never ends" {
   expect report.statuses == [:in_locker, :on_the_road] and report.reminders.is_empty()
   expect report.stays[0].expires_at == plan.ends_at
   expect report.occupancy[0].map(reading => (reading.at, reading.waiting)) == [(last - 2us, 1)]
+}
+
+const unset = Habit { collects_after: 0s, after_reminders: [] }
+
+test "a habit when redirected has to be set if a neighbor is within the customer's distance" {
+  var plan = two_doors()
+  plan.customers[1].when_redirected = unset
+  plan.customers[1].allowed_meters = each(500, 400)
+  expect simulate(plan) fails InvalidPlan {
+    field: "customers[1].when_redirected",
+    reason: "is unset",
+  }
+
+  plan.customers[1].allowed_meters = 399
+  expect simulate(plan).statuses[1] == :undeliverable
+}
+
+test "a wait of zero means at once, if there's a wait after a reminder" {
+  var plan = two_doors()
+  plan.customers[1].when_redirected = Habit { ..unset, after_reminders: [each(0s, 1h)] }
+
+  report = simulate(plan)
+  expect report.statuses[1] == :collected
+  expect report.stays[1].placed_at == hour(9) + 15m and report.stays[1].ended_at == hour(9) + 15m
+}
+
+test "a habit at the chosen site has to be set for a delivery, but not for a return" {
+  kind = each(Kind.delivery, Kind.customer_return)
+  var plan = two_doors()
+  bring(edit plan, kind, hour(12))
+  plan.customers[2].at_chosen_site = unset
+  plan.customers[2].when_redirected = unset
+  if kind is :delivery {
+    expect simulate(plan) fails InvalidPlan {
+      field: "customers[2].at_chosen_site",
+      reason: "is unset",
+    }
+  } else {
+    expect simulate(plan).statuses[2] == :refused
+  }
 }

@@ -173,6 +173,20 @@ func TestMistakes(t *testing.T) {
 	}
 }
 
+func TestAnUnsetHabitIsRefused(t *testing.T) {
+	plan := spilling()
+	for _, habit := range []Habit{{}, {CollectsAfter: tick - 1}, {AfterReminders: []time.Duration{}}} {
+		plan.Customers[prompt].WhenRedirected = habit
+		_, err := Simulate(plan)
+		expect[error](t, err, &PlanError{"customers[0].when_redirected", "is unset"})
+	}
+
+	plan.Customers[prompt].WhenRedirected = Habit{CollectsAfter: tick}
+	expect(t, simulate(t, plan).Stays[2].EndedAt, hour(2).Add(tick))
+	plan.Customers[prompt].WhenRedirected = Habit{AfterReminders: []time.Duration{0}}
+	expect(t, simulate(t, plan).Stays[2].EndedAt, hour(2))
+}
+
 func TestManyCallersAtOnce(t *testing.T) {
 	plan := crowded()
 	want := simulate(t, plan)
