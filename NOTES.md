@@ -19,6 +19,7 @@
 6. No parcel is lost, or is in two places.
 7. Every redirection leads back to one original shortage, which came no later than it did.
 8. A redirected parcel is never blamed for two parcels that would have needed its door at the same time.
+9. No report rests on a habit that was left unset.
 
 ## Other rules
 - Things that fall at one moment happen in this order: collections, reminders, rounds leaving, stops, redirected parcels arriving, and returns. Within a kind, the lower number goes first.

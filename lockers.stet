@@ -7,8 +7,8 @@ import ./src/network {
 import ./src/occupancy { Reading }
 import ./src/plan { InvalidPlan, Plan }
 import ./src/report { Report }
-import ./src/rules/blame { could_take_turns }
-import ./src/rules/endings { ends_promptly, ends_properly }
+import ./src/rules/blame { could_take_turns, missed_stay }
+import ./src/rules/endings { ends_promptly, ends_properly, rests_on_a_set_habit }
 import ./src/rules/links {
   failures_match_overflows, has_real_cause, is_explained, is_sent_properly,
   name_rounds_and_attempts,
@@ -84,6 +84,19 @@ export fn simulate(plan: Plan) -> Report fails InvalidPlan {
 
   // 8. A redirected parcel isn't blamed for two that would have needed its door at the same time.
   claim if succeeds { could_take_turns(plan, result.overflows) }
+
+  // 9. No stay rests on a habit that was left unset, and nor does one that's imagined for blame.
+  claim if succeeds {
+    every stay in result.stays { rests_on_a_set_habit(plan, stay) }
+  }
+
+  claim if succeeds {
+    every overflow in result.overflows {
+      if overflow.cause is :displaced(_) {
+        rests_on_a_set_habit(plan, missed_stay(plan, overflow.parcel, overflow.site, overflow.at))
+      }
+    }
+  }
 
   plan.validate()
   simulation.run(plan)

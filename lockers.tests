@@ -2,6 +2,7 @@ import ./src/plan { Habit, Kind, Policy }
 import ./src/report { FailedDelivery }
 import ./src/samples {
   absent, bring, customer_return, delivery, hour, link, plan_with, prompt, round, small, two_doors,
+  unset,
 }
 
 test "a plan with a mistake isn't run" {
@@ -192,8 +193,6 @@ test "a wait that runs past the last time that can be held never ends" {
   expect report.stays[0].expires_at == plan.ends_at
   expect report.occupancy[0].map(reading => (reading.at, reading.waiting)) == [(last - 2us, 1)]
 }
-
-const unset = Habit { collects_after: 0s, after_reminders: [] }
 
 test "a habit when redirected has to be set if a neighbor is within the customer's distance" {
   var plan = two_doors()

@@ -107,6 +107,7 @@ pub spec fn Plan.is_valid(self) -> Bool {
     and (every round in @rounds { @is_valid_round(round) })
     and is_valid_policy(@policy)
     and @ends_at.micros() + @policy.collection_period.micros() <= 1 << 59
+    and every parcel in @parcels { @has_habits_for(parcel) }
 }
 
 spec fn Plan.is_valid_site(self, site: Site, number: Int) -> Bool {
@@ -135,6 +136,21 @@ spec fn Plan.is_valid_parcel(self, parcel: Parcel) -> Bool {
   0 <= parcel.customer < @customers.size
     and 0 <= parcel.site < @sites.size
     and is_solid(parcel.shape)
+}
+
+// A delivery's customer needs a habit for each site at which it could be left.
+spec fn Plan.has_habits_for(self, parcel: Parcel) -> Bool {
+  customer = @customers.get(parcel.customer) else return false
+  site = @sites.get(parcel.site) else return false
+  if parcel.kind is :delivery {
+    is_set(customer.at_chosen_site) and every neighbor in site.neighbors {
+      if neighbor.meters <= customer.allowed_meters { is_set(customer.when_redirected) }
+    }
+  }
+}
+
+pub spec fn is_set(habit: Habit) -> Bool {
+  habit.collects_after != 0s or habit.after_reminders.size > 0
 }
 
 spec fn Plan.is_valid_round(self, round: Round) -> Bool {

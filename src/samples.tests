@@ -11,6 +11,9 @@ pub const large = Shape { width: 380, height: 410, depth: 640 }
 pub const prompt = 0
 pub const absent = 1
 
+// What a planner in Go gets by leaving a habit out.
+pub const unset = Habit { collects_after: 0s, after_reminders: [] }
+
 pub fn hour(count: Int) -> Moment { Moment.epoch() + 1h * count }
 
 // A plan with these sites' compartments, and no parcels or rounds yet.

@@ -6,6 +6,7 @@ import /src/network { Stay }
 import /src/occupancy { Reading }
 import /src/plan { Plan }
 import /src/report { FailedDelivery, Reminder, Report, Status }
+import /src/samples { unset }
 import /src/shapes { Shape }
 
 type Place = depot(Moment) | van(Int, Int) | detour(Int) | elsewhere
@@ -28,6 +29,24 @@ type Model {
 
 // The culprit is the stay that was blamed.
 type Ghost { culprit: Int, parcel: Int, since: Moment }
+
+// Names the first habit that's unset and could be needed.
+pub fn model_unset_habit(plan: Plan) -> Text? {
+  for number, customer in plan.customers {
+    deliveries = plan.parcels.filter(p => p.kind is :delivery and p.customer == number)
+    if customer.at_chosen_site == unset and not deliveries.is_empty() {
+      return "customers[{number}].at_chosen_site"
+    }
+
+    neighbors = deliveries.flat_map(parcel => plan.sites[parcel.site].neighbors)
+    if customer.when_redirected == unset
+        and neighbors.any(neighbor => neighbor.meters <= customer.allowed_meters) {
+      return "customers[{number}].when_redirected"
+    }
+  }
+
+  none
+}
 
 // All of the plan's times have to be whole hours from the epoch on.
 pub fn model_report(plan: Plan) -> Report {

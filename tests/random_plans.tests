@@ -2,11 +2,11 @@
 
 import random { Rng }
 import /lockers { simulate }
-import /src/plan { Customer, Habit, Neighbor, Parcel, Plan, Policy, Round, Site, Stop }
+import /src/plan { Customer, Habit, InvalidPlan, Neighbor, Parcel, Plan, Policy, Round, Site, Stop }
 import /src/report { Status }
-import /src/samples { hour }
+import /src/samples { hour, unset }
 import /src/shapes { Shape }
-import ./model { model_report }
+import ./model { model_report, model_unset_habit }
 
 test "the library agrees with the model" (seed: u32) {
   plan = random_plan(seed)
@@ -56,6 +56,35 @@ test "no parcel is lost, doubled, or taken from a customer who still has time" (
         or end - stay.placed_at >= plan.policy.collection_period
     }
   }
+}
+
+test "a plan that loses some habits is refused, unless they couldn't have been needed" {
+  set_time_limit(120s)
+  var refusals = Set<Text>(), accepted = 0
+  for seed in 0..2000 {
+    var rng = random.new(-1 - seed), whole = random_plan(seed)
+    whole.parcels.truncate(rng.below(12))
+    var plan = copy whole
+    for edit customer in plan.customers {
+      if rng.chance(0.2) { customer.at_chosen_site = unset }
+      if rng.chance(0.3) { customer.when_redirected = unset }
+    }
+
+    if model_unset_habit(plan) is some(field) {
+      expect refusal_of(plan) == InvalidPlan { field, reason: "is unset" }
+      refusals.add(field)
+    } else {
+      expect simulate(plan) == simulate(whole)
+      if plan != whole { accepted += 1 }
+    }
+  }
+
+  expect refusals.size == 8 and accepted > 100
+}
+
+fn refusal_of(plan: Plan) -> InvalidPlan? {
+  _ = simulate(plan) catch e { return e }
+  none
 }
 
 fn random_plan(seed: Int) -> Plan {
@@ -112,10 +141,12 @@ fn random_shape(edit rng: Rng, least: Int) -> Shape {
 }
 
 fn random_habit(edit rng: Rng) -> Habit {
-  Habit {
+  habit = Habit {
     collects_after: 1h * rng.below(12),
     after_reminders: List.filled_by(rng.below(3), _ => 1h * rng.below(5)),
   }
+
+  if habit == unset { Habit { ..habit, after_reminders: [0s] } } else { habit }
 }
 
 fn random_round(edit rng: Rng, site_count: Int) -> Round {

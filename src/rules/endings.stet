@@ -1,7 +1,7 @@
 // When a stay may end. These terms are only for claims, and the simulation doesn't call them.
 
 import ../network { Stay }
-import ../plan { Habit, Plan }
+import ../plan { Habit, Kind, Plan, is_set }
 
 // Before its expiry only its customer ends a stay. Otherwise only a courier's stop at its site
 // does.
@@ -53,6 +53,12 @@ pub spec fn habit_for(plan: Plan, stay: Stay) -> Habit? {
   parcel = try plan.parcels.get(stay.parcel)
   customer = try plan.customers.get(parcel.customer)
   if stay.site == parcel.site { customer.at_chosen_site } else { customer.when_redirected }
+}
+
+// Only a delivery's stay depends on a habit.
+pub spec fn rests_on_a_set_habit(plan: Plan, stay: Stay) -> Bool {
+  plan.parcels.get(stay.parcel)?.kind == Kind.customer_return
+    or (habit_for(plan, stay) is some(habit) and is_set(habit))
 }
 
 pub spec fn courier_comes(plan: Plan, site: Int, time: Moment) -> Bool {
