@@ -7,7 +7,6 @@
 - **Should a door be reserved for a redirected parcel?** Here none is, so many parcels may set off for one free door, and all but one go on. In an overloaded city one parcel can be turned away dozens of times, and each counts as an overflow. Reserving would remove those overflows, but changes the number of failed deliveries very little.
 - **When does one redirection count as causing another?** Here, when a redirected parcel holds a door that the next parcel would have fitted. A longer cause isn't followed, such as a redirected parcel that pushed a small one into the only large door.
 - **Can a customer still collect an expired parcel that's in its locker?** Here they can't.
-- **Should a habit that's left unset in Go be refused?** Here it's a wait of zero. So a planner who forgets `WhenRedirected` gets customers who collect redirected parcels at once, and no shortage spreads.
 - **Is a return redirected?** Here it's refused if its site has no room, and the customer doesn't try again.
 
 ## Rules that must always hold
@@ -40,3 +39,4 @@
 - That keeps the usual order within a moment. So blame is possible again at the very moment of the collection, but after a wait of zero, only once the stop is over.
 - A refused return is an overflow too, so it can begin or join a chain.
 - All that a site turns away at one moment, with no redirected parcel to blame, shares one shortage.
+- Any other mistake in a plan is named ahead of an unset habit. Of several unset habits, it's the lowest customer's, and the one for the chosen site first.

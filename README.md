@@ -89,6 +89,7 @@ Everything is known by its position in its slice. Nothing is random, and any num
 ## What happens in a simulation
 - **Rounds.** A parcel goes on the first round to its site that leaves once it's ready. At a stop, the courier removes returns and expired parcels, and then unloads, oldest first.
 - **Customers** come when their habit says, or sooner if they answer a reminder. They have one habit for the site that they chose, and one for any other.
+- **An unset habit** has a wait of zero, after rounding down to the microsecond, and no waits after reminders. The plan is refused if it could be needed: `AtChosenSite` if the customer has a delivery, and `WhenRedirected` if the chosen site of one of their deliveries lists a neighbor within their distance. A wait of zero with at least one wait after a reminder means "at once", as in `Habit{AfterReminders: []time.Duration{0}}`.
 - **Overflow** goes to the nearest site within the customer's distance that has room, and gets there after `Detour`. If the room has gone by then, it goes on to the nearest such site that it hasn't tried. With none left, the delivery fails, and a later round tries again, up to `MaxAttempts` in all.
 - **Chains.** If a redirected parcel holds a door that would have fitted, the new overflow joins that parcel's chain. It only took one door, so it isn't blamed again until the parcel that it kept out would have left: a delivery when its customer came, and a return at the next courier's stop. If that customer wouldn't have come in time, it's never blamed again. Any other overflow at a parcel's chosen site belongs to that site's own shortage.
 - **Blame is an estimate.** The site isn't replayed without its redirected parcels, so the number of displaced overflows may differ from the number that would have been avoided.
@@ -98,13 +99,14 @@ Everything is known by its position in its slice. Nothing is random, and any num
 ## How sure it is
 The claims are on `simulate` in [lockers.stet](lockers.stet). They cover the Stet library, and stop where Go begins.
 
-**Proved,** of every plan: it's refused if it makes no sense, and not otherwise. No plan makes the library panic, unless an occupancy count passes 64 bits. This assumes that memory doesn't run out, and that Stet's own library works as it says.
+**Proved,** of every plan: it's refused if it makes no sense or leaves unset a habit that could be needed, and not otherwise. No plan makes the library panic, unless an occupancy count passes 64 bits. This assumes that memory doesn't run out, and that Stet's own library works as it says.
 
 **Proved,** of every report:
 - **Doors.** Each parcel fits its compartment. When it was placed, every smaller one that fits was taken, and so was every equal one with a lower number. A site only turns a parcel away if every door that fits is taken. A door that's emptied at that very moment counts as free. But one that's filled at that moment counts as taken for all of it, since a report has no finer order than its times.
 - **Sharing.** No compartment holds two parcels at once.
 - **Distance.** A parcel is only sent to, or placed at, the site that its customer chose or one within their allowed distance of it. A return is never redirected.
 - **Collection.** A delivery expires exactly one collection period after it's placed. Until then only its customer takes it, at the first time that their habit or a reminder brings them.
+- **Habits.** No delivery is placed where its customer's habit is unset, and none is reported as displaced if their habit for that site is.
 - **Removal.** An expired parcel or a return only leaves at a courier's stop at that site. It's gone by the first stop once it has expired, or after the moment at which it was returned.
 - **No parcel is doubled.** It has at most one stay. Its status is in a locker, collected or removed exactly when its stay says so.
 - **No parcel is lost.** Every other status has a reason:

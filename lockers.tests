@@ -158,7 +158,7 @@ test "a return isn't redirected" {
 // The claims count such a door as taken for the whole moment, so they can't tell these apart.
 test "a customer who doesn't wait frees the door for the next stop, but not for the same one" {
   var plan = plan_with([[small]])
-  plan.customers[prompt].at_chosen_site.collects_after = 0s
+  plan.customers[prompt].at_chosen_site = Habit { collects_after: 0s, after_reminders: [0s] }
   plan.parcels = [delivery(prompt, 0), delivery(prompt, 0), delivery(prompt, 0, ready: 1)]
   plan.rounds = [round(0, [0]), round(0, [0])]
   plan.rounds[1].leaves_at = hour(1)

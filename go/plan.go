@@ -34,12 +34,14 @@ type Neighbor struct{ Site, Meters int }
 
 // A Customer may have any number of parcels.
 type Customer struct {
-	AllowedMeters  int // How far from the site that they chose a parcel may be left.
-	AtChosenSite   Habit
-	WhenRedirected Habit
+	AllowedMeters  int   // How far from the site that they chose a parcel may be left.
+	AtChosenSite   Habit // Needed if they have a delivery.
+	WhenRedirected Habit // Needed if a delivery's site lists a neighbor within AllowedMeters.
 }
 
-// A Habit says when a customer comes. One that's left unset means that they come at once.
+// A Habit says when a customer comes. One with a wait of zero and no AfterReminders is unset, and
+// the plan is refused if it could be needed. To say that they come at once, list at least one wait
+// in AfterReminders.
 type Habit struct {
 	CollectsAfter time.Duration // How long after a parcel is placed they come for it.
 

@@ -30,6 +30,8 @@ pub data Customer {
 }
 
 // When a customer comes. To say that they never do, use a wait of the collection period or more.
+// One with a wait of zero and no waits after reminders is unset, and is refused if it could be
+// needed.
 pub data Habit {
   // How long after a parcel is placed they come for it.
   collects_after: Duration,
@@ -184,6 +186,8 @@ pub fn Plan.validate(self) {
   if (@ends_at + @policy.collection_period) - @ends_at != @policy.collection_period {
     refuse("ends_at", "is too late for a whole collection period to follow it")
   }
+
+  @check_for_unset_habits()
 }
 
 fn Plan.check_site(self, site: Site, number: Int) {
@@ -274,6 +278,36 @@ fn check_policy(policy: Policy) {
     latest = delay
   }
 }
+
+// Of the habits that are unset and could be needed, this names the lowest customer's.
+fn Plan.check_for_unset_habits(self) {
+  proved require every parcel in @parcels { @is_valid_parcel(parcel) }
+  claim succeeds == every parcel in @parcels { @has_habits_for(parcel) }
+
+  nearest_meters = @sites.map(site => site.neighbors.map(neighbor => neighbor.meters).min())
+  var lowest: Int? = none
+  for parcel in @parcels {
+    if parcel.kind is :customer_return { continue }
+    customer = @customers[parcel.customer]
+    may_be_redirected =
+      nearest_meters[parcel.site] is some(meters) and meters <= customer.allowed_meters
+    if customer.at_chosen_site.is_unset()
+        or (may_be_redirected and customer.when_redirected.is_unset()) {
+      lowest = min(lowest else parcel.customer, parcel.customer)
+    }
+  }
+
+  number = lowest else return
+  habit = if @customers[number].at_chosen_site.is_unset() {
+    "at_chosen_site"
+  } else {
+    "when_redirected"
+  }
+
+  refuse("customers[{number}].{habit}", "is unset")
+}
+
+fn Habit.is_unset(self) -> Bool { @collects_after == 0s and @after_reminders.is_empty() }
 
 fn Plan.has_site(self, site: Int) -> Bool { 0 <= site < @sites.size }
 

@@ -1,4 +1,4 @@
-import ./samples { delivery, hour, link, plan_with, prompt, round, small }
+import ./samples { delivery, hour, link, plan_with, prompt, round, small, unset }
 
 // Makes one change to a good plan, and returns what's then wrong with it.
 fn mistake(change: fn(edit Plan)) -> Text {
@@ -64,4 +64,27 @@ test "the last collection period has to fit in the range of times" {
   expect mistake(p => p.ends_at = last - 48h) == "nothing"
   expect mistake(p => p.ends_at = last - 47h)
     == "ends_at is too late for a whole collection period to follow it"
+}
+
+test "any other mistake is named ahead of an unset habit" {
+  expect mistake(p => p.customers[0].at_chosen_site = unset)
+    == "customers[0].at_chosen_site is unset"
+  expect mistake(p => {
+    p.customers[0].at_chosen_site = unset
+    p.customers[1].allowed_meters = -1
+  }) == "customers[1].allowed_meters is negative"
+
+  // This is the last of the other checks.
+  expect mistake(p => {
+    p.customers[0].at_chosen_site = unset
+    p.ends_at += Duration.from_ms(Int.max_value())
+  }) == "ends_at is too late for a whole collection period to follow it"
+}
+
+test "the lowest customer's unset habit is named, whichever parcel comes first" {
+  expect mistake(p => {
+    p.parcels.insert(each(0, 1), delivery(1, 0))
+    p.customers[0].when_redirected = unset
+    p.customers[1].at_chosen_site = unset
+  }) == "customers[0].when_redirected is unset"
 }
