@@ -137,6 +137,15 @@ pub fn Chains.record(
     @blame(network, parcel, site)
   }
 
+  // The guest's earlier parcels would have left by now, and so before this one would.
+  prove if cause is :displaced(_) {
+    every earlier in @overflows {
+      if earlier.cause == cause { would_have_left(network.plan, earlier, network.now) }
+    }
+  }
+
+  prove @remembers_blame(network.plan, network.now)
+
   shortage = match cause {
     :full | :too_large => @shortage_at(site, network.now)
     :displaced(earlier) | :continued(earlier) => @overflows[earlier].shortage
