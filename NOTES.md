@@ -1,13 +1,7 @@
 # Notes
 
 ## Open questions about the spec
-- **Where is a customer's allowed distance measured from?** Here it's from the site that they chose, by the planner's own distances. It might mean from their home.
-- **What is the "smallest" compartment?** Here it's the least volume, and the lower door number in a tie. A parcel may be turned onto any side, but not tilted.
-- **How does a redirected parcel travel?** Here it takes a side trip of a fixed length, which doesn't delay the rest of the round.
-- **Should a door be reserved for a redirected parcel?** Here none is, so many parcels may set off for one free door, and all but one go on. In an overloaded city one parcel can be turned away dozens of times, and each counts as an overflow. Reserving would remove those overflows, but changes the number of failed deliveries very little.
-- **When does one redirection count as causing another?** Here, when a redirected parcel holds a door that the next parcel would have fitted. A longer cause isn't followed, such as a redirected parcel that pushed a small one into the only large door.
-- **Can a customer still collect an expired parcel that's in its locker?** Here they can't.
-- **Is a return redirected?** Here it's refused if its site has no room, and the customer doesn't try again.
+None.
 
 ## Rules that must always hold
 1. A parcel goes into the smallest free compartment that fits it, and is turned away only if there is none.
@@ -21,6 +15,13 @@
 9. No report rests on a habit that was left unset.
 
 ## Other rules
+- A customer's allowed distance is measured from the site that they chose, by the planner's own distances.
+- The smallest compartment is the one of least volume, and then the lower number. A parcel may be turned onto any side, but not tilted.
+- A side trip with a redirected parcel has a fixed length, and doesn't delay its round.
+- No door is reserved for a redirected parcel. Many may set off for one free door, and each that's turned away counts as another overflow.
+- One redirection only causes another if its parcel holds a door that the next would have fitted. A longer cause isn't followed, such as a redirected parcel that pushed a small one into the only large door.
+- An expired parcel can't be collected, though it's still in its locker.
+- A return is refused if its site has no room. It's never redirected or tried again.
 - Things that fall at one moment happen in this order: collections, reminders, rounds leaving, stops, redirected parcels arriving, and returns. Within a kind, the lower number goes first.
 - The search for another site sees its doors as they are just then. It doesn't count on a door that a courier is about to empty, even later at the same moment.
 - A customer whose wait is zero collects once the stop that brought their parcel is over. The door is free for whatever comes later at that moment, but not for the rest of that stop's parcels.
