@@ -22,8 +22,6 @@ pub fn leaving(plan: Plan, number: Int, now: Moment) -> Leaving {
   reminders = plan.policy.reminders
   var first = now + habit.collects_after
   for position, wait in habit.after_reminders {
-    invariant first >= now
-      and customer_comes(plan, missed_stay(plan, number, parcel.site, now), first)
     invariant first <= now + habit.collects_after and every i in 0..position {
       if i < reminders.size { first <= now + reminders[i] + habit.after_reminders[i] }
     }

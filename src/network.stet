@@ -278,11 +278,6 @@ pub fn Network.clear(edit self, site: Int) -> List<Int> {
 
   var removed = List<Int>()
   for door in 0..@holders[site].size {
-    invariant @stays.size == (old @stays).size
-    invariant every number: Int {
-      removed.has(number) == (0 <= number < @stays.size and @stays[number] != (old @stays)[number])
-    }
-
     invariant every i, stay in old @stays {
       @stays[i]
         == if stay.site == site and stay.door < door and is_for_courier(stay, @now) {

@@ -25,7 +25,6 @@ proof fn none_is_forgotten(simulation: Simulation, number: Int) {
     prove every key, parcels in simulation.cargo {
       if parcels.count_of(number) > 0 { may_be_in_a_van(plan, number) }
     } by {
-      prove simulation.is_cargo_for(key.0, key.1, number)
       prove simulation.agenda.has(Event {
         at: plan.rounds[key.0].stops[key.1].at,
         action: :stop(key.0, key.1),
@@ -46,8 +45,6 @@ proof fn none_is_forgotten(simulation: Simulation, number: Int) {
     if parcel.kind is :customer_return {
       prove simulation.agenda.has(Event { at: parcel.ready_at, action: :drop_off(number) })
     } else {
-      prove simulation.depot.slots.get(number) is some(slot) and slot.site == parcel.site
-
       // Every round that leaves before the end has been loaded, and took all that it could.
       prove every i, round in plan.rounds {
         every position, _ in round.stops {
