@@ -261,7 +261,16 @@ spec fn Chains.is_suspect(self, network: Network, parcel: Int, site: Int, number
     and stay.ended_at is none
     and fits(network.plan, parcel, site, stay.door)
     and @guests.get(number) is some(guest)
-    and @may_blame(guest, network.now)
+    and not @is_still_blamed(guest, network.now)
+}
+
+// Says whether the last parcel that a guest kept out would still be in its door.
+spec fn Chains.is_still_blamed(self, guest: Int, now: Moment) -> Bool {
+  @blamed.get(guest) is some(leaving) and match leaving {
+    :collected(at) => now < at or @blamed_at_this_stop.has(guest)
+    :uncollected => true
+    :next_stop(site, since) => if @last_stops.get(site) is some(stop) { stop <= since }
+  }
 }
 
 fn Chains.shortage_at(edit self, site: Int, at: Moment) -> Int {
