@@ -53,15 +53,15 @@ pub type Network {
   claim every stay in @stays { @plan.allows(stay.parcel, stay.site) }
   claim never_share_a_door(@stays)
   claim take_smallest_doors(@plan, @stays)
-  claim every stay in @stays { @is_closed_at(stay.site, stay.placed_at) }
+  claim every stay in @stays { @is_final_at(stay.site, stay.placed_at) }
   claim every refusal: Refusal {
     if @refusals.has(refusal) {
-      @is_closed_at(refusal.site, refusal.at) and had_no_room(@plan, @stays, refusal)
+      @is_final_at(refusal.site, refusal.at) and had_no_room(@plan, @stays, refusal)
     }
   }
 
 // Says whether it's too late to change which of a site's doors were free at a time.
-pub spec fn Network.is_closed_at(self, site: Int, time: Moment) -> Bool {
+pub spec fn Network.is_final_at(self, site: Int, time: Moment) -> Bool {
   time < @now or (time == @now and @offered.has(site))
 }
 
