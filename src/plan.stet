@@ -18,9 +18,18 @@ pub data Site {
   compartments: List<Shape>,
   // The other sites that this one's parcels could be sent to, in any order.
   neighbors: List<Neighbor>,
+  // In any order. They may overlap.
+  closures: List<Closure> = [],
 }
 
 pub data Neighbor { site: Int, meters: Int }
+
+// A time when some of a site's doors take no parcels. It includes its start and not its end.
+pub data Closure { kind: ClosureKind, doors: List<Int>, starts_at: Moment, ends_at: Moment }
+
+pub type ClosureKind =
+  | breakdown   // It comes without warning, and a parcel that's inside leaves as usual.
+  | withdrawal  // It's known in advance, and the doors have to be empty by its start.
 
 pub data Customer {
   // How far from the site that they chose a parcel may be left.
@@ -114,12 +123,19 @@ pub spec fn Plan.is_valid(self) -> Bool {
 
 spec fn Plan.is_valid_site(self, site: Site, number: Int) -> Bool {
   (every shape in site.compartments { is_solid(shape) })
+    and (every closure in site.closures { is_valid_closure(closure, site) })
     and every position, neighbor in site.neighbors {
       0 <= neighbor.site < @sites.size
         and neighbor.site != number
         and neighbor.meters >= 0
         and every earlier in 0..position { site.neighbors[earlier].site != neighbor.site }
     }
+}
+
+spec fn is_valid_closure(closure: Closure, site: Site) -> Bool {
+  closure.doors.size > 0
+    and closure.starts_at < closure.ends_at
+    and every door in closure.doors { 0 <= door < site.compartments.size }
 }
 
 spec fn is_solid(shape: Shape) -> Bool { shape.width > 0 and shape.height > 0 and shape.depth > 0 }
@@ -215,6 +231,21 @@ fn Plan.check_site(self, site: Site, number: Int) {
     if neighbor.meters < 0 { refuse("{path}.meters", "is negative") }
     seen.add(neighbor.site)
   }
+
+  for position, closure in site.closures {
+    check_closure(closure, site, "sites[{number}].closures[{position}]")
+  }
+}
+
+fn check_closure(closure: Closure, site: Site, path: Str) {
+  claim succeeds == is_valid_closure(closure, site)
+
+  if closure.doors.is_empty() { refuse("{path}.doors", "is empty") }
+  if closure.doors.find_where(door => not 0 <= door < site.compartments.size) is some(position) {
+    refuse("{path}.doors[{position}]", "isn't one of the site's doors")
+  }
+
+  if closure.ends_at <= closure.starts_at { refuse("{path}.ends_at", "isn't after its start") }
 }
 
 fn check_customer(customer: Customer, number: Int) {

@@ -1,4 +1,4 @@
-import ./samples { delivery, hour, link, plan_with, prompt, round, small, unset }
+import ./samples { close, delivery, hour, link, plan_with, prompt, round, small, unset }
 
 // Makes one change to a good plan, and returns what's then wrong with it.
 fn mistake(change: fn(edit Plan)) -> Text {
@@ -57,6 +57,19 @@ test "a neighbor is another site, at one distance" {
     == "sites[0].neighbors[0].meters is negative"
   expect mistake(p => link(edit p, 0, each(0, 1), 50))
     == "sites[0].neighbors[1].site is the site itself, or is listed twice"
+}
+
+test "a closure has some of its site's doors, and ends after it starts" {
+  kind = each(ClosureKind.all)
+  expect mistake(p => close(edit p, 0, kind, [], hour(0))) == "sites[0].closures[0].doors is empty"
+  expect mistake(p => close(edit p, 0, kind, [0, each(-1, 1)], hour(0)))
+    == "sites[0].closures[0].doors[1] isn't one of the site's doors"
+  expect mistake(p => close(edit p, 1, kind, [0], hour(0)))
+    == "sites[1].closures[0].doors[0] isn't one of the site's doors"
+  expect mistake(p => {
+    close(edit p, 0, kind, [0, 0], hour(5), hour(5) + 1us)
+    close(edit p, 0, kind, [0], hour(5), hour(each(4, 5)))
+  }) == "sites[0].closures[1].ends_at isn't after its start"
 }
 
 test "the last collection period has to fit in the range of times" {

@@ -1,6 +1,8 @@
 // Short ways to write plans in tests.
 
-import ./plan { Customer, Habit, Kind, Neighbor, Parcel, Plan, Policy, Round, Site, Stop }
+import ./plan {
+  Closure, ClosureKind, Customer, Habit, Kind, Neighbor, Parcel, Plan, Policy, Round, Site, Stop,
+}
 import ./shapes { Shape }
 
 pub const small = Shape { width: 380, height: 80, depth: 640 }
@@ -48,6 +50,18 @@ pub fn delivery(customer: Int, site: Int, shape: Shape = small, ready: Int = 0) 
 
 pub fn customer_return(site: Int, at: Int, shape: Shape = small) -> Parcel {
   Parcel { kind: :customer_return, customer: prompt, site, shape, ready_at: hour(at) }
+}
+
+// Closes some of a site's doors, until the end of the first week unless an end is given.
+pub fn close(
+  edit plan: Plan,
+  site: Int,
+  kind: ClosureKind,
+  doors: List<Int>,
+  starts_at: Moment,
+  ends_at: Moment = hour(7 * 24),
+) {
+  plan.sites[site].closures.push(Closure { kind, doors, starts_at, ends_at })
 }
 
 // A round that takes an hour to reach each site, and an hour to get back.
