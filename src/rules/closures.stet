@@ -1,0 +1,57 @@
+// When a door takes no parcels. These terms are only for claims.
+
+import ../plan { Closure, ClosureKind, Plan }
+import ./endings { courier_comes }
+
+pub spec fn is_open_to(plan: Plan, parcel: Int, site: Int, door: Int, time: Moment) -> Bool {
+  opaque
+
+  not is_closed(plan, site, door, time) and not is_barred(plan, parcel, site, door, time)
+}
+
+pub spec fn is_closed(plan: Plan, site: Int, door: Int, time: Moment) -> Bool {
+  is_closed_by(plan, :breakdown, site, door, time)
+    or is_closed_by(plan, :withdrawal, site, door, time)
+}
+
+pub spec fn is_closed_by(
+  plan: Plan,
+  kind: ClosureKind,
+  site: Int,
+  door: Int,
+  time: Moment,
+) -> Bool {
+  plan.sites.get(site) is some(bank) and any closure in bank.closures {
+    applies_to(closure, kind, door) and closure.starts_at <= time < closure.ends_at
+  }
+}
+
+// Says whether a withdrawal is ahead, and no stop is sure to clear the door by its start.
+pub spec fn is_barred(plan: Plan, parcel: Int, site: Int, door: Int, time: Moment) -> Bool {
+  plan.sites.get(site) is some(bank) and any closure in bank.closures {
+    applies_to(closure, :withdrawal, door)
+      and time < closure.starts_at
+      and not is_cleared_by(plan, parcel, site, time, closure.starts_at)
+  }
+}
+
+pub spec fn applies_to(closure: Closure, kind: ClosureKind, door: Int) -> Bool {
+  closure.kind == kind and closure.doors.has(door)
+}
+
+// Says whether a courier is sure to have taken a parcel by a deadline, if its customer hasn't.
+pub spec fn is_cleared_by(
+  plan: Plan,
+  number: Int,
+  site: Int,
+  placed_at: Moment,
+  deadline: Moment,
+) -> Bool {
+  parcel = plan.parcels.get(number) else return false
+  any visit: Moment {
+    visit <= deadline and courier_comes(plan, site, visit) and match parcel.kind {
+      :delivery => visit.micros() >= placed_at.micros() + plan.policy.collection_period.micros()
+      :customer_return => visit > placed_at
+    }
+  }
+}
