@@ -2,12 +2,14 @@
 
 import ./src/chains { lead_back_to_shortages }
 import ./src/network {
-  fits_its_door, had_no_room, has_whole_period, never_share_a_door, take_smallest_doors,
+  fits_its_door, had_an_open_door, had_no_room, has_whole_period, never_share_a_door,
+  take_smallest_doors,
 }
 import ./src/occupancy { Reading }
 import ./src/plan { InvalidPlan, Plan }
 import ./src/report { Report }
 import ./src/rules/blame { could_take_turns, missed_stay }
+import ./src/rules/closures { is_out_for_withdrawals }
 import ./src/rules/endings { ends_promptly, ends_properly, rests_on_a_set_habit }
 import ./src/rules/links {
   failures_match_overflows, has_real_cause, is_explained, is_sent_properly,
@@ -23,8 +25,8 @@ export fn simulate(plan: Plan) -> Report fails InvalidPlan {
   claim succeeds == plan.is_valid()
 
   // The numbers are those of the rules in NOTES.md.
-  // 1. A parcel goes into the smallest free door that fits, and is only turned away if there's
-  //    none.
+  // 1. A parcel goes into the smallest free door that fits and is open to it, and is only turned
+  //    away if there's none.
   claim if succeeds {
     every stay in result.stays { fits_its_door(plan, stay) }
   }
@@ -96,6 +98,15 @@ export fn simulate(plan: Plan) -> Report fails InvalidPlan {
         rests_on_a_set_habit(plan, missed_stay(plan, overflow.parcel, overflow.site, overflow.at))
       }
     }
+  }
+
+  // 10. No parcel is placed in a door that's closed or barred, or is in one while it's withdrawn.
+  claim if succeeds {
+    every stay in result.stays { had_an_open_door(plan, stay) }
+  }
+
+  claim if succeeds {
+    every stay in result.stays { is_out_for_withdrawals(plan, stay) }
   }
 
   plan.validate()

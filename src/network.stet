@@ -1,7 +1,9 @@
 // The doors of every site, and the record of what has been behind them. Only this module can put a
 // parcel into a compartment or take one out.
 
+import ./calendar { Calendar }
 import ./plan { Plan }
+import ./rules/closures { is_open_to }
 import ./shapes { Shape }
 
 // One parcel's time in a compartment.
@@ -16,11 +18,12 @@ pub data Stay {
   ended_at: Moment?,
 }
 
-// A time when a site had no free compartment that fitted a parcel.
+// A time when a site had no free compartment that fitted a parcel and was open to it.
 pub data Refusal { parcel: Int, site: Int, at: Moment }
 
 pub type Network {
   pub readonly plan: read Plan,
+  pub readonly calendar: Calendar,
   pub readonly now: Moment,
   // In the order that they began.
   pub readonly stays: List<Stay>,
@@ -31,6 +34,7 @@ pub type Network {
   // since the record would then say that a door was free when it wasn't.
   pub readonly offered: ProofOnly<SpecSet<Int>>,
 }
+  claim identical(@calendar.plan, @plan)
   claim @holders.size == @plan.sites.size
   claim every site, doors in @holders { doors.size == @plan.sites[site].compartments.size }
   claim every stay in @stays { fits_its_door(@plan, stay) and has_whole_period(@plan, stay) }
@@ -51,6 +55,7 @@ pub type Network {
     }
   }
   claim every stay in @stays { @plan.allows(stay.parcel, stay.site) }
+  claim every stay in @stays { had_an_open_door(@plan, stay) }
   claim never_share_a_door(@stays)
   claim take_smallest_doors(@plan, @stays)
   claim every stay in @stays { @is_final_at(stay.site, stay.placed_at) }
@@ -79,6 +84,10 @@ pub spec fn fits_its_door(plan: Plan, stay: Stay) -> Bool {
   fits(plan, stay.parcel, stay.site, stay.door)
 }
 
+pub spec fn had_an_open_door(plan: Plan, stay: Stay) -> Bool {
+  is_open_to(plan, stay.parcel, stay.site, stay.door, stay.placed_at)
+}
+
 pub spec fn has_whole_period(plan: Plan, stay: Stay) -> Bool {
   0 <= stay.parcel < plan.parcels.size and match plan.parcels[stay.parcel].kind {
     :delivery => stay.expires_at == stay.placed_at + plan.policy.collection_period
@@ -97,8 +106,8 @@ pub spec fn never_share_a_door(stays: [Stay]) -> Bool {
   }
 }
 
-// When each stay began, an earlier parcel was in every compartment that fitted and was smaller, or
-// was as small and had a lower number.
+// When each stay began, an earlier parcel was in every compartment that fitted, was open to it
+// and was smaller, or was as small and had a lower number.
 pub spec fn take_smallest_doors(plan: Plan, stays: [Stay]) -> Bool {
   every number, stay in stays {
     every door: Int {
@@ -114,6 +123,7 @@ pub spec fn take_smallest_doors(plan: Plan, stays: [Stay]) -> Bool {
 spec fn is_better_fit(plan: Plan, stay: Stay, door: Int) -> Bool {
   fits_its_door(plan, stay)
     and fits(plan, stay.parcel, stay.site, door)
+    and is_open_to(plan, stay.parcel, stay.site, door, stay.placed_at)
     and comes_before(plan.sites[stay.site].compartments, door, stay.door)
 }
 
@@ -124,10 +134,11 @@ pub spec fn comes_before(compartments: [Shape], door: Int, other: Int) -> Bool {
   a.volume() < b.volume() or (a.volume() == b.volume() and door < other)
 }
 
-// Every compartment that would have fitted held a parcel.
+// Every compartment that would have fitted held a parcel, or was closed or barred to this one.
 pub spec fn had_no_room(plan: Plan, stays: [Stay], refusal: Refusal) -> Bool {
   every door: Int {
-    if fits(plan, refusal.parcel, refusal.site, door) {
+    if fits(plan, refusal.parcel, refusal.site, door)
+        and is_open_to(plan, refusal.parcel, refusal.site, door, refusal.at) {
       any stay in stays {
         is_in(stay, refusal.site, door) and holds_its_door(stay, refusal.at)
       }
@@ -142,9 +153,12 @@ pub spec fn holds_its_door(stay: Stay, time: Moment) -> Bool {
 }
 
 pub fn Network.new(plan: Plan, now: Moment) -> Network {
+  proved require plan.is_valid()
+
   holders = plan.sites.map(site => List<Int?>.filled(site.compartments.size, none))
   Network {
     plan,
+    calendar: Calendar.new(plan),
     now,
     stays: [],
     holders,
@@ -160,33 +174,36 @@ pub fn Network.advance_to(edit self, time: Moment) {
   @now = time
 }
 
-// Returns the door of the smallest free compartment that fits.
-pub fn Network.free_door(self, site: Int, shape: Shape) -> Int? {
-  require 0 <= site < @plan.sites.size
-  claim if result is some(door) { @is_free_for(site, door, shape) }
+// Returns the door of the smallest free compartment that fits a parcel, and is open to it now.
+pub fn Network.free_door(self, parcel: Int, site: Int) -> Int? {
+  require 0 <= parcel < @plan.parcels.size and 0 <= site < @plan.sites.size
+  claim if result is some(door) { @would_take(parcel, site, door) }
   claim every other, _ in @plan.sites[site].compartments {
-    if @is_free_for(site, other, shape) {
+    if @would_take(parcel, site, other) {
       result is some(door) and not comes_before(@plan.sites[site].compartments, other, door)
     }
   }
 
+  shape = @plan.parcels[parcel].shape
   compartments = @plan.sites[site].compartments
   holders = @holders[site]
   var best: Int? = none
   for door, compartment in compartments {
     if holders[door] is not none or not shape.fits_in(compartment) { continue }
     if best is some(other) and compartments[other].volume() <= compartment.volume() { continue }
-    best = door
+    if @calendar.is_open_to(parcel, site, door, @now) { best = door }
   }
 
   best
 }
 
-pub spec fn Network.is_free_for(self, site: Int, door: Int, shape: Shape) -> Bool {
-  0 <= site < @holders.size
-    and 0 <= door < @holders[site].size
-    and @holders[site][door] is none
-    and shape.fits_in(@plan.sites[site].compartments[door])
+pub spec fn Network.would_take(self, parcel: Int, site: Int, door: Int) -> Bool {
+  @is_free_for(parcel, site, door) and is_open_to(@plan, parcel, site, door, @now)
+}
+
+// Says whether a door is empty and fits a parcel, whether or not it's open.
+pub spec fn Network.is_free_for(self, parcel: Int, site: Int, door: Int) -> Bool {
+  fits(@plan, parcel, site, door) and @holders[site][door] is none
 }
 
 // Puts a parcel into a compartment now, and returns the number of its stay. Returns none if the
@@ -196,11 +213,9 @@ pub fn Network.place(edit self, parcel: Int, site: Int) -> Int? {
 
   proved require @plan.allows(parcel, site)
 
-  // A parcel is only turned away if no free compartment fits it.
+  // A parcel is only turned away if no free compartment fits it and is open to it.
   claim if result is none {
-    @stays == old @stays and every door: Int {
-      not (old self).is_free_for(site, door, @plan.parcels[parcel].shape)
-    }
+    @stays == old @stays and every door: Int { not (old self).would_take(parcel, site, door) }
   }
 
   claim if result is some(number) {
@@ -224,7 +239,7 @@ pub fn Network.place(edit self, parcel: Int, site: Int) -> Int? {
   )
 
   @offered = proof_only(@offered.with_key(site))
-  door = @free_door(site, @plan.parcels[parcel].shape) else {
+  door = @free_door(parcel, site) else {
     @refusals = proof_only(@refusals.with_key(Refusal { parcel, site, at: @now }))
     return none
   }

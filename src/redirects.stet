@@ -28,7 +28,7 @@ pub fn next_site(network: Network, parcel: Int, tried: [Int]) -> Int? {
 
     if neighbor.meters > allowed_meters or tried.has(neighbor.site) { continue }
     if best is some(other) and not is_nearer(neighbor, other) { continue }
-    if network.free_door(neighbor.site, plan.parcels[parcel].shape) is not none { best = neighbor }
+    if network.free_door(parcel, neighbor.site) is not none { best = neighbor }
   }
 
   best?.site
@@ -59,7 +59,7 @@ spec fn is_option(network: Network, number: Int, tried: [Int], neighbor: Neighbo
   customer = network.plan.customers.get(parcel.customer) else return false
   neighbor.meters <= customer.allowed_meters
     and not tried.has(neighbor.site)
-    and any door: Int { network.is_free_for(neighbor.site, door, parcel.shape) }
+    and any door: Int { network.would_take(number, neighbor.site, door) }
 }
 
 fn is_nearer(a: Neighbor, b: Neighbor) -> Bool {

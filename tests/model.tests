@@ -4,7 +4,7 @@
 import /src/chains { Cause, Overflow, Shortage }
 import /src/network { Stay }
 import /src/occupancy { Reading }
-import /src/plan { Plan }
+import /src/plan { Closure, ClosureKind, Plan }
 import /src/report { FailedDelivery, Reminder, Report, Status }
 import /src/samples { unset }
 import /src/shapes { Shape }
@@ -278,7 +278,7 @@ fn Model.other_site(self, number: Int) -> Int? {
 fn Model.cause(edit self, parcel: Int, site: Int) -> Cause {
   doors = @fitting_doors(parcel, site)
   for door in doors {
-    stay = @stay_in(site, door) else panic("the site is full")
+    stay = @stay_in(site, door) else continue
     holder = @report.stays[stay].parcel
     if @plan.parcels[holder].site == site or @ghosts.any(g => g.culprit == stay) { continue }
     @ghosts.push(Ghost { culprit: stay, parcel, since: @now })
@@ -327,7 +327,37 @@ fn Model.stay_in(self, site: Int, door: Int) -> Int? {
 }
 
 fn Model.free_doors(self, parcel: Int, site: Int) -> List<Int> {
+  @empty_doors(parcel, site).filter(door => @is_open_to(parcel, site, door))
+}
+
+fn Model.empty_doors(self, parcel: Int, site: Int) -> List<Int> {
   @fitting_doors(parcel, site).filter(door => @stay_in(site, door) is none)
+}
+
+fn Model.is_open_to(self, parcel: Int, site: Int, door: Int) -> Bool {
+  not ClosureKind.all.any(kind => @is_closed(kind, site, door, @now))
+    and not @is_barred(parcel, site, door, @now)
+}
+
+fn Model.is_closed(self, kind: ClosureKind, site: Int, door: Int, at: Moment) -> Bool {
+  @closures(kind, site, door).any(closure => closure.starts_at <= at < closure.ends_at)
+}
+
+fn Model.is_barred(self, parcel: Int, site: Int, door: Int, at: Moment) -> Bool {
+  ahead = @closures(:withdrawal, site, door).filter(closure => closure.starts_at > at)
+  ahead.any(withdrawal => not @plan.rounds.any(round => round.stops.any(stop => {
+    clears = if @plan.parcels[parcel].kind is :delivery {
+      stop.at >= at + @plan.policy.collection_period
+    } else {
+      stop.at > at
+    }
+
+    stop.site == site and stop.at <= withdrawal.starts_at and clears
+  })))
+}
+
+fn Model.closures(self, kind: ClosureKind, site: Int, door: Int) -> List<Closure> {
+  @plan.sites[site].closures.filter(closure => closure.kind == kind and closure.doors.has(door))
 }
 
 // The smallest comes first.

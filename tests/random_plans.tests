@@ -4,13 +4,21 @@ import random { Rng }
 import /lockers { simulate }
 import /src/plan { Customer, Habit, InvalidPlan, Neighbor, Parcel, Plan, Policy, Round, Site, Stop }
 import /src/report { Status }
-import /src/samples { hour, unset }
+import /src/samples { close, hour, unset }
 import /src/shapes { Shape }
 import ./model { model_report, model_unset_habit }
 
 test "the library agrees with the model" (seed: u32) {
   plan = random_plan(seed)
   expect simulate(plan) == model_report(plan)
+}
+
+test "they agree on plans with closures" {
+  set_time_limit(120s)
+  for seed in 0..3000 {
+    plan = random_plan_with_closures(seed)
+    expect simulate(plan) == model_report(plan)
+  }
 }
 
 test "they agree on plans that reach every status and cause, and long chains" {
@@ -38,7 +46,7 @@ test "they agree on plans that reach every status and cause, and long chains" {
 
 // This doesn't use the model, in case the two share a mistake.
 test "no parcel is lost, doubled, or taken from a customer who still has time" (seed: u32) {
-  plan = random_plan(seed)
+  plan = if each(false, true) { random_plan_with_closures(seed) } else { random_plan(seed) }
   report = simulate(plan)
   expect report.statuses.size == plan.parcels.size
   for parcel, status in report.statuses {
@@ -118,6 +126,30 @@ fn random_plan(seed: Int) -> Plan {
     },
     ends_at: hour(rng.below(45)),
   }
+}
+
+// Some closures begin before anything else happens, and some after the plan's end.
+fn random_plan_with_closures(seed: Int) -> Plan {
+  var rng = random.new(-1 - seed), plan = random_plan(seed)
+  for site in 0..plan.sites.size {
+    door_count = plan.sites[site].compartments.size
+    for _ in 0..rng.below(door_count + 2) {
+      if door_count == 0 { break }
+      doors = List.filled_by(1 + rng.below(3), _ => rng.below(door_count))
+      start = rng.below(48)
+      end = hour(start + 1 + rng.below(if rng.chance(0.5) { 4 } else { 30 }))
+      close(
+        edit plan,
+        site,
+        if rng.chance(0.5) { :breakdown } else { :withdrawal },
+        doors,
+        hour(start),
+        end,
+      )
+    }
+  }
+
+  plan
 }
 
 fn random_site(edit rng: Rng, site: Int, site_count: Int) -> Site {

@@ -1,7 +1,18 @@
 // When a door takes no parcels. These terms are only for claims.
 
+import ../network { Stay, holds_its_door }
 import ../plan { Closure, ClosureKind, Plan }
 import ./endings { courier_comes }
+
+// Nothing is towed away inside a locker. This doesn't mention stops or expiry, so it would catch a
+// mistake in the rule on barring.
+pub spec fn is_out_for_withdrawals(plan: Plan, stay: Stay) -> Bool {
+  every time: Moment {
+    if time < plan.ends_at and is_closed_by(plan, :withdrawal, stay.site, stay.door, time) {
+      not holds_its_door(stay, time)
+    }
+  }
+}
 
 pub spec fn is_open_to(plan: Plan, parcel: Int, site: Int, door: Int, time: Moment) -> Bool {
   opaque

@@ -1,0 +1,105 @@
+// Doors that come and go, at two sites with a round each day.
+
+import /lockers { simulate }
+import /src/plan { Customer, Habit, Kind, Neighbor, Parcel, Plan, Policy, Round, Stop }
+import /src/samples { close, hour, large, plan_with, small }
+import /src/shapes { Shape }
+
+const site_a = 0
+const site_b = 1
+
+fn monday(hours: Int) -> Moment { hour(hours) }
+fn tuesday(hours: Int) -> Moment { hour(24 + hours) }
+fn wednesday(hours: Int) -> Moment { hour(48 + hours) }
+
+// A has a small door and a large one, and lists B, which has a large one. Each day's round stops at
+// A at 09:00 and at B at 09:10.
+fn week() -> Plan {
+  var plan = plan_with([[small, large], [large]])
+  plan.sites[site_a].neighbors = [Neighbor { site: site_b, meters: 400 }]
+  plan.customers = []
+  plan.policy = Policy { collection_period: 48h, reminders: [], detour: 15m, max_attempts: 1 }
+  plan.ends_at = hour(7 * 24)
+  for day in 0..7 {
+    at = hour(24 * day + 9)
+    stops: List<Stop> = [Stop { site: site_a, at }, Stop { site: site_b, at: at + 10m }]
+    plan.rounds.push(Round { leaves_at: at - 1h, stops, back_at: at + 1h })
+  }
+
+  plan
+}
+
+// Adds a parcel with a customer of its own.
+fn add(
+  edit plan: Plan,
+  ready_at: Moment = hour(0),
+  kind: Kind = :delivery,
+  site: Int = site_a,
+  shape: Shape = small,
+  wait: Duration = 8h,
+  allowed_meters: Int = 0,
+) {
+  habit = Habit { collects_after: wait, after_reminders: [] }
+  plan.parcels.push(Parcel { kind, customer: plan.customers.size, site, shape, ready_at })
+  plan.customers.push(Customer { allowed_meters, at_chosen_site: habit, when_redirected: habit })
+}
+
+const for_ever = 1000h
+
+fn doors(plan: Plan) -> List<Int> { simulate(plan).stays.map(stay => stay.door) }
+
+test "a broken door takes no parcel from its start, and takes one again at its end" {
+  var plan = week()
+  close(edit plan, site_a, :breakdown, [0], monday(9), tuesday(9))
+  add(edit plan)
+  add(edit plan, tuesday(0))
+  expect doors(plan) == [1, 0]
+}
+
+test "a parcel that's inside when its door breaks leaves as usual" {
+  var plan = week()
+  close(edit plan, site_a, :breakdown, [0], monday(12), tuesday(9))
+  close(edit plan, site_a, :breakdown, [1], monday(12))
+  add(edit plan)
+  add(edit plan, wait: for_ever)
+
+  report = simulate(plan)
+  expect report.stays.map(stay => (stay.door, stay.ended_at))
+    == [(0, monday(17)), (1, wednesday(9))]
+  expect report.statuses == [:collected, :removed]
+}
+
+test "a door takes a delivery if a stop at its expiry is in time for the withdrawal" {
+  var plan = week()
+  close(edit plan, site_a, :withdrawal, [0], wednesday(9))
+  add(edit plan, wait: for_ever)
+
+  report = simulate(plan)
+  expect report.stays.map(stay => (stay.door, stay.ended_at)) == [(0, wednesday(9))]
+  expect report.statuses == [:removed]
+
+  plan.ends_at = tuesday(0)
+  expect doors(plan) == [0]
+}
+
+test "it's barred if that stop is too late, however soon the customer would come" {
+  var plan = week()
+  close(edit plan, site_a, :withdrawal, [0], wednesday(9) - 1m)
+  add(edit plan, wait: each(8h, for_ever))
+  plan.ends_at = each(plan.ends_at, tuesday(0))
+  expect doors(plan) == [1]
+}
+
+test "a return needs a later stop that's in time for the withdrawal" {
+  (start, brought_at, door) = each(
+    (tuesday(8), monday(9) - 1m, 0),
+    (tuesday(8), monday(9), 1),
+    (tuesday(9), monday(9) - 1m, 0),
+    (tuesday(9), monday(9), 0),
+  )
+
+  var plan = week()
+  close(edit plan, site_a, :withdrawal, [0], start)
+  add(edit plan, brought_at, :customer_return)
+  expect doors(plan) == [door]
+}
