@@ -1,6 +1,7 @@
 // Doors that come and go, at two sites with a round each day.
 
 import /lockers { simulate }
+import /src/chains { Cause }
 import /src/plan { Customer, Habit, Kind, Neighbor, Parcel, Plan, Policy, Round, Stop }
 import /src/samples { close, hour, large, plan_with, small }
 import /src/shapes { Shape }
@@ -11,6 +12,7 @@ const site_b = 1
 fn monday(hours: Int) -> Moment { hour(hours) }
 fn tuesday(hours: Int) -> Moment { hour(24 + hours) }
 fn wednesday(hours: Int) -> Moment { hour(48 + hours) }
+fn thursday(hours: Int) -> Moment { hour(72 + hours) }
 
 // A has a small door and a large one, and lists B, which has a large one. Each day's round stops at
 // A at 09:00 and at B at 09:10.
@@ -102,4 +104,54 @@ test "a return needs a later stop that's in time for the withdrawal" {
   close(edit plan, site_a, :withdrawal, [0], start)
   add(edit plan, brought_at, :customer_return)
   expect doors(plan) == [door]
+}
+
+// Two large parcels come to A, which has no room for the second.
+fn spilling() -> Plan {
+  var plan = week()
+  for _ in 0..2 { add(edit plan, shape: large, allowed_meters: 500) }
+  plan
+}
+
+fn expect_placed_at_b(plan: Plan) {
+  report = simulate(plan)
+  expect report.overflows.map(o => (o.parcel, o.cause, o.sent_to)) == [(1, :full, site_b)]
+  expect report.stays[1].site == site_b and report.stays[1].placed_at == monday(9) + 15m
+}
+
+fn expect_failure_at_a(plan: Plan) {
+  report = simulate(plan)
+  expect report.overflows.map(o => (o.parcel, o.cause, o.sent_to)) == [(1, :full, none)]
+  expect report.failed_deliveries.map(failure => (failure.parcel, failure.at)) == [(1, monday(9))]
+}
+
+test "the search counts on a withdrawal ending by the time that the parcel arrives" {
+  var plan = spilling()
+  close(edit plan, site_b, :withdrawal, [0], monday(0), monday(9) + 15m)
+  expect_placed_at_b(plan)
+
+  plan.sites[site_b].closures[0].ends_at += 1us
+  expect_failure_at_a(plan)
+}
+
+test "it doesn't count on a repair" {
+  var plan = spilling()
+  close(edit plan, site_b, :breakdown, [0], monday(0), monday(9) + 15m)
+  expect_failure_at_a(plan)
+}
+
+test "it doesn't foresee a breakdown" {
+  var plan = spilling()
+  close(edit plan, site_b, :breakdown, [0], monday(9) + 5m)
+  expect simulate(plan).overflows.map(o => (o.site, o.cause, o.sent_to))
+    == [(site_a, :full, site_b), (site_b, :continued(0), none)]
+}
+
+test "it skips a door that would be barred on arrival" {
+  var plan = spilling()
+  close(edit plan, site_b, :withdrawal, [0], wednesday(12))
+  expect_failure_at_a(plan)
+
+  plan.sites[site_b].closures[0].starts_at = thursday(9) + 10m
+  expect_placed_at_b(plan)
 }

@@ -264,10 +264,17 @@ fn Model.turn_away(edit self, parcel: Int, site: Int, sent_by: Int?) {
 fn Model.other_site(self, number: Int) -> Int? {
   parcel = @plan.parcels[number]
   if parcel.kind is :customer_return { return none }
+  arrival = @now + @plan.policy.detour
   for neighbor in @plan.sites[parcel.site].neighbors.sorted_by(n => (n.meters, n.site)) {
+    has_room = @empty_doors(number, neighbor.site).any(door => {
+      not @is_closed(:breakdown, neighbor.site, door, @now)
+        and not @is_closed(:withdrawal, neighbor.site, door, arrival)
+        and not @is_barred(number, neighbor.site, door, arrival)
+    })
+
     if neighbor.meters <= @plan.customers[parcel.customer].allowed_meters
         and not @tried[number].has(neighbor.site)
-        and not @free_doors(number, neighbor.site).is_empty() {
+        and has_room {
       return neighbor.site
     }
   }
