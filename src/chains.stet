@@ -4,6 +4,7 @@ import ./kept_out { Leaving }
 import ./network { Network, Refusal, comes_before, fits }
 import ./plan { Kind, Plan }
 import ./rules/blame { could_take_turns, would_have_left }
+import ./rules/closures { is_open_to }
 import ./rules/endings { courier_comes }
 import ./rules/links { has_door_for }
 
@@ -21,28 +22,35 @@ pub data Overflow {
 
 pub spec fn Overflow.refusal(self) -> Refusal { Refusal { parcel: @parcel, site: @site, at: @at } }
 
-// The first two causes begin a chain. The others hold the overflow before this one in its chain.
+// The first three causes begin a chain. The others hold the overflow before this one in its chain.
 pub type Cause =
-  | full            // Every door that fits is taken, and no redirected parcel is to blame.
-  | too_large       // The site has no door that fits.
-  | displaced(Int)  // That overflow's parcel was sent here, and has a door that fits.
+  | full         // There's no room, and no redirected parcel or closed door is to blame.
+  | too_large    // The site has no door that fits, open or closed.
+  | closed(Int)  // This door is empty and fits, but is closed or barred.
+  // That overflow's parcel was sent here, and has a door that this could have had.
+  | displaced(Int)
   | continued(Int)  // That overflow sent this parcel here, and the room was gone when it came.
 
 // A time when a site was short of room for its own parcels. All that it turned away at that moment
 // share it, unless a redirected parcel is to blame.
 pub data Shortage { site: Int, at: Moment }
 
+// What can be blamed for keeping a parcel out.
+type Culprit =
+  | guest(Int)      // The parcel that this overflow redirected.
+  | door(Int, Int)  // At this site, this door.
+
 pub type Chains {
   pub readonly overflows: List<Overflow> = [],
   pub readonly shortages: List<Shortage> = [],
   // The overflow behind each stay of a redirected parcel.
   pub readonly guests: Map<Int, Int> = Map(),
-  // One door can only have held one parcel at a time. So for each guest that has been blamed, by
-  // its overflow, this has when the last parcel that it kept out would have left.
-  blamed: Map<Int, Leaving> = Map(),
-  // The guests that have been blamed during the stop that's being made. Nobody collects until it's
-  // over, even after a wait of zero.
-  blamed_at_this_stop: Set<Int> = Set(),
+  // One door can only have held one parcel at a time. So for each culprit, this has when the last
+  // parcel that it kept out would have left.
+  blamed: Map<Culprit, Leaving> = Map(),
+  // The culprits that have been blamed during the stop that's being made. Nobody collects until
+  // it's over, even after a wait of zero.
+  blamed_at_this_stop: Set<Culprit> = Set(),
   // When a courier last stopped at each site.
   last_stops: Map<Int, Moment> = Map(),
   // Each site's latest shortage.
@@ -60,7 +68,7 @@ pub spec fn lead_back_to_shortages(overflows: [Overflow], shortages: [Shortage])
     0 <= overflow.shortage < shortages.size
       and shortages[overflow.shortage].at <= overflow.at
       and match overflow.cause {
-        :full | :too_large => shortages[overflow.shortage]
+        :full | :too_large | :closed(_) => shortages[overflow.shortage]
           == Shortage { site: overflow.site, at: overflow.at }
         :displaced(earlier) | :continued(earlier) =>
           0 <= earlier < number and overflows[earlier].shortage == overflow.shortage
@@ -68,21 +76,32 @@ pub spec fn lead_back_to_shortages(overflows: [Overflow], shortages: [Shortage])
   }
 }
 
-// Says whether what's kept is enough to stop a guest from being blamed again too soon.
+// Says whether what's kept is enough to stop a culprit from being blamed again too soon.
 pub spec fn Chains.remembers_blame(self, plan: Plan, now: Moment) -> Bool {
   (every site, at in @last_stops { at <= now and courier_comes(plan, site, at) })
     and every overflow in @overflows {
-      if overflow.cause is :displaced(guest) {
-        @blamed.get(guest) is some(leaving) and is_gone_by(plan, overflow, leaving)
+      if culprit_of(overflow.cause, overflow.site) is some(culprit) {
+        @blamed.get(culprit) is some(leaving) and is_gone_by(plan, overflow, leaving)
       }
     }
+}
+
+spec fn culprit_of(cause: Cause, site: Int) -> Culprit? {
+  match cause {
+    :displaced(guest) => Culprit.guest(guest)
+    :closed(door) => Culprit.door(site, door)
+    :full | :too_large | :continued(_) => none
+  }
 }
 
 // Says whether a parcel that was kept out would have left by then, or sooner.
 spec fn is_gone_by(plan: Plan, overflow: Overflow, leaving: Leaving) -> Bool {
   match leaving {
     :collected(at) => would_have_left(plan, overflow, at)
-    :uncollected => true
+    :uncollected(site, expiry) => would_have_left(plan, overflow, expiry)
+      or (overflow.site == site
+        and overflow.at < expiry
+        and overflow.at + plan.policy.collection_period == expiry)
     :next_stop(site, since) => would_have_left(plan, overflow, since)
       or (plan.parcels.get(overflow.parcel)?.kind == Kind.customer_return
         and overflow.site == site
@@ -115,7 +134,7 @@ pub fn Chains.record(
   proved require 0 <= parcel < network.plan.parcels.size and 0 <= site < network.plan.sites.size
   proved require if sent_by is some(earlier) { 0 <= earlier < @overflows.size }
   proved require every shortage in @shortages { shortage.at <= network.now }
-  proved require network.plan.is_valid()
+  proved require network.plan.is_valid() and network.now < network.plan.ends_at
   proved require sent_by is not none or site == network.plan.parcels[parcel].site
   proved require @remembers_blame(network.plan, network.now)
   proved require could_take_turns(network.plan, @overflows)
@@ -137,17 +156,19 @@ pub fn Chains.record(
     @blame(network, parcel, site)
   }
 
-  // The guest's earlier parcels would have left by now, and so before this one would.
-  prove if cause is :displaced(_) {
+  // The culprit's earlier parcels would have left by now, and so before this one would.
+  prove if culprit_of(cause, site) is some(culprit) {
     every earlier in @overflows {
-      if earlier.cause == cause { would_have_left(network.plan, earlier, network.now) }
+      if culprit_of(earlier.cause, earlier.site) == culprit {
+        would_have_left(network.plan, earlier, network.now)
+      }
     }
   }
 
   prove @remembers_blame(network.plan, network.now)
 
   shortage = match cause {
-    :full | :too_large => @shortage_at(site, network.now)
+    :full | :too_large | :closed(_) => @shortage_at(site, network.now)
     :displaced(earlier) | :continued(earlier) => @overflows[earlier].shortage
   }
 
@@ -155,8 +176,9 @@ pub fn Chains.record(
   @overflows.size - 1
 }
 
-// Blames the redirected parcel in the smallest door that fits, since that's the door it would get.
-// A tie goes to the lower number, as it does when a door is chosen.
+// Blames the redirected parcel in the smallest door that fits, since that's the door it would get,
+// or failing that the smallest closed door. A tie goes to the lower number, as it does when a door
+// is chosen.
 fn Chains.blame(edit self, network: Network, parcel: Int, site: Int) -> Cause {
   proved require 0 <= parcel < network.plan.parcels.size and 0 <= site < network.plan.sites.size
   proved require network.plan.is_valid()
@@ -166,19 +188,31 @@ fn Chains.blame(edit self, network: Network, parcel: Int, site: Int) -> Cause {
   compartments = network.plan.sites[site].compartments
   if not compartments.any(compartment => shape.fits_in(compartment)) { return :too_large }
 
-  culprit = @first_suspect(network, parcel, site) else return :full
-  guest = @guests.get(culprit) else panic("every suspect is a guest")
-  @blamed[guest] = kept_out.leaving(network.plan, parcel, network.now)
-  if network.plan.parcels[parcel].kind is :delivery { @blamed_at_this_stop.add(guest) }
-  :displaced(guest)
+  if @first_suspect(network, parcel, site) is some(stay) {
+    guest = @guests.get(stay) else panic("every suspect is a guest")
+    @note_blame(:guest(guest), network.plan, parcel, network.now)
+    return :displaced(guest)
+  }
+
+  door = @first_closed_door(network, parcel, site) else return :full
+  @note_blame(:door(site, door), network.plan, parcel, network.now)
+  :closed(door)
 }
 
-// Says whether every parcel that a guest has kept out would have left its door by now.
-fn Chains.may_blame(self, guest: Int, now: Moment) -> Bool {
-  leaving = @blamed.get(guest) else return true
+fn Chains.note_blame(edit self, culprit: Culprit, plan: Plan, parcel: Int, now: Moment) {
+  proved require plan.is_valid() and 0 <= parcel < plan.parcels.size
+
+  @blamed[culprit] = kept_out.leaving(plan, parcel, now)
+  if plan.parcels[parcel].kind is :delivery { @blamed_at_this_stop.add(culprit) }
+}
+
+// Says whether every parcel that a culprit has kept out would have left its door by now.
+fn Chains.may_blame(self, culprit: Culprit, now: Moment) -> Bool {
+  leaving = @blamed.get(culprit) else return true
   match leaving {
-    :collected(at) => at <= now and not @blamed_at_this_stop.has(guest)
-    :uncollected => false
+    :collected(at) => at <= now and not @blamed_at_this_stop.has(culprit)
+    :uncollected(site, expiry) =>
+      culprit is :door(_, _) and @last_stops.get(site) is some(stop) and stop >= expiry
     :next_stop(site, since) => @last_stops.get(site) is some(stop) and stop > since
   }
 }
@@ -208,13 +242,38 @@ fn Chains.first_suspect(self, network: Network, parcel: Int, site: Int) -> Int? 
     stay = holder else continue
     if not shape.fits_in(compartments[door]) { continue }
     guest = @guests.get(stay) else continue
-    if not @may_blame(guest, network.now) { continue }
+    if not @may_blame(:guest(guest), network.now) { continue }
+    if not network.calendar.is_open_to(parcel, site, door, network.now) { continue }
     if best is some(other)
         and compartments[network.stays[other].door].volume() <= compartments[door].volume() {
       continue
     }
 
     best = stay
+  }
+
+  best
+}
+
+fn Chains.first_closed_door(self, network: Network, parcel: Int, site: Int) -> Int? {
+  proved require 0 <= parcel < network.plan.parcels.size and 0 <= site < network.plan.sites.size
+  claim if result is some(door) {
+    @is_first_closed_door(network, parcel, site, door)
+  } else {
+    every door: Int { not @is_closed_door(network, parcel, site, door) }
+  }
+
+  shape = network.plan.parcels[parcel].shape
+  compartments = network.plan.sites[site].compartments
+  var best: Int? = none
+  for door, holder in network.holders[site] {
+    if holder is not none or not shape.fits_in(compartments[door]) { continue }
+    if best is some(other) and compartments[other].volume() <= compartments[door].volume() {
+      continue
+    }
+
+    if network.calendar.is_open_to(parcel, site, door, network.now) { continue }
+    if @may_blame(:door(site, door), network.now) { best = door }
   }
 
   best
@@ -231,6 +290,9 @@ pub spec fn Chains.is_right_blame(
   match cause {
     :too_large => not has_door_for(network.plan, parcel, site)
     :full => has_door_for(network.plan, parcel, site)
+      and (every number, _ in network.stays { not @is_suspect(network, parcel, site, number) })
+      and every door: Int { not @is_closed_door(network, parcel, site, door) }
+    :closed(door) => @is_first_closed_door(network, parcel, site, door)
       and every number, _ in network.stays { not @is_suspect(network, parcel, site, number) }
     :displaced(overflow) => any number, _ in network.stays {
       @guests.get(number) == overflow and @is_first_suspect(network, parcel, site, number)
@@ -253,22 +315,45 @@ spec fn Chains.is_first_suspect(
   }
 }
 
-// Says whether a stay is a redirected parcel's, has a door that this one fits, and may still be
-// blamed.
+// Says whether a stay is a redirected parcel's, has a door that this one fits and that's open to
+// it, and may still be blamed.
 spec fn Chains.is_suspect(self, network: Network, parcel: Int, site: Int, number: Int) -> Bool {
   network.stays.get(number) is some(stay)
     and stay.site == site
     and stay.ended_at is none
     and fits(network.plan, parcel, site, stay.door)
+    and is_open_to(network.plan, parcel, site, stay.door, network.now)
     and @guests.get(number) is some(guest)
-    and not @is_still_blamed(guest, network.now)
+    and not @is_still_blamed(:guest(guest), network.now)
 }
 
-// Says whether the last parcel that a guest kept out would still be in its door.
-spec fn Chains.is_still_blamed(self, guest: Int, now: Moment) -> Bool {
-  @blamed.get(guest) is some(leaving) and match leaving {
-    :collected(at) => now < at or @blamed_at_this_stop.has(guest)
-    :uncollected => true
+spec fn Chains.is_first_closed_door(
+  self,
+  network: Network,
+  parcel: Int,
+  site: Int,
+  door: Int,
+) -> Bool {
+  @is_closed_door(network, parcel, site, door) and every other: Int {
+    if @is_closed_door(network, parcel, site, other) {
+      not comes_before(network.plan.sites[site].compartments, other, door)
+    }
+  }
+}
+
+// Says whether a door is empty and fits, is closed or barred, and may still be blamed.
+spec fn Chains.is_closed_door(self, network: Network, parcel: Int, site: Int, door: Int) -> Bool {
+  network.is_free_for(parcel, site, door)
+    and not is_open_to(network.plan, parcel, site, door, network.now)
+    and not @is_still_blamed(:door(site, door), network.now)
+}
+
+// Says whether the last parcel that a culprit kept out would still be in its door.
+spec fn Chains.is_still_blamed(self, culprit: Culprit, now: Moment) -> Bool {
+  @blamed.get(culprit) is some(leaving) and match leaving {
+    :collected(at) => now < at or @blamed_at_this_stop.has(culprit)
+    :uncollected(site, expiry) => culprit is :guest(_)
+      or if @last_stops.get(site) is some(stop) { stop < expiry }
     :next_stop(site, since) => if @last_stops.get(site) is some(stop) { stop <= since }
   }
 }

@@ -7,8 +7,8 @@ import ./rules/endings { customer_comes, is_in_period }
 // When a parcel would have left a door.
 pub type Leaving =
   | collected(Moment)
-  | uncollected             // Its customer wouldn't have come in time.
-  | next_stop(Int, Moment)  // It's a return, for the first stop at this site after this time.
+  | uncollected(Int, Moment)  // It would have expired at this site at this time.
+  | next_stop(Int, Moment)    // It's a return, for the first stop at this site after this time.
 
 // Says when a parcel would have left, had it been placed at its chosen site now.
 pub fn leaving(plan: Plan, number: Int, now: Moment) -> Leaving {
@@ -29,7 +29,8 @@ pub fn leaving(plan: Plan, number: Int, now: Moment) -> Leaving {
     if reminders.get(position) is some(delay) { first = min(first, now + delay + wait) }
   }
 
-  if first < now + plan.policy.collection_period { :collected(first) } else { :uncollected }
+  expiry = now + plan.policy.collection_period
+  if first < expiry { :collected(first) } else { :uncollected(parcel.site, expiry) }
 }
 
 // A delivery would have left at its customer's first visit, if that's within its period.
@@ -43,9 +44,12 @@ pub spec fn is_right_leaving(plan: Plan, number: Int, now: Moment, leaving: Leav
       and every time: Moment {
         if customer_comes(plan, stay, time) { at <= time }
       }
-    :uncollected => parcel.kind is :delivery and every time: Moment {
-      if customer_comes(plan, stay, time) { not is_in_period(stay, time) }
-    }
+    :uncollected(site, expiry) => parcel.kind is :delivery
+      and site == parcel.site
+      and stay.expires_at == expiry
+      and every time: Moment {
+        if customer_comes(plan, stay, time) { not is_in_period(stay, time) }
+      }
     :next_stop(site, since) =>
       parcel.kind is :customer_return and site == parcel.site and since == now
   }

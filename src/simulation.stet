@@ -47,7 +47,7 @@ type Simulation {
   claim @failure_counts.size == @statuses.size
   claim @depot.site_count() == @network.plan.sites.size
   // The agenda has only events that belong there, and has each one that something is waiting for.
-  claim @agenda.current is none or @network.now < @network.plan.ends_at
+  claim (@agenda.current is none and @in_hand.is_empty()) or @network.now < @network.plan.ends_at
   claim every event: Event {
     if @agenda.has(event) { event.at >= @network.now and @expects(event) }
   }
@@ -98,7 +98,7 @@ type Simulation {
   claim every overflow in @chains.overflows {
     has_real_cause(@network.plan, @network.stays, @chains.overflows, overflow)
   }
-  // A redirected parcel is only blamed for one parcel at a time.
+  // A redirected parcel or a door is only blamed for one parcel at a time.
   claim could_take_turns(@network.plan, @chains.overflows)
   claim @chains.remembers_blame(@network.plan, @network.now)
   // A parcel only leaves its chosen site by an overflow, for a site that its customer allows.

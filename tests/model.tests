@@ -27,8 +27,9 @@ type Model {
   ghosts: List<Ghost> = [],
 }
 
-// The culprit is the stay that was blamed.
-type Ghost { culprit: Int, parcel: Int, since: Moment }
+// A door is known by its site and number.
+type Blamed = stay(Int) | door(Int, Int)
+type Ghost { culprit: Blamed, parcel: Int, since: Moment }
 
 // Names the first habit that's unset and could be needed.
 pub fn model_unset_habit(plan: Plan) -> Text? {
@@ -182,7 +183,9 @@ fn Model.stop(edit self) -> Bool {
 
       @ghosts = @ghosts.filter(ghost => {
         parcel = @plan.parcels[ghost.parcel]
-        parcel.kind is :delivery or parcel.site != stop.site
+        has_expired = @now - ghost.since >= @plan.policy.collection_period
+        is_due = parcel.kind is :customer_return or (has_expired and ghost.culprit is :door(_, _))
+        not is_due or parcel.site != stop.site
       })
 
       aboard = numbers(@places.size).filter(parcel => @places[parcel] == :van(number, position))
@@ -287,11 +290,18 @@ fn Model.cause(edit self, parcel: Int, site: Int) -> Cause {
   for door in doors {
     stay = @stay_in(site, door) else continue
     holder = @report.stays[stay].parcel
-    if @plan.parcels[holder].site == site or @ghosts.any(g => g.culprit == stay) { continue }
-    @ghosts.push(Ghost { culprit: stay, parcel, since: @now })
+    if @plan.parcels[holder].site == site or not @is_open_to(parcel, site, door) { continue }
+    if @ghosts.any(g => g.culprit == :stay(stay)) { continue }
+    @ghosts.push(Ghost { culprit: :stay(stay), parcel, since: @now })
     return :displaced(
       @report.overflows.find_last_where(o => o.parcel == holder) else panic("it was sent")
     )
+  }
+
+  for door in @empty_doors(parcel, site) {
+    if @ghosts.any(g => g.culprit == :door(site, door)) { continue }
+    @ghosts.push(Ghost { culprit: :door(site, door), parcel, since: @now })
+    return :closed(door)
   }
 
   if doors.is_empty() { :too_large } else { :full }

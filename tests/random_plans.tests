@@ -13,12 +13,28 @@ test "the library agrees with the model" (seed: u32) {
   expect simulate(plan) == model_report(plan)
 }
 
-test "they agree on plans with closures" {
+test "they agree on plans with closures, in which doors are blamed again and begin chains" {
   set_time_limit(120s)
+  var blamed_again = 0, displaced = 0
   for seed in 0..3000 {
     plan = random_plan_with_closures(seed)
-    expect simulate(plan) == model_report(plan)
+    report = simulate(plan)
+    expect report == model_report(plan)
+
+    var blamed = Set<(Int, Int)>()
+    for overflow in report.overflows {
+      if overflow.cause is :closed(door) {
+        blamed_again += Int(blamed.has((overflow.site, door)))
+        blamed.add((overflow.site, door))
+      }
+
+      if overflow.cause is :displaced(earlier) and report.overflows[earlier].cause is :closed(_) {
+        displaced += 1
+      }
+    }
   }
+
+  expect blamed_again > 100 and displaced > 100
 }
 
 test "they agree on plans that reach every status and cause, and long chains" {
@@ -34,6 +50,7 @@ test "they agree on plans that reach every status and cause, and long chains" {
       causes.add(match overflow.cause {
         :full => "full"
         :too_large => "too large"
+        :closed(_) => panic("these plans have no closures")
         :continued(_) => "continued"
         :displaced(earlier) if report.overflows[earlier].cause is :displaced(_) => "displaced twice"
         :displaced(_) => "displaced"

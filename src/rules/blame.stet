@@ -1,19 +1,24 @@
-// How much can be blamed on one redirected parcel. These terms are only for claims.
+// How much can be blamed on one redirected parcel or closed door. These terms are only for claims.
 
 import ../chains { Overflow }
 import ../network { Stay }
 import ../plan { Plan }
 import ./endings { is_wanted }
 
-// The parcels that are blamed on one redirected parcel could have taken turns in its door.
+// The parcels that are blamed on one redirected parcel, or on one door, could have taken turns in
+// that door.
 pub spec fn could_take_turns(plan: Plan, overflows: [Overflow]) -> Bool {
   every later, second in overflows {
     every earlier in 0..later {
-      if second.cause is :displaced(_) and overflows[earlier].cause == second.cause {
+      if share_a_culprit(overflows[earlier], second) {
         would_have_left(plan, overflows[earlier], second.at)
       }
     }
   }
+}
+
+spec fn share_a_culprit(a: Overflow, b: Overflow) -> Bool {
+  a.cause == b.cause and (a.cause is :displaced(_) or (a.cause is :closed(_) and a.site == b.site))
 }
 
 // Says whether a customer or a courier would have come for a parcel by this time, had it been

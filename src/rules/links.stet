@@ -5,6 +5,8 @@ import ../chains { Overflow }
 import ../network { Stay, fits, holds_its_door }
 import ../plan { Kind, Plan }
 import ../report { FailedDelivery }
+import ./closures { is_open_to }
+import ./endings { has_ended_by }
 import ./parcels { failure_count }
 
 // Says whether the cause that an overflow names is borne out by the rest of the report.
@@ -18,6 +20,7 @@ pub spec fn has_real_cause(
   match overflow.cause {
     :full => is_at_chosen_site and has_door_for(plan, overflow.parcel, overflow.site)
     :too_large => is_at_chosen_site and not has_door_for(plan, overflow.parcel, overflow.site)
+    :closed(door) => is_at_chosen_site and was_shut_out_of(plan, stays, overflow, door)
     :continued(number) => overflows.get(number) is some(earlier)
       and brings(plan, earlier, overflow.parcel, overflow.site, overflow.at)
     :displaced(number) => is_at_chosen_site
@@ -26,6 +29,17 @@ pub spec fn has_real_cause(
         led_to(plan, earlier, stay) and keeps_out(plan, stay, overflow)
       }
   }
+}
+
+// Says whether a door fitted the overflow's parcel, and was empty, but was closed or barred to it.
+spec fn was_shut_out_of(plan: Plan, stays: [Stay], overflow: Overflow, door: Int) -> Bool {
+  fits(plan, overflow.parcel, overflow.site, door)
+    and not is_open_to(plan, overflow.parcel, overflow.site, door, overflow.at)
+    and every stay in stays {
+      if stay.site == overflow.site and stay.door == door and stay.placed_at < overflow.at {
+        has_ended_by(stay, overflow.at)
+      }
+    }
 }
 
 pub spec fn has_door_for(plan: Plan, parcel: Int, site: Int) -> Bool {
@@ -43,11 +57,12 @@ pub spec fn led_to(plan: Plan, overflow: Overflow, stay: Stay) -> Bool {
   brings(plan, overflow, stay.parcel, stay.site, stay.placed_at)
 }
 
-// Says whether a stay had a door that the overflow's parcel would have fitted, there and then.
+// Says whether a stay had a door that the overflow's parcel could have had, there and then.
 pub spec fn keeps_out(plan: Plan, stay: Stay, overflow: Overflow) -> Bool {
   stay.site == overflow.site
     and holds_its_door(stay, overflow.at)
     and fits(plan, overflow.parcel, stay.site, stay.door)
+    and is_open_to(plan, overflow.parcel, stay.site, stay.door, overflow.at)
 }
 
 // A parcel is only left away from the site that was chosen if an overflow sent it there.
