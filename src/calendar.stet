@@ -66,6 +66,12 @@ pub fn Calendar.is_open_to(self, parcel: Int, site: Int, door: Int, at: Moment) 
   not @is_closed_by(:breakdown, site, door, at) and not @is_withheld(parcel, site, door, at)
 }
 
+pub fn Calendar.is_closed(self, site: Int, door: Int, at: Moment) -> Bool {
+  claim result == rules.is_closed(@plan, site, door, at)
+
+  @is_closed_by(:breakdown, site, door, at) or @is_closed_by(:withdrawal, site, door, at)
+}
+
 pub fn Calendar.is_closed_by(self, kind: ClosureKind, site: Int, door: Int, at: Moment) -> Bool {
   claim result == rules.is_closed_by(@plan, kind, site, door, at)
 

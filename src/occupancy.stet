@@ -1,7 +1,8 @@
-// How full each site was, worked out from the stays.
+// How full each site was, worked out from the stays and the closures.
 
-import ./network { Stay, fits_its_door }
-import ./plan { Plan }
+import ./calendar { Calendar }
+import ./network { Network, Stay, fits_its_door }
+import ./plan { Plan, Site }
 
 // What a site holds once everything at this moment has happened, and until its next reading. Each
 // parcel is counted once.
@@ -13,17 +14,26 @@ pub data Reading {
   redirected: Int = 0,
   expired: Int = 0,
   returns: Int = 0,
+  // Doors that are both closed and empty. One that's only barred isn't counted.
+  closed: Int = 0,
 }
 
-type Content = waiting | redirected | expired | returns
+type Content = waiting | redirected | expired | returns | closed
 type Change { at: Moment, content: Content, amount: Int }
 
-// Gives each site a reading for every moment at which its counts changed. Sites start empty.
-pub fn readings(plan: Plan, stays: [Stay]) -> List<List<Reading>> {
-  proved require every stay in stays { fits_its_door(plan, stay) }
+// A time when a door may start or stop being both closed and empty.
+type DoorEvent { at: Moment, door: Int, kind: DoorEventKind }
+type DoorEventKind = filled | emptied | closure_starts_or_ends
 
+// Gives each site a reading for every moment at which its counts changed. Sites start empty.
+pub fn readings(network: Network) -> List<List<Reading>> {
+  plan = network.plan
   var changes = plan.sites.map(_ => List<Change>())
-  for stay in stays { add_changes(edit changes[stay.site], plan, stay) }
+  for stay in network.stays { add_changes(edit changes[stay.site], plan, stay) }
+  for site, events in door_events(network) {
+    add_closed_changes(edit changes[site], network.calendar, site, events)
+  }
+
   changes.map(of_site => running_totals(of_site.sorted_by(change => change.at)))
 }
 
@@ -51,6 +61,58 @@ fn first_content(plan: Plan, stay: Stay) -> Content {
   }
 }
 
+// Gives the events of each site that has closures. One door's stays are listed in order.
+fn door_events(network: Network) -> List<List<DoorEvent>> {
+  claim result.size == network.plan.sites.size
+
+  plan = network.plan
+  var events = plan.sites.map(site => closure_events(site, plan.ends_at))
+  for Stay { site, door, placed_at, ended_at, .. } in network.stays {
+    if plan.sites[site].closures.is_empty() { continue }
+    events[site].push(DoorEvent { at: placed_at, door, kind: :filled })
+    if ended_at is some(at) { events[site].push(DoorEvent { at, door, kind: :emptied }) }
+  }
+
+  events
+}
+
+fn closure_events(site: Site, end: Moment) -> List<DoorEvent> {
+  var events = List<DoorEvent>()
+  for closure in site.closures {
+    for at in [closure.starts_at, closure.ends_at] {
+      if at >= end { continue }
+      for door in closure.doors {
+        events.push(DoorEvent { at, door, kind: :closure_starts_or_ends })
+      }
+    }
+  }
+
+  events
+}
+
+fn add_closed_changes(
+  edit changes: List<Change>,
+  calendar: Calendar,
+  site: Int,
+  events: [DoorEvent],
+) {
+  var held = Set<Int>(), counted = Set<Int>()
+
+  // The sort is stable, so a door that's emptied and filled at one moment ends up as it should.
+  for DoorEvent { at, door, kind } in events.sorted_by(event => event.at) {
+    match kind {
+      :filled => held.add(door)
+      :emptied => held.swap_remove(door)
+      :closure_starts_or_ends => {}
+    }
+
+    counts = not held.has(door) and calendar.is_closed(site, door, at)
+    if counts == counted.has(door) { continue }
+    if counts { counted.add(door) } else { counted.swap_remove(door) }
+    changes.push(Change { at, content: :closed, amount: if counts { 1 } else { -1 } })
+  }
+}
+
 fn running_totals(changes: [Change]) -> List<Reading> {
   var totals = List<Reading>()
   for together in changes.chunks_by(change => change.at) {
@@ -70,5 +132,6 @@ fn Reading.apply(edit self, change: Change) {
     :redirected => @redirected += change.amount
     :expired => @expired += change.amount
     :returns => @returns += change.amount
+    :closed => @closed += change.amount
   }
 }

@@ -134,7 +134,7 @@ pub inline fn run(plan: Plan) -> Report {
   simulation = play(plan)
   Report {
     statuses: simulation.statuses,
-    occupancy: occupancy.readings(plan, simulation.network.stays),
+    occupancy: occupancy.readings(simulation.network),
     stays: simulation.network.stays,
     reminders: simulation.reminders,
     overflows: simulation.chains.overflows,

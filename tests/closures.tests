@@ -50,12 +50,25 @@ const for_ever = 1000h
 
 fn doors(plan: Plan) -> List<Int> { simulate(plan).stays.map(stay => stay.door) }
 
+// The time of each of A's readings, and its counts of waiting parcels and closed doors.
+fn readings(plan: Plan) -> List<(Moment, Int, Int)> {
+  simulate(plan).occupancy[site_a].map(reading => (reading.at, reading.waiting, reading.closed))
+}
+
 test "a broken door takes no parcel from its start, and takes one again at its end" {
   var plan = week()
   close(edit plan, site_a, :breakdown, [0], monday(9), tuesday(9))
   add(edit plan)
   add(edit plan, tuesday(0))
   expect doors(plan) == [1, 0]
+  expect readings(plan)
+    == [(monday(9), 1, 1), (monday(17), 0, 1), (tuesday(9), 1, 0), (tuesday(17), 0, 0)]
+
+  // A broken door isn't counted while it holds a parcel.
+  plan.sites[site_a].closures[0].starts_at = monday(12)
+  expect doors(plan) == [0, 0]
+  expect readings(plan)
+    == [(monday(9), 1, 0), (monday(17), 0, 1), (tuesday(9), 1, 0), (tuesday(17), 0, 0)]
 }
 
 test "a parcel that's inside when its door breaks leaves as usual" {
@@ -228,4 +241,21 @@ test "blame on a door doesn't shield a redirected parcel that's put there later"
   // Without Monday's stop at B, the first return would still be there.
   plan.rounds[0].stops.truncate(1)
   expect causes(plan) == [:closed(0), :full, :displaced(1)]
+}
+
+test "a door that's only barred isn't counted, and nor is a change at the plan's end" {
+  start = each(monday(0), tuesday(0), monday(-1000))
+  var plan = week()
+  close(edit plan, site_a, :withdrawal, [0, 1], start)
+  for _ in 0..3 { add(edit plan) }
+  expect readings(plan) == [(start, 0, 2)]
+}
+
+test "a door counts once, however often it's listed" {
+  var plan = week()
+  close(edit plan, site_a, :breakdown, [0, 0], monday(0), wednesday(0))
+  expect readings(plan) == [(monday(0), 0, 1), (wednesday(0), 0, 0)]
+
+  close(edit plan, site_a, :withdrawal, [0], each(tuesday(0), wednesday(0)), thursday(0))
+  expect readings(plan) == [(monday(0), 0, 1), (thursday(0), 0, 0)]
 }

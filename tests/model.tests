@@ -322,6 +322,10 @@ fn Model.take_reading(edit self, site: Int) {
     }
   }
 
+  reading.closed = numbers(@plan.sites[site].compartments.size).count(door => {
+    ClosureKind.all.any(kind => @is_closed(kind, site, door, @now)) and @stay_in(site, door) is none
+  })
+
   last = @report.occupancy[site].last() else Reading { at: @now }
   if reading != (Reading { ..last, at: @now }) { @report.occupancy[site].push(reading) }
 }
