@@ -153,8 +153,20 @@ func TestPositionsOtherThanZeroAndOne(t *testing.T) {
 
 	report := simulate(t, plan)
 	expect(t, report.Shortages, []Shortage{{2, hour(1)}})
-	expect(t, report.Overflows, []Overflow{{Site: 2, At: hour(1), Cause: TooLarge, Previous: None, SentTo: 3}})
+	expect(t, report.Overflows, []Overflow{{Site: 2, At: hour(1), Cause: TooLarge, Door: None, Previous: None, SentTo: 3}})
 	expect(t, report.Stays, []Stay{{Site: 3, Door: 2, PlacedAt: hour(2), ExpiresAt: hour(50), EndedAt: hour(32)}})
+}
+
+func TestClosuresAreKeptToTheMicrosecond(t *testing.T) {
+	plan := crowded()
+	plan.Sites[1].Compartments = []Shape{small, small, small}
+	plan.Sites[1].Closures = []Closure{
+		{Doors: []int{2, 0, 2}, StartsAt: hour(1).Add(tick), EndsAt: hour(2).Add(2 * tick)},
+		{Doors: []int{1}, StartsAt: hour(2), EndsAt: hour(0).AddDate(10_000, 0, 0)},
+	}
+	expect(t, simulate(t, plan).Occupancy[1], []Reading{
+		{At: hour(1).Add(tick), Closed: 2}, {At: hour(2), Closed: 3}, {At: hour(2).Add(2 * tick), Closed: 1},
+	})
 }
 
 func TestNoMemoryIsLeftBehind(t *testing.T) {
@@ -168,7 +180,7 @@ func TestNoMemoryIsLeftBehind(t *testing.T) {
 	mistaken := spilling()
 	mistaken.Parcels[0].Site = -1
 	const calls = 10_000
-	for name, plan := range map[string]Plan{"a report": spilling(), "a mistake": mistaken} {
+	for name, plan := range map[string]Plan{"a report": spilling(), "closures": closing(), "a mistake": mistaken} {
 		inUseAfterCalls := func() int64 {
 			for range calls {
 				Simulate(plan)

@@ -59,6 +59,7 @@ func (d decoder) reading(reading C.lockers_Reading) Reading {
 		Redirected: int(reading.redirected),
 		Expired:    int(reading.expired),
 		Returns:    int(reading.returns),
+		Closed:     int(reading.closed),
 	}
 }
 
@@ -80,6 +81,7 @@ func (d decoder) reminder(reminder C.lockers_Reminder) Reminder {
 var causes = [...]Cause{
 	C.lockers_Cause_full:      Full,
 	C.lockers_Cause_too_large: TooLarge,
+	C.lockers_Cause_closed:    Closed,
 	C.lockers_Cause_displaced: Displaced,
 	C.lockers_Cause_continued: Continued,
 }
@@ -90,12 +92,17 @@ func (d decoder) overflow(overflow C.lockers_Overflow) Overflow {
 		Site:     int(overflow.site),
 		At:       d.moment(overflow.at),
 		Cause:    causes[overflow.cause.kind],
+		Door:     None,
 		Previous: None,
 		Shortage: int(overflow.shortage),
 		SentTo:   None,
 	}
-	if out.Cause == Displaced || out.Cause == Continued {
-		out.Previous = int(*(*C.int64_t)(unsafe.Pointer(&overflow.cause.anon0)))
+	position := (*C.int64_t)(unsafe.Pointer(&overflow.cause.anon0))
+	switch out.Cause {
+	case Closed:
+		out.Door = int(*position)
+	case Displaced, Continued:
+		out.Previous = int(*position)
 	}
 	if overflow.sent_to.is_some {
 		out.SentTo = int(overflow.sent_to.value)

@@ -41,13 +41,27 @@ func (e *encoder) plan(plan Plan) (out C.lockers_Plan) {
 	return out
 }
 
-func (e *encoder) site(_ int, site Site) (out C.lockers_Site) {
+func (e *encoder) site(number int, site Site) (out C.lockers_Site) {
 	out.compartments.data, out.compartments.size = encodeAll(e, site.Compartments,
 		func(_ int, compartment Shape) C.lockers_Shape { return shape(compartment) })
 	out.neighbors.data, out.neighbors.size = encodeAll(e, site.Neighbors,
 		func(_ int, n Neighbor) C.lockers_Neighbor {
 			return C.lockers_Neighbor{site: C.int64_t(n.Site), meters: C.int64_t(n.Meters)}
 		})
+	out.closures.data, out.closures.size = encodeAll(e, site.Closures,
+		func(i int, closure Closure) C.lockers_Closure { return e.closure(number, i, closure) })
+	return out
+}
+
+func (e *encoder) closure(site, number int, closure Closure) (out C.lockers_Closure) {
+	out.kind = C.lockers_ClosureKind_withdrawal
+	if closure.IsBreakdown {
+		out.kind = C.lockers_ClosureKind_breakdown
+	}
+	out.doors.data, out.doors.size = encodeAll(e, closure.Doors,
+		func(_ int, door int) C.int64_t { return C.int64_t(door) })
+	out.starts_at = e.moment(closure.StartsAt, "sites[%d].closures[%d].starts_at", site, number)
+	out.ends_at = e.moment(closure.EndsAt, "sites[%d].closures[%d].ends_at", site, number)
 	return out
 }
 

@@ -126,11 +126,11 @@ func TestChains(t *testing.T) {
 	report := simulate(t, plan)
 	expect(t, report.Shortages, []Shortage{{0, hour(1)}, {1, hour(3)}})
 	expect(t, report.Overflows, []Overflow{
-		{Parcel: 2, Site: 0, At: hour(1), Cause: Full, Previous: None, Shortage: 0, SentTo: 1},
-		{Parcel: 3, Site: 0, At: hour(1), Cause: Full, Previous: None, Shortage: 0, SentTo: 1},
-		{Parcel: 3, Site: 1, At: hour(2), Cause: Continued, Previous: 1, Shortage: 0, SentTo: None},
-		{Parcel: 4, Site: 1, At: hour(3), Cause: TooLarge, Previous: None, Shortage: 1, SentTo: None},
-		{Parcel: 5, Site: 1, At: hour(4), Cause: Displaced, Previous: 0, Shortage: 0, SentTo: None},
+		{Parcel: 2, Site: 0, At: hour(1), Cause: Full, Door: None, Previous: None, Shortage: 0, SentTo: 1},
+		{Parcel: 3, Site: 0, At: hour(1), Cause: Full, Door: None, Previous: None, Shortage: 0, SentTo: 1},
+		{Parcel: 3, Site: 1, At: hour(2), Cause: Continued, Door: None, Previous: 1, Shortage: 0, SentTo: None},
+		{Parcel: 4, Site: 1, At: hour(3), Cause: TooLarge, Door: None, Previous: None, Shortage: 1, SentTo: None},
+		{Parcel: 5, Site: 1, At: hour(4), Cause: Displaced, Door: None, Previous: 0, Shortage: 0, SentTo: None},
 	})
 	expect(t, report.FailedDeliveries, []FailedDelivery{{Parcel: 3, At: hour(2), Attempt: 1, Overflow: 2}})
 	expect(t, report.Chain(2), report.Overflows[1:3])
@@ -145,7 +145,52 @@ func TestOccupancy(t *testing.T) {
 	expect(t, report.OccupancyAt(0, hour(1)), Reading{At: hour(1), Waiting: 2})
 	expect(t, report.OccupancyAt(0, hour(8)), Reading{At: hour(8), Waiting: 1, Returns: 1})
 	expect(t, report.OccupancyAt(0, hour(60)), Reading{At: hour(60), Expired: 1, Returns: 1})
-	expect(t, Reading{Waiting: 1, Redirected: 2, Expired: 4, Returns: 8}.Used(), 15)
+	expect(t, Reading{Waiting: 1, Redirected: 2, Expired: 4, Returns: 8, Closed: 16}.Used(), 15)
+}
+
+// closing is crowded, but its small door is withdrawn before any courier comes back.
+func closing() Plan {
+	plan := crowded()
+	plan.Sites[0].Closures = []Closure{{Doors: []int{1}, StartsAt: hour(3), EndsAt: hour(10)}}
+	return plan
+}
+
+func TestAWithdrawalBarsADoor(t *testing.T) {
+	report := simulate(t, closing())
+	expect(t, report.Overflows, []Overflow{
+		{Parcel: 1, At: hour(1), Cause: Closed, Door: 1, Previous: None, SentTo: None},
+		{Parcel: 2, At: hour(1), Cause: Full, Door: None, Previous: None, SentTo: None},
+	})
+	expect(t, report.Chain(0), report.Overflows[:1])
+	expect(t, report.OccupancyAt(0, hour(3)), Reading{At: hour(3), Waiting: 1, Closed: 1})
+}
+
+func TestABreakdownComesWithoutWarning(t *testing.T) {
+	plan := closing()
+	plan.Sites[0].Closures[0].IsBreakdown = true
+	report := simulate(t, plan)
+	expect(t, report.Stays, simulate(t, crowded()).Stays)
+	expect(t, report.OccupancyAt(0, hour(6)), Reading{At: hour(6), Waiting: 1, Closed: 1})
+}
+
+func TestMistakenClosures(t *testing.T) {
+	for want, spoil := range map[PlanError]func(*Closure){
+		{"doors", "is empty"}:                         func(c *Closure) { c.Doors = nil },
+		{"doors[1]", "isn't one of the site's doors"}: func(c *Closure) { c.Doors = []int{1, 2} },
+		{"starts_at", "is unset or out of range"}:     func(c *Closure) { c.StartsAt = time.Time{} },
+		{"ends_at", "is unset or out of range"}:       func(c *Closure) { c.EndsAt = time.Time{} },
+		{"ends_at", "isn't after its start"}:          func(c *Closure) { c.EndsAt = c.StartsAt },
+	} {
+		plan := closing()
+		spoil(&plan.Sites[0].Closures[0])
+		_, err := Simulate(plan)
+		expect[error](t, err, &PlanError{"sites[0].closures[0]." + want.Field, want.Reason})
+
+		// The site's number and the closure's aren't mixed up.
+		plan.Sites[0], plan.Sites[1] = plan.Sites[1], plan.Sites[0]
+		_, err = Simulate(plan)
+		expect[error](t, err, &PlanError{"sites[1].closures[0]." + want.Field, want.Reason})
+	}
 }
 
 func TestEmptyPlan(t *testing.T) {

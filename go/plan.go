@@ -27,6 +27,21 @@ type Shape struct{ Width, Height, Depth uint32 }
 type Site struct {
 	Compartments []Shape
 	Neighbors    []Neighbor // The other sites that this one's parcels could be sent to, in any order.
+	Closures     []Closure  // In any order. They may overlap.
+}
+
+// A Closure is a time when some of a site's doors take no parcels.
+//
+// Unless it's a breakdown, it's a withdrawal, which is known in advance. The doors have to be empty
+// by its start, so until then they only take a parcel that a stop in the plan's Rounds is sure to
+// clear in time. Stops and withdrawals count even after the plan's EndsAt.
+//
+// A temporary locker is doors that are withdrawn before it arrives, and again once it leaves.
+type Closure struct {
+	IsBreakdown bool  // It comes without warning, and a parcel that's inside leaves as usual.
+	Doors       []int // Positions in the site's Compartments. There has to be at least one.
+	StartsAt    time.Time
+	EndsAt      time.Time // The first moment at which it's over.
 }
 
 // A Neighbor is another site, and how far away it is.

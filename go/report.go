@@ -49,9 +49,10 @@ type Reading struct {
 	Redirected int // Parcels that can be collected, whose customers chose another.
 	Expired    int
 	Returns    int
+	Closed     int // Doors that are both closed and empty. One that's only barred isn't counted.
 }
 
-// Used returns how many compartments are taken.
+// Used returns how many compartments hold a parcel, which leaves out those in Closed.
 func (r Reading) Used() int { return r.Waiting + r.Redirected + r.Expired + r.Returns }
 
 // A Status says where a parcel is.
@@ -86,18 +87,20 @@ type Overflow struct {
 	Parcel, Site int
 	At           time.Time
 	Cause        Cause
+	Door         int // The door that's to blame if the cause is Closed, and otherwise None.
 	Previous     int // The overflow before this one in its chain, or None if this begins one.
 	Shortage     int // The original shortage behind it.
 	SentTo       int // Where it was redirected, or None for a failed delivery or a refused return.
 }
 
-// A Cause says why there was no room. Full and TooLarge begin a chain.
+// A Cause says why there was no room. Full, TooLarge and Closed begin a chain.
 type Cause string
 
 const (
-	Full      Cause = "full"      // Every door that fits is taken, and no redirected parcel is to blame.
-	TooLarge  Cause = "too large" // The site has no door that fits.
-	Displaced Cause = "displaced" // The previous overflow's parcel has a door that fits.
+	Full      Cause = "full"      // No redirected parcel or closed door is to blame.
+	TooLarge  Cause = "too large" // The site has no door that fits, open or closed.
+	Closed    Cause = "closed"    // An empty door fits, but is closed or barred.
+	Displaced Cause = "displaced" // The previous overflow's parcel has a door that this could have had.
 	Continued Cause = "continued" // The previous overflow sent this parcel here, too late.
 )
 
