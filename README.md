@@ -1,5 +1,5 @@
 # Lockers Full by Thursday
-A library for Go that simulates a neighborhood's parcel lockers. Your planner supplies compartments, distances, courier rounds, parcels and customers' habits. The library assigns doors, accepts returns, sends reminders and redirects overflow. It reports occupancy, failed deliveries, and the original shortage behind each chain of redirections.
+A library for Go that simulates a neighborhood's parcel lockers. Your planner supplies compartments, closures, distances, courier rounds, parcels and customers' habits. The library assigns doors, accepts returns, sends reminders and redirects overflow. It reports occupancy, failed deliveries, and the original shortage behind each chain of redirections.
 
 ## Running it
 You need Stet, Go 1.23 or later, and a C compiler for cgo.
@@ -34,6 +34,12 @@ Hours in a locker, if not redirected         15           15
 Hours in a locker, if redirected             26           12
 Kept out by a redirected parcel              50           34
 Failed deliveries                            64           46
+
+A temporary locker with 24 doors comes to Rynek on Wednesday at 08:00.
+                      Parcels it takes  Overflows  Failed deliveries
+Without it                           0        137                 64
+Leaves Fri 18:00                     8        102                 50
+Leaves Sat 18:00                    17         73                 37
 ```
 
 A site with dots can still be short of a size. `go test ./...` runs the Go tests.
@@ -80,18 +86,40 @@ Everything is known by its position in its slice. Nothing is random, and any num
 
 | In the report | What it has |
 |-|-|
-| `Occupancy`, `OccupancyAt(site, time)` | Each site's waiting, redirected, expired and returned parcels, at any moment before `EndsAt` |
+| `Occupancy`, `OccupancyAt(site, time)` | Each site's waiting, redirected, expired and returned parcels, and its closed, empty doors, at any moment before `EndsAt` |
 | `FailedDeliveries` | Each time that a round found nowhere to leave a parcel, and the overflow that led to it |
 | `Overflows`, `Chain(n)` | Each time that a site turned a parcel away: why, where it went, and its original shortage |
 | `Shortages` | Where and when each chain began |
 | `Stays`, `Reminders`, `Statuses` | Which door each parcel had and for how long, who was reminded, and where each parcel ended up |
 
+### Planning a temporary locker
+Add its doors to a site, and withdraw them before it arrives and again once it leaves:
+
+```go
+site := &plan.Sites[0]
+hired := []int{len(site.Compartments), len(site.Compartments) + 1}
+site.Compartments = append(site.Compartments, door, door)
+site.Closures = append(site.Closures,
+	lockers.Closure{Doors: hired, StartsAt: weekBegins, EndsAt: arrives},
+	lockers.Closure{Doors: hired, StartsAt: leaves, EndsAt: leaves.AddDate(1, 0, 0)},
+)
+```
+
+- Start the first withdrawal before any parcel comes, and end the second well after the plan does.
+- The locker stops taking deliveries one collection period before the last stop that's in time to empty it. With stops at 09:00 and 48 hours to collect, one that leaves on Friday evening takes none after Wednesday at 09:00.
+- If it leaves after `EndsAt`, list the rounds that will empty it too. Only a stop that's in the plan counts.
+- While it's away, its doors count as closed in the readings, and may be blamed for overflows.
+
+Building works are a single withdrawal, and a fault is a closure with `IsBreakdown: true`. [go/example_test.go](go/example_test.go) has the whole example.
+
 ## What happens in a simulation
 - **Rounds.** A parcel goes on the first round to its site that leaves once it's ready. At a stop, the courier removes returns and expired parcels, and then unloads, oldest first.
 - **Customers** come when their habit says, or sooner if they answer a reminder. They have one habit for the site that they chose, and one for any other.
 - **An unset habit** has a wait of zero, after rounding down to the microsecond, and no waits after reminders. The plan is refused if it could be needed: `AtChosenSite` if the customer has a delivery, and `WhenRedirected` if the chosen site of one of their deliveries lists a neighbor within their distance. A wait of zero with at least one wait after a reminder means "at once", as in `Habit{AfterReminders: []time.Duration{0}}`.
-- **Overflow** goes to the nearest site within the customer's distance that has room, and gets there after `Detour`. If the room has gone by then, it goes on to the nearest such site that it hasn't tried. With none left, the delivery fails, and a later round tries again, up to `MaxAttempts` in all.
-- **Chains.** If a redirected parcel holds a door that would have fitted, the new overflow joins that parcel's chain. It only took one door, so it isn't blamed again until the parcel that it kept out would have left: a delivery when its customer came, and a return at the next courier's stop. If that customer wouldn't have come in time, it's never blamed again. Any other overflow at a parcel's chosen site belongs to that site's own shortage.
+- **Closures** stop some of a site's doors from taking parcels, from their start up to their end. A *breakdown* comes without warning, and a parcel that's inside leaves as usual. A *withdrawal* is known in advance, so before it a door is *barred* to a parcel unless a stop at that site is sure to clear it by then: one at or after a delivery's expiry, or after a return is brought. A door that's neither closed nor barred is *open* to that parcel.
+- **Overflow** goes to the nearest site within the customer's distance that has room, and gets there after `Detour`. A door counts as room if it's empty and unbroken just then, and no withdrawal would close or bar it on arrival. If the room has gone by then, it goes on to the nearest such site that it hasn't tried. With none left, the delivery fails, and a later round tries again, up to `MaxAttempts` in all.
+- **Chains.** If a redirected parcel holds an open door that would have fitted, the new overflow joins that parcel's chain. It only took one door, so it isn't blamed again until the parcel that it kept out would have left: a delivery when its customer came, and a return at the next courier's stop. If that customer wouldn't have come in time, it's never blamed again. Any other overflow at a parcel's chosen site belongs to that site's own shortage.
+- **Closed doors.** If no redirected parcel is to blame, but an empty door that fits is closed or barred, the overflow's cause is `Closed`, and its `Door` is the smallest such door. It begins or shares a shortage as a full one does. That door too isn't blamed again until the parcel would have left, which for a customer who wouldn't have come in time is the first stop at or after the expiry.
 - **Blame is an estimate.** The site isn't replayed without its redirected parcels, so the number of displaced overflows may differ from the number that would have been avoided. A longer cause isn't followed: if a redirected parcel pushes a small one into the only large door, a large parcel that then finds no room counts as the site's own shortage.
 
 [NOTES.md](NOTES.md) has the finer rules.

@@ -43,3 +43,46 @@ func ExampleSimulate() {
 	// site 0 Mon 09:00 to Mon 17:00
 	// site 1 Mon 09:15 to Tue 15:15
 }
+
+// A locker is hired from Tuesday to Friday, at a site with no doors of its own. README.md shows its
+// closures.
+func ExampleClosure() {
+	day := func(number, hour int) time.Time {
+		return time.Date(2027, time.January, 11+number, hour, 0, 0, 0, time.UTC)
+	}
+	door := lockers.Shape{Width: 380, Height: 190, Depth: 640}
+	plan := lockers.Plan{
+		Sites:     []lockers.Site{{}},
+		Customers: []lockers.Customer{{AtChosenSite: lockers.Habit{CollectsAfter: 8 * time.Hour}}},
+		Policy:    lockers.Policy{CollectionPeriod: 48 * time.Hour, MaxAttempts: 1},
+		EndsAt:    day(7, 0),
+	}
+	for number := range 5 {
+		plan.Parcels = append(plan.Parcels, lockers.Parcel{Shape: door, ReadyAt: day(number, 0)})
+		stops := []lockers.Stop{{Site: 0, At: day(number, 9)}}
+		plan.Rounds = append(plan.Rounds, lockers.Round{LeavesAt: day(number, 8), Stops: stops, BackAt: day(number, 10)})
+	}
+	weekBegins, arrives, leaves := day(0, 0), day(1, 8), day(4, 18)
+
+	site := &plan.Sites[0]
+	hired := []int{len(site.Compartments), len(site.Compartments) + 1}
+	site.Compartments = append(site.Compartments, door, door)
+	site.Closures = append(site.Closures,
+		lockers.Closure{Doors: hired, StartsAt: weekBegins, EndsAt: arrives},
+		lockers.Closure{Doors: hired, StartsAt: leaves, EndsAt: leaves.AddDate(1, 0, 0)},
+	)
+
+	report, err := lockers.Simulate(plan)
+	if err != nil {
+		log.Fatal(err)
+	}
+	for parcel, status := range report.Statuses {
+		fmt.Println(plan.Parcels[parcel].ReadyAt.Weekday(), status)
+	}
+	// Output:
+	// Monday undeliverable
+	// Tuesday collected
+	// Wednesday collected
+	// Thursday undeliverable
+	// Friday undeliverable
+}

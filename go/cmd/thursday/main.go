@@ -41,6 +41,35 @@ func run(out io.Writer, seed uint64) error {
 	fmt.Fprintf(out, "%-36s %10.0f %12.0f\n", "Hours in a locker, if redirected", slow.hoursElsewhere, prompt.hoursElsewhere)
 	fmt.Fprintf(out, "%-36s %10d %12d\n", "Kept out by a redirected parcel", slow.displaced, prompt.displaced)
 	fmt.Fprintf(out, "%-36s %10d %12d\n", "Failed deliveries", slow.failed, prompt.failed)
+	return printTemporaryLocker(out, plan, report)
+}
+
+// printTemporaryLocker compares two dates for a hired locker to leave. It stops taking deliveries
+// a whole collection period before its last courier, so one more day can matter a lot.
+func printTemporaryLocker(out io.Writer, plan lockers.Plan, without *lockers.Report) error {
+	hired, arrives := slices.Repeat(column, 2), at(2, 8)
+	ownDoors := len(plan.Sites[rynek].Compartments)
+	fmt.Fprintf(out, "\nA temporary locker with %d doors comes to %s on %s.\n",
+		len(hired), neighborhood[rynek].name, arrives.Format("Monday at 15:04"))
+	fmt.Fprintf(out, "%-20s %17s %10s %18s\n", "", "Parcels it takes", "Overflows", "Failed deliveries")
+	printRow := func(label string, report *lockers.Report) {
+		taken := 0
+		for _, stay := range report.Stays {
+			if stay.Site == rynek && stay.Door >= ownDoors {
+				taken++
+			}
+		}
+		fmt.Fprintf(out, "%-20s %17d %10d %18d\n", label, taken, len(report.Overflows), len(report.FailedDeliveries))
+	}
+
+	printRow("Without it", without)
+	for _, leaves := range []time.Time{at(4, 18), at(5, 18)} {
+		report, err := lockers.Simulate(withTemporaryLocker(plan, rynek, hired, arrives, leaves))
+		if err != nil {
+			return err
+		}
+		printRow(leaves.Format("Leaves Mon 15:04"), report)
+	}
 	return nil
 }
 

@@ -25,6 +25,9 @@ func TestOutput(t *testing.T) {
 	for _, want := range []string{
 		"The shortage at Rynek on Thursday is behind 43 of 137 overflows.",
 		"parcel 767 finds no room at Dworzec, where 507 has its door, and goes to Rynek",
+		"Without it                           0        137                 64",
+		"Leaves Fri 18:00                     8        102                 50",
+		"Leaves Sat 18:00                    17         73                 37",
 	} {
 		if !strings.Contains(out.String(), want) {
 			t.Errorf("%q is missing from:\n%s", want, &out)
@@ -39,6 +42,27 @@ func TestSlowCollectionSpreadsTheShortage(t *testing.T) {
 		prompt := summarize(promptPlan, simulate(t, promptPlan))
 		if slow.hoursElsewhere <= slow.hoursAtChosen || slow.displaced <= prompt.displaced {
 			t.Errorf("seed %d: slow %+v, prompt %+v", seed, slow, prompt)
+		}
+	}
+}
+
+func TestNothingIsTowedAwayInATemporaryLocker(t *testing.T) {
+	arrives, leaves := at(2, 8), at(4, 18)
+	for seed := range uint64(30) {
+		plan := planWeek(neighborhood, seed, 3)
+		report := simulate(t, withTemporaryLocker(plan, rynek, column, arrives, leaves))
+		taken := 0
+		for _, stay := range report.Stays {
+			if stay.Site != rynek || stay.Door < len(plan.Sites[rynek].Compartments) {
+				continue
+			}
+			taken++
+			if stay.PlacedAt.Before(arrives) || stay.EndedAt.IsZero() || stay.EndedAt.After(leaves) {
+				t.Errorf("seed %d: %+v", seed, stay)
+			}
+		}
+		if taken == 0 {
+			t.Errorf("seed %d: the locker wasn't used", seed)
 		}
 	}
 }

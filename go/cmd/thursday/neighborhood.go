@@ -28,6 +28,8 @@ var neighborhood = []place{
 	{"Ogrodowa", 1050, 550, 3, 21},
 }
 
+const rynek = 0 // The busiest site.
+
 var (
 	small  = lockers.Shape{Width: 380, Height: 80, Depth: 640}
 	medium = lockers.Shape{Width: 380, Height: 190, Depth: 640}
@@ -85,6 +87,23 @@ func sites(places []place) []lockers.Site {
 		}
 	}
 	return sites
+}
+
+// withTemporaryLocker gives a copy of a plan in which a site has more doors for a while. They're
+// numbered after its own.
+func withTemporaryLocker(plan lockers.Plan, site int, compartments []lockers.Shape, arrives, leaves time.Time) lockers.Plan {
+	plan.Sites = slices.Clone(plan.Sites)
+	host := &plan.Sites[site]
+	var doors []int
+	for i := range compartments {
+		doors = append(doors, len(host.Compartments)+i)
+	}
+	host.Compartments = slices.Concat(host.Compartments, compartments)
+	host.Closures = slices.Concat(host.Closures, []lockers.Closure{
+		{Doors: doors, StartsAt: monday, EndsAt: arrives},
+		{Doors: doors, StartsAt: leaves, EndsAt: leaves.AddDate(1, 0, 0)},
+	})
+	return plan
 }
 
 // rounds sends out a courier for every six sites.
