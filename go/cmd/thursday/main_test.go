@@ -1,6 +1,7 @@
 package main
 
 import (
+	"slices"
 	"strings"
 	"testing"
 	"time"
@@ -68,12 +69,16 @@ func TestNothingIsTowedAwayInATemporaryLocker(t *testing.T) {
 }
 
 // A week of a whole city, with 2,500 sites and about half a million parcels.
-func TestCity(t *testing.T) {
+func cityWeek() lockers.Plan {
 	var city []place
 	for i := range 2500 {
 		city = append(city, place{"", float64(i % 50 * 300), float64(i / 50 * 300), 4, float64(22 + i%7*4)})
 	}
-	plan := planWeek(city, 1, 3)
+	return planWeek(city, 1, 3)
+}
+
+func TestCity(t *testing.T) {
+	plan := cityWeek()
 	start := time.Now()
 	report := simulate(t, plan)
 	t.Logf("%d parcels and %d overflows in %v", len(plan.Parcels), len(report.Overflows), time.Since(start))
@@ -96,6 +101,47 @@ func TestCity(t *testing.T) {
 		}
 	}
 	if len(report.Stays) < len(plan.Parcels)*9/10 || len(report.Overflows) == 0 {
+		t.Errorf("%d stays and %d overflows", len(report.Stays), len(report.Overflows))
+	}
+}
+
+// Every site has a column withdrawn for a day, and a different door breaks in each hour of the week.
+func TestCityWithClosures(t *testing.T) {
+	plan := cityWeek()
+	for number := range plan.Sites {
+		site := &plan.Sites[number]
+		works := lockers.Closure{StartsAt: at(number%7, 12), EndsAt: at(number%7+1, 12)}
+		for door := range column {
+			works.Doors = append(works.Doors, door)
+		}
+		site.Closures = []lockers.Closure{works}
+		for hour := range 7 * 24 {
+			site.Closures = append(site.Closures, lockers.Closure{
+				IsBreakdown: true,
+				Doors:       []int{(number + hour) % len(site.Compartments)},
+				StartsAt:    at(0, float64(hour)),
+				EndsAt:      at(0, float64(hour+3)),
+			})
+		}
+	}
+	start := time.Now()
+	report := simulate(t, plan)
+	t.Logf("%d overflows in %v", len(report.Overflows), time.Since(start))
+
+	for _, stay := range report.Stays {
+		for _, closure := range plan.Sites[stay.Site].Closures {
+			if !slices.Contains(closure.Doors, stay.Door) || !stay.PlacedAt.Before(closure.EndsAt) {
+				continue
+			}
+			isInsideAtStart := stay.EndedAt.After(closure.StartsAt) ||
+				stay.EndedAt.IsZero() && closure.StartsAt.Before(plan.EndsAt)
+			if !stay.PlacedAt.Before(closure.StartsAt) || isInsideAtStart && !closure.IsBreakdown {
+				t.Fatalf("%+v runs into %+v", stay, closure)
+			}
+		}
+	}
+	isClosed := func(overflow lockers.Overflow) bool { return overflow.Cause == lockers.Closed }
+	if len(report.Stays) < len(plan.Parcels)*8/10 || !slices.ContainsFunc(report.Overflows, isClosed) {
 		t.Errorf("%d stays and %d overflows", len(report.Stays), len(report.Overflows))
 	}
 }
