@@ -1,45 +1,167 @@
 // The plan's closures and stops, in order of time, so that asking about a door is quick however
 // many there are.
 
-import ./plan { ClosureKind, Plan }
+import ./plan { Closure, ClosureKind, Plan, Stop }
 import ./rules/closures as rules
+import ./rules/endings { courier_comes }
 
 pub type Calendar {
   pub readonly plan: read Plan,
-  // By site, door and kind. A closure that's within another is left out, so both the starts and the
-  // ends are in order.
-  spans: Map<(Int, Int, ClosureKind), List<Span>>,
+  // A closure that's within another is left out, so both the starts and the ends are in order.
+  spans: Map<Subject, List<Span>>,
   // For each site, when a courier stops there.
   stops: List<List<Moment>>,
 }
+  claim has_the_closures(@plan, @spans)
+  claim has_the_stops(@plan, @stops)
+  claim @plan.is_valid()
 
+// One kind of closure, of one door.
+type Subject { site: Int, door: Int, kind: ClosureKind }
 type Span { starts_at: Moment, ends_at: Moment }
+
+spec fn has_the_closures(plan: Plan, spans: Map<Subject, List<Span>>) -> Bool {
+  opaque
+
+  (every subject, kept in spans {
+    is_rising(kept) and every span in kept { is_listed(plan, subject, span) }
+  })
+    and every subject: Subject {
+      every span: Span {
+        if is_listed(plan, subject, span) {
+          spans.get(subject) is some(kept) and covers(kept, span)
+        }
+      }
+    }
+}
+
+spec fn has_the_stops(plan: Plan, stops: [List<Moment>]) -> Bool {
+  opaque
+
+  stops.size == plan.sites.size and every site, times in stops {
+    times.is_sorted() and every time: Moment { times.has(time) == courier_comes(plan, site, time) }
+  }
+}
+
+spec fn is_listed(plan: Plan, subject: Subject, span: Span) -> Bool {
+  plan.sites.get(subject.site) is some(site)
+    and any closure in site.closures { is_span_of(closure, subject, span) }
+}
+
+spec fn is_span_of(closure: Closure, subject: Subject, span: Span) -> Bool {
+  rules.applies_to(closure, subject.kind, subject.door)
+    and closure.starts_at == span.starts_at
+    and closure.ends_at == span.ends_at
+}
+
+spec fn is_rising(spans: [Span]) -> Bool {
+  every later, span in spans {
+    every earlier in 0..later {
+      spans[earlier].starts_at <= span.starts_at and spans[earlier].ends_at <= span.ends_at
+    }
+  }
+}
+
+spec fn covers(spans: [Span], inner: Span) -> Bool {
+  any span in spans {
+    span.starts_at <= inner.starts_at and inner.ends_at <= span.ends_at
+  }
+}
+
+spec fn holds(spans: Map<Subject, List<Span>>, subject: Subject, span: Span) -> Bool {
+  spans.get(subject) is some(all) and all.has(span)
+}
 
 pub fn Calendar.new(plan: Plan) -> Calendar {
   proved require plan.is_valid()
+  claim identical(result.plan, plan)
 
-  var spans = spans_by_door(plan)
-  for _, edit of_door in spans { of_door = outermost(of_door) }
-  Calendar { plan, spans, stops: stops_by_site(plan).map(times => times.sorted()) }
+  Calendar { plan, spans: outermost_spans(plan), stops: sorted_stops(plan) }
 }
 
-fn spans_by_door(plan: Plan) -> Map<(Int, Int, ClosureKind), List<Span>> {
-  var spans = Map<(Int, Int, ClosureKind), List<Span>>()
+fn outermost_spans(plan: Plan) -> Map<Subject, List<Span>> {
+  claim has_the_closures(plan, result)
+
+  var spans = all_spans(plan)
+  for _, edit of_door in spans { of_door = outermost(of_door) }
+  spans
+}
+
+fn all_spans(plan: Plan) -> Map<Subject, List<Span>> {
+  claim every subject: Subject {
+    every span: Span {
+      holds(result, subject, span) == is_listed(plan, subject, span)
+    }
+  }
+
+  var spans = Map<Subject, List<Span>>()
   for number, site in plan.sites {
-    for closure in site.closures {
-      span = Span { starts_at: closure.starts_at, ends_at: closure.ends_at }
-      for door in closure.doors {
-        spans.get_or_insert((number, door, closure.kind), []).push(span)
+    invariant every subject: Subject {
+      every span: Span {
+        holds(spans, subject, span) == (subject.site < number and is_listed(plan, subject, span))
       }
+    }
+
+    for done, closure in site.closures {
+      invariant every subject: Subject {
+        every span: Span {
+          holds(spans, subject, span)
+            == if subject.site == number {
+              any i in 0..done { is_span_of(site.closures[i], subject, span) }
+            } else {
+              subject.site < number and is_listed(plan, subject, span)
+            }
+        }
+      }
+
+      add_spans(edit spans, number, closure)
     }
   }
 
   spans
 }
 
+fn add_spans(edit spans: Map<Subject, List<Span>>, site: Int, closure: Closure) {
+  claim every subject: Subject {
+    every span: Span {
+      holds(spans, subject, span)
+        == (holds(old spans, subject, span)
+          or (subject.site == site and is_span_of(closure, subject, span)))
+    }
+  }
+
+  Closure { kind, doors, starts_at, ends_at } = closure
+  for done, door in doors {
+    invariant every subject: Subject {
+      every span: Span {
+        holds(spans, subject, span)
+          == (holds(old spans, subject, span)
+            or (subject.site == site
+              and subject.kind == kind
+              and doors[..done].has(subject.door)
+              and span == Span { starts_at, ends_at }))
+      }
+    }
+
+    spans.get_or_insert(Subject { site, door, kind }, []).push(Span { starts_at, ends_at })
+  }
+}
+
 fn outermost(spans: [Span]) -> List<Span> {
+  claim is_rising(result)
+  claim every span in result { spans.has(span) }
+  claim every span in spans { covers(result, span) }
+
+  sorted = spans.sorted_by(span => span.starts_at)
   var kept = List<Span>()
-  for span in spans.sorted_by(span => span.starts_at) {
+  for done, span in sorted {
+    invariant is_rising(kept)
+    invariant every other in kept {
+      any i in 0..done { sorted[i] == other }
+    }
+
+    invariant every i in 0..done { covers(kept, sorted[i]) }
+
     if kept.last() is some(last) and span.ends_at <= last.ends_at { continue }
     kept.push(span)
   }
@@ -47,15 +169,32 @@ fn outermost(spans: [Span]) -> List<Span> {
   kept
 }
 
-fn stops_by_site(plan: Plan) -> List<List<Moment>> {
+fn sorted_stops(plan: Plan) -> List<List<Moment>> {
   proved require plan.is_valid()
+  claim has_the_stops(plan, result)
 
   var stops = plan.sites.map(_ => List<Moment>())
-  for round in plan.rounds {
-    for stop in round.stops { stops[stop.site].push(stop.at) }
+  for done, round in plan.rounds {
+    invariant stops.size == plan.sites.size and every site, times in stops {
+      every at: Moment {
+        times.has(at) == any i in 0..done { plan.rounds[i].stops.has(Stop { site, at }) }
+      }
+    }
+
+    for position, stop in round.stops {
+      invariant stops.size == plan.sites.size and every site, times in stops {
+        every at: Moment {
+          times.has(at)
+            == (round.stops[..position].has(Stop { site, at })
+              or any i in 0..done { plan.rounds[i].stops.has(Stop { site, at }) })
+        }
+      }
+
+      stops[stop.site].push(stop.at)
+    }
   }
 
-  stops
+  stops.map(times => times.sorted())
 }
 
 // Says whether a door is neither closed nor barred to a parcel that comes at this time.
@@ -92,7 +231,30 @@ pub fn Calendar.is_withheld(self, parcel: Int, site: Int, door: Int, at: Moment)
 
 // Of a door's closures of one kind that aren't over by this time, gives the earliest start.
 fn Calendar.first_start(self, kind: ClosureKind, site: Int, door: Int, at: Moment) -> Moment? {
-  spans = try @spans.get((site, door, kind))
+  spec closures = @plan.sites.get(site)?.closures else []
+  claim if result is some(start) {
+    any closure in closures {
+      rules.applies_to(closure, kind, door) and at < closure.ends_at and closure.starts_at == start
+    }
+  }
+
+  claim every closure in closures {
+    if rules.applies_to(closure, kind, door) and at < closure.ends_at {
+      result is some(start) and start <= closure.starts_at
+    }
+  }
+
+  prove every closure in closures {
+    if rules.applies_to(closure, kind, door) {
+      is_listed(
+        @plan,
+        Subject { site, door, kind },
+        Span { starts_at: closure.starts_at, ends_at: closure.ends_at },
+      )
+    }
+  }
+
+  spans = try @spans.get(Subject { site, door, kind })
   spans.get(spans.partition_point(span => span.ends_at <= at))?.starts_at
 }
 

@@ -267,6 +267,16 @@ fn Chains.first_closed_door(self, network: Network, parcel: Int, site: Int) -> I
   compartments = network.plan.sites[site].compartments
   var best: Int? = none
   for door, holder in network.holders[site] {
+    invariant if best is some(chosen) {
+      @is_closed_door(network, parcel, site, chosen) and chosen < door
+    }
+
+    invariant every other in 0..door {
+      if @is_closed_door(network, parcel, site, other) {
+        best is some(chosen) and not comes_before(compartments, other, chosen)
+      }
+    }
+
     if holder is not none or not shape.fits_in(compartments[door]) { continue }
     if best is some(other) and compartments[other].volume() <= compartments[door].volume() {
       continue
