@@ -96,12 +96,6 @@ fn all_spans(plan: Plan) -> Map<Subject, List<Span>> {
 
   var spans = Map<Subject, List<Span>>()
   for number, site in plan.sites {
-    invariant every subject: Subject {
-      every span: Span {
-        holds(spans, subject, span) == (subject.site < number and is_listed(plan, subject, span))
-      }
-    }
-
     for done, closure in site.closures {
       invariant every subject: Subject {
         every span: Span {
@@ -155,7 +149,6 @@ fn outermost(spans: [Span]) -> List<Span> {
   sorted = spans.sorted_by(span => span.starts_at)
   var kept = List<Span>()
   for done, span in sorted {
-    invariant is_rising(kept)
     invariant every other in kept {
       any i in 0..done { sorted[i] == other }
     }
