@@ -1,7 +1,7 @@
 # Notes
 
 ## Open questions about the spec
-None.
+- **What should happen if an extension would leave a parcel in a door that's being withdrawn?** Doors are chosen by the collection period alone, so extending every parcel would break rule 10. For now that rule wins, and just those parcels aren't extended. This goes by when the customer really comes, which an operator couldn't know, so near a withdrawal a plan may save more parcels than they could. The alternatives are to refuse whenever no courier is sure to be in time, or to bar the door to a customer who extends. Both would also change plans in which no parcel is at risk.
 
 ## Rules that must always hold
 1. A parcel goes into the smallest free compartment that fits it and is neither closed nor barred to it, and is turned away only if there is none.
@@ -15,6 +15,8 @@ None.
 9. No report rests on a habit that was left unset.
 10. No parcel is placed in a closed door, and no door holds a parcel while it's withdrawn.
 11. A door is never blamed for two parcels that would have needed it at the same time.
+12. A parcel is extended once at most, and only if its customer extends and it was still there when its period ended.
+13. A plan in which nobody extends gives the same answers as it would with no extension on offer.
 
 ## Other rules
 - A customer's allowed distance is measured from the site that they chose, by the planner's own distances.
@@ -24,11 +26,11 @@ None.
 - One redirection only causes another if its parcel holds a door that the next would have fitted, and that's neither closed nor barred to the next. A longer cause isn't followed, such as a redirected parcel that pushed a small one into the only large door.
 - An expired parcel can't be collected, though it's still in its locker.
 - A return is refused if its site has no room. It's never redirected or tried again.
-- Things that fall at one moment happen in this order: collections, reminders, rounds leaving, stops, redirected parcels arriving, and returns. Within a kind, the lower number goes first.
+- Things that fall at one moment happen in this order: extensions, collections, reminders, rounds leaving, stops, redirected parcels arriving, and returns. Within a kind, the lower number goes first.
 - The search for another site sees its doors as they are just then. It doesn't count on a door that a courier is about to empty, even later at the same moment, or on a repair. It doesn't foresee a breakdown either. Only withdrawals are judged as of the parcel's arrival, even if that's after the plan's end.
 - A customer whose wait is zero collects once the stop that brought their parcel is over. The door is free for whatever comes later at that moment, but not for the rest of that stop's parcels.
-- A customer who comes exactly as the period ends is too late, and a courier who comes then removes the parcel.
-- A reminder is only sent while the parcel can be collected, so one that's set for the end of the period or later never is.
+- A customer who comes exactly as a parcel expires is too late, and a courier who comes then removes the parcel.
+- A reminder is only sent while the parcel can be collected, so one that's set for its expiry or later never is. One that falls within an extension is sent.
 - Only a round's own stops remove returns and expired parcels. A side trip with a redirected parcel doesn't.
 - Vans and the depot have no limit on what they hold.
 - If a round stops at a site twice, its parcels are only offered at the first stop.
@@ -38,7 +40,8 @@ None.
 - A parcel that's too large for every door at its site is redirected like any other, and counts as a shortage there.
 - Neighbors are one-way, and a site that isn't listed is too far. A site at exactly the allowed distance is allowed, and of two at one distance, the lower number is tried first.
 - If several redirected parcels could be blamed, it's the one in the smallest door that fits. Of two doors of one volume it's the lower number, whichever parcel came first. An expired one still counts. Closed doors are chosen for blame in the same order.
-- A parcel that was kept out is imagined in the door from that moment, whatever really becomes of it. A delivery's customer follows their habit for the chosen site, reminders included, and a return leaves at the site's next stop, before the unloading.
+- A parcel that was kept out is imagined in the door from that moment, whatever really becomes of it. A delivery's customer follows their habit for the chosen site, reminders and any extension included, and a return leaves at the site's next stop, before the unloading.
+- No withdrawal stops such an imagined parcel from being extended, just as none stops it from being in the door.
 - That keeps the usual order within a moment. So blame is possible again at the very moment of the collection, but after a wait of zero, only once the stop is over.
 - If the customer of a delivery that a door kept out wouldn't have come in time, the door may be blamed again from the site's first stop at or after the expiry, before the unloading.
 - Blame stays with a door from one closure to the next, whatever the door holds in between. Blame on a door and blame on a parcel don't affect each other.
@@ -46,7 +49,10 @@ None.
 - All that a site turns away at one moment, with no redirected parcel to blame, shares one shortage.
 - A closure includes its start and not its end. Closures may overlap, and may list a door twice.
 - A parcel that's inside a broken door is collected, expires or is taken away as usual. Couriers still stop at a site whose doors are all closed.
-- A door with a withdrawal ahead is barred to a parcel unless a stop at that site, no later than the withdrawal's start, is sure to clear it. For a delivery that's a stop at or after its expiry, whatever its customer's habit, and for a return it's one later than the moment when it's brought. Stops and withdrawals count even after the plan's end.
+- A door with a withdrawal ahead is barred to a parcel unless a stop at that site, no later than the withdrawal's start, is sure to clear it. For a delivery that's a stop at or after the end of its collection period, whatever its customer's habit and whether or not they extend, and for a return it's one later than the moment when it's brought. Stops and withdrawals count even after the plan's end.
+- A parcel isn't extended if it would then be in its door at the start of a withdrawal, even one after the plan's end. A customer or a courier who comes just as it starts is in time. An extension is never given in part.
+- A stay whose period doesn't end before the plan does isn't extended, and nor is any if the extension is zero once it's rounded down to the microsecond.
+- A negative extension is refused, even if nobody extends. If anybody does, a plan is also refused if a whole extension after its end would pass the last time that can be held, some 18,000 years from now.
 - An overflow's cause is the first that applies of continued, too large, displaced, closed and full. A parcel is only too large if no door fits, open or closed.
 - A reading counts the doors that are both closed and empty, and not those that are only barred. A plan has no start, so a closure makes a reading when it begins, however long before the first parcel.
 - A closure is refused if it has no doors, a door that its site lacks, an unset time, or an end that isn't after its start once both are rounded down to the microsecond.
