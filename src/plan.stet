@@ -36,11 +36,13 @@ pub data Customer {
   allowed_meters: Int,
   at_chosen_site: Habit,
   when_redirected: Habit,
+  // Whether they buy the policy's extension for a delivery that they haven't collected in time.
+  extends: Bool = false,
 }
 
-// When a customer comes. To say that they never do, use a wait of the collection period or more.
-// One with a wait of zero and no waits after reminders is unset, and is refused if it could be
-// needed.
+// When a customer comes. To say that they never do, use a wait that outlasts the collection period
+// and any extension. One with a wait of zero and no waits after reminders is unset, and is refused
+// if it could be needed.
 pub data Habit {
   // How long after a parcel is placed they come for it.
   collects_after: Duration,
@@ -77,6 +79,8 @@ pub data Policy {
   detour: Duration,
   // How many rounds may fail to deliver a parcel before it goes back to its sender.
   max_attempts: Int,
+  // How much longer a customer who extends has to collect a parcel. Zero extends nothing.
+  extension: Duration = 0s,
 }
 
 pub fn Plan.customer_of(self, parcel: Int) -> read Customer {
@@ -118,6 +122,9 @@ pub spec fn Plan.is_valid(self) -> Bool {
     and (every round in @rounds { @is_valid_round(round) })
     and is_valid_policy(@policy)
     and @ends_at.micros() + @policy.collection_period.micros() <= 1 << 59
+    and (every customer in @customers {
+      if customer.extends { @ends_at.micros() + @policy.extension.micros() <= 1 << 59 }
+    })
     and every parcel in @parcels { @has_habits_for(parcel) }
 }
 
@@ -183,6 +190,7 @@ spec fn is_valid_policy(policy: Policy) -> Bool {
   policy.collection_period > 0s
     and policy.detour >= 0s
     and policy.max_attempts > 0
+    and policy.extension >= 0s
     and every position, delay in policy.reminders {
       delay > 0s and (position == 0 or policy.reminders[position - 1] < delay)
     }
@@ -201,6 +209,11 @@ pub fn Plan.validate(self) {
   // Adding to a Moment stops at the end of its range, which would cut a collection period short.
   if (@ends_at + @policy.collection_period) - @ends_at != @policy.collection_period {
     refuse("ends_at", "is too late for a whole collection period to follow it")
+  }
+
+  if (@ends_at + @policy.extension) - @ends_at != @policy.extension
+      and @customers.any(customer => customer.extends) {
+    refuse("ends_at", "is too late for a whole extension to follow it")
   }
 
   @check_for_unset_habits()
@@ -299,6 +312,7 @@ fn check_policy(policy: Policy) {
   if policy.collection_period <= 0s { refuse("policy.collection_period", "isn't positive") }
   if policy.detour < 0s { refuse("policy.detour", "is negative") }
   if policy.max_attempts <= 0 { refuse("policy.max_attempts", "isn't positive") }
+  if policy.extension < 0s { refuse("policy.extension", "is negative") }
 
   var latest = 0s
   for position, delay in policy.reminders {

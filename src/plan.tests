@@ -79,6 +79,29 @@ test "the last collection period has to fit in the range of times" {
     == "ends_at is too late for a whole collection period to follow it"
 }
 
+test "an extension isn't negative, whether or not anybody extends" {
+  expect mistake(p => {
+    p.customers[0].extends = each(false, true)
+    p.policy.extension = -1us
+  }) == "policy.extension is negative"
+}
+
+test "the last extension has to fit in the range of times, but only if somebody extends" {
+  last = Moment.checked_from_micros(1 << 59) else panic("it's in range")
+  extends = each(false, true)
+  excess = each(0s, 1us)
+  expect mistake(p => {
+    p.customers[0].extends = extends
+    p.policy.extension = 100h + excess
+    p.ends_at = last - 100h
+  })
+    == if extends and excess > 0s {
+      "ends_at is too late for a whole extension to follow it"
+    } else {
+      "nothing"
+    }
+}
+
 test "any other mistake is named ahead of an unset habit" {
   expect mistake(p => p.customers[0].at_chosen_site = unset)
     == "customers[0].at_chosen_site is unset"
@@ -87,11 +110,17 @@ test "any other mistake is named ahead of an unset habit" {
     p.customers[1].allowed_meters = -1
   }) == "customers[1].allowed_meters is negative"
 
-  // This is the last of the other checks.
+  // These are the last of the other checks.
   expect mistake(p => {
     p.customers[0].at_chosen_site = unset
     p.ends_at += Duration.from_ms(Int.max_value())
   }) == "ends_at is too late for a whole collection period to follow it"
+
+  expect mistake(p => {
+    p.customers[0].at_chosen_site = unset
+    p.customers[0].extends = true
+    p.policy.extension = Duration.from_ms(Int.max_value())
+  }) == "ends_at is too late for a whole extension to follow it"
 }
 
 test "the lowest customer's unset habit is named, whichever parcel comes first" {
