@@ -3,6 +3,7 @@
 import ./plan { Plan }
 import ./rules/blame { missed_stay }
 import ./rules/endings { customer_comes, is_in_period }
+import ./visits { first_visit }
 
 // When a parcel would have left a door.
 pub type Leaving =
@@ -18,17 +19,7 @@ pub fn leaving(plan: Plan, number: Int, now: Moment) -> Leaving {
   parcel = plan.parcels[number]
   if parcel.kind is :customer_return { return :next_stop(parcel.site, now) }
 
-  habit = plan.customer_of(number).at_chosen_site
-  reminders = plan.policy.reminders
-  var first = now + habit.collects_after
-  for position, wait in habit.after_reminders {
-    invariant first <= now + habit.collects_after and every i in 0..position {
-      if i < reminders.size { first <= now + reminders[i] + habit.after_reminders[i] }
-    }
-
-    if reminders.get(position) is some(delay) { first = min(first, now + delay + wait) }
-  }
-
+  first = first_visit(plan, number, parcel.site, now)
   expiry = now + plan.policy.collection_period
   if first < expiry { :collected(first) } else { :uncollected(parcel.site, expiry) }
 }
