@@ -2,51 +2,9 @@
 
 import /lockers { simulate }
 import /src/chains { Cause, Shortage }
-import /src/plan { Customer, Habit, Kind, Neighbor, Parcel, Plan, Policy, Round, Stop }
-import /src/samples { close, hour, large, plan_with, small }
-import /src/shapes { Shape }
-
-const site_a = 0
-const site_b = 1
-
-fn monday(hours: Int) -> Moment { hour(hours) }
-fn tuesday(hours: Int) -> Moment { hour(24 + hours) }
-fn wednesday(hours: Int) -> Moment { hour(48 + hours) }
-fn thursday(hours: Int) -> Moment { hour(72 + hours) }
-
-// A has a small door and a large one, and lists B, which has a large one. Each day's round stops at
-// A at 09:00 and at B at 09:10.
-fn week() -> Plan {
-  var plan = plan_with([[small, large], [large]])
-  plan.sites[site_a].neighbors = [Neighbor { site: site_b, meters: 400 }]
-  plan.customers = []
-  plan.policy = Policy { collection_period: 48h, reminders: [], detour: 15m, max_attempts: 1 }
-  plan.ends_at = hour(7 * 24)
-  for day in 0..7 {
-    at = hour(24 * day + 9)
-    stops: List<Stop> = [Stop { site: site_a, at }, Stop { site: site_b, at: at + 10m }]
-    plan.rounds.push(Round { leaves_at: at - 1h, stops, back_at: at + 1h })
-  }
-
-  plan
-}
-
-// Adds a parcel with a customer of its own.
-fn add(
-  edit plan: Plan,
-  ready_at: Moment = hour(0),
-  kind: Kind = :delivery,
-  site: Int = site_a,
-  shape: Shape = small,
-  wait: Duration = 8h,
-  allowed_meters: Int = 0,
-) {
-  habit = Habit { collects_after: wait, after_reminders: [] }
-  plan.parcels.push(Parcel { kind, customer: plan.customers.size, site, shape, ready_at })
-  plan.customers.push(Customer { allowed_meters, at_chosen_site: habit, when_redirected: habit })
-}
-
-const for_ever = 1000h
+import /src/plan { Habit, Plan }
+import /src/samples { close, large }
+import ./week { add, for_ever, monday, site_a, site_b, thursday, tuesday, wednesday, week }
 
 fn doors(plan: Plan) -> List<Int> { simulate(plan).stays.map(stay => stay.door) }
 
