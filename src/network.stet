@@ -2,8 +2,10 @@
 // parcel into a compartment or take one out.
 
 import ./calendar { Calendar }
+import ./extending { will_extend }
 import ./plan { Plan }
 import ./rules/closures { is_open_to }
+import ./rules/extensions { earns_an_extension }
 import ./shapes { Shape }
 
 // One parcel's time in a compartment.
@@ -12,10 +14,13 @@ pub data Stay {
   site: Int,
   door: Int,
   placed_at: Moment,
-  // The first moment at which it's too late to collect the parcel. A return has none.
+  // The first moment at which it's too late to collect the parcel, after any extension. A return
+  // has none.
   expires_at: Moment?,
   // When the compartment was emptied, if it has been.
   ended_at: Moment?,
+  // Whether its expiry was moved later by the policy's extension.
+  is_extended: Bool = false,
 }
 
 // A time when a site had no free compartment that fitted a parcel and was open to it.
@@ -56,6 +61,9 @@ pub type Network {
   }
   claim every stay in @stays { @plan.allows(stay.parcel, stay.site) }
   claim every stay in @stays { had_an_open_door(@plan, stay) }
+  claim every stay in @stays {
+    stay.is_extended == earns_an_extension(@plan, stay.parcel, stay.site, stay.placed_at)
+  }
   claim never_share_a_door(@stays)
   claim take_smallest_doors(@plan, @stays)
   claim every stay in @stays { @is_final_at(stay.site, stay.placed_at) }
@@ -88,9 +96,11 @@ pub spec fn had_an_open_door(plan: Plan, stay: Stay) -> Bool {
   is_open_to(plan, stay.parcel, stay.site, stay.door, stay.placed_at)
 }
 
+// A delivery gets one collection period, and one extension after it if its stay says so.
 pub spec fn has_whole_period(plan: Plan, stay: Stay) -> Bool {
+  extension = if stay.is_extended { plan.policy.extension } else { 0s }
   0 <= stay.parcel < plan.parcels.size and match plan.parcels[stay.parcel].kind {
-    :delivery => stay.expires_at == stay.placed_at + plan.policy.collection_period
+    :delivery => stay.expires_at == stay.placed_at + plan.policy.collection_period + extension
     :customer_return => stay.expires_at is none
   }
 }
@@ -244,13 +254,15 @@ pub fn Network.place(edit self, parcel: Int, site: Int) -> Int? {
     return none
   }
 
+  is_extended = will_extend(@calendar, parcel, site, @now)
+  extension = if is_extended { @plan.policy.extension } else { 0s }
   expires_at: Moment? = match @plan.parcels[parcel].kind {
-    :delivery => @now + @plan.policy.collection_period
+    :delivery => @now + @plan.policy.collection_period + extension
     :customer_return => none
   }
 
   number = @stays.size
-  @stays.push(Stay { parcel, site, door, placed_at: @now, expires_at, ended_at: none })
+  @stays.push(Stay { parcel, site, door, placed_at: @now, expires_at, ended_at: none, is_extended })
   @holders[site][door] = number
   number
 }

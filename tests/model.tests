@@ -73,7 +73,8 @@ pub fn model_report(plan: Plan) -> Report {
   }
 
   while model.now < plan.ends_at {
-    while model.collect()
+    while model.extend()
+      or model.collect()
       or model.collect_ghost()
       or model.remind()
       or model.load()
@@ -87,8 +88,24 @@ pub fn model_report(plan: Plan) -> Report {
   model.report
 }
 
-// Each of the next seven does the first thing of its kind that's due, and says whether there was
+// Each of the next eight does the first thing of its kind that's due, and says whether there was
 // one.
+fn Model.extend(edit self) -> Bool {
+  for number, stay in copy @report.stays {
+    if stay.ended_at is not none or stay.is_extended or stay.expires_at != @now { continue }
+    if @extension_for(stay.parcel) == 0s { continue }
+    @report.stays[number] = Stay {
+      ..stay,
+      expires_at: @now + @plan.policy.extension,
+      is_extended: true,
+    }
+
+    return true
+  }
+
+  false
+}
+
 fn Model.collect(edit self) -> Bool {
   for number, stay in copy @report.stays {
     if not @is_collectable(stay) { continue }
@@ -338,7 +355,12 @@ fn Model.end_stay(edit self, number: Int, status: Status) {
 fn Model.is_collectable(self, stay: Stay) -> Bool {
   @plan.parcels[stay.parcel].kind is :delivery
     and stay.ended_at is none
-    and @now - stay.placed_at < @plan.policy.collection_period
+    and stay.expires_at is some(expiry)
+    and @now < expiry
+}
+
+fn Model.extension_for(self, parcel: Int) -> Duration {
+  if @plan.customers[@plan.parcels[parcel].customer].extends { @plan.policy.extension } else { 0s }
 }
 
 fn Model.stay_in(self, site: Int, door: Int) -> Int? {

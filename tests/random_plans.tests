@@ -61,6 +61,34 @@ test "they agree on plans that reach every status and cause, and long chains" {
   expect statuses.size == Status.all.size and causes.size == 5
 }
 
+test "they agree on plans with extensions, in which extended parcels meet every end" {
+  set_time_limit(120s)
+  var statuses = Set<Status>()
+  for seed in 0..3000 {
+    plan = with_extensions(random_plan(seed), seed)
+    report = simulate(plan)
+    expect report == model_report(plan)
+
+    for stay in report.stays {
+      if stay.is_extended { statuses.add(report.statuses[stay.parcel]) }
+    }
+  }
+
+  expect statuses == Set.of([Status.in_locker, Status.collected, Status.removed])
+}
+
+test "an extension that nobody buys, or one of zero, changes nothing" (seed: u32) {
+  plain = random_plan_with_closures(seed)
+  var plan = with_extensions(plain, seed)
+  if each(false, true) {
+    plan.policy.extension = 0s
+  } else {
+    for edit customer in plan.customers { customer.extends = false }
+  }
+
+  expect simulate(plan) == simulate(plain)
+}
+
 // This doesn't use the model, in case the two share a mistake.
 test "no parcel is lost, doubled, or taken from a customer who still has time" (seed: u32) {
   plan = if each(false, true) { random_plan_with_closures(seed) } else { random_plan(seed) }
@@ -166,6 +194,13 @@ fn random_plan_with_closures(seed: Int) -> Plan {
     }
   }
 
+  plan
+}
+
+fn with_extensions(take plan: Plan, seed: Int) -> Plan {
+  var rng = random.new(seed + (1 << 32))
+  plan.policy.extension = 1h * (1 + rng.below(6))
+  for edit customer in plan.customers { customer.extends = rng.chance(0.7) }
   plan
 }
 

@@ -11,6 +11,7 @@ pub fn monday(hours: Int) -> Moment { hour(hours) }
 pub fn tuesday(hours: Int) -> Moment { hour(24 + hours) }
 pub fn wednesday(hours: Int) -> Moment { hour(48 + hours) }
 pub fn thursday(hours: Int) -> Moment { hour(72 + hours) }
+pub fn friday(hours: Int) -> Moment { hour(96 + hours) }
 
 // A has a small door and a large one, and lists B, which has a large one. Each day's round stops at
 // A at 09:00 and at B at 09:10.
@@ -38,10 +39,16 @@ pub fn add(
   shape: Shape = small,
   wait: Duration = 8h,
   allowed_meters: Int = 0,
+  extends: Bool = false,
 ) {
   habit = Habit { collects_after: wait, after_reminders: [] }
   plan.parcels.push(Parcel { kind, customer: plan.customers.size, site, shape, ready_at })
-  plan.customers.push(Customer { allowed_meters, at_chosen_site: habit, when_redirected: habit })
+  plan.customers.push(Customer {
+    allowed_meters,
+    at_chosen_site: habit,
+    when_redirected: habit,
+    extends,
+  })
 }
 
 pub const for_ever = 1000h

@@ -1,0 +1,29 @@
+// When a delivery is extended. These terms are only for claims.
+
+import ../network { Stay }
+import ../plan { Plan }
+import ./blame { missed_stay }
+import ./endings { customer_comes }
+
+// Says whether a parcel is a delivery whose customer extends, and there's an extension to be had.
+pub spec fn may_be_extended(plan: Plan, number: Int) -> Bool {
+  parcel = plan.parcels.get(number) else return false
+  customer = plan.customers.get(parcel.customer) else return false
+  parcel.kind is :delivery and customer.extends and plan.policy.extension > 0s
+}
+
+// Says whether a stay's period ended before the plan did, with the parcel still in its door. This
+// goes by the report, and not by anybody's habit.
+pub spec fn outlasted_its_period(plan: Plan, stay: Stay) -> Bool {
+  period_end = stay.placed_at + plan.policy.collection_period
+  period_end < plan.ends_at and if stay.ended_at is some(end) { end >= period_end }
+}
+
+// The same rule, in terms of what's known when a parcel is placed.
+pub spec fn earns_an_extension(plan: Plan, parcel: Int, site: Int, placed_at: Moment) -> Bool {
+  period_end = placed_at + plan.policy.collection_period
+  stay = missed_stay(plan, parcel, site, placed_at)
+  may_be_extended(plan, parcel) and period_end < plan.ends_at and every time: Moment {
+    if customer_comes(plan, stay, time) { time >= period_end }
+  }
+}
