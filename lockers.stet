@@ -11,7 +11,7 @@ import ./src/report { Report }
 import ./src/rules/blame { could_take_turns, missed_stay }
 import ./src/rules/closures { is_out_for_withdrawals }
 import ./src/rules/endings { ends_promptly, ends_properly, rests_on_a_set_habit }
-import ./src/rules/extensions { may_be_extended, outlasted_its_period }
+import ./src/rules/extensions { may_be_extended, outlasted_its_period, would_leave_in_time }
 import ./src/rules/links {
   failures_match_overflows, has_real_cause, is_explained, is_sent_properly,
   name_rounds_and_attempts,
@@ -115,7 +115,19 @@ export fn simulate(plan: Plan) -> Report fails InvalidPlan {
   //    ended. The claim on the whole period says that it's only by one extension.
   claim if succeeds {
     every stay in result.stays {
-      stay.is_extended == (may_be_extended(plan, stay.parcel) and outlasted_its_period(plan, stay))
+      if stay.is_extended {
+        may_be_extended(plan, stay.parcel) and outlasted_its_period(plan, stay)
+      }
+    }
+  }
+
+  // Every such parcel is extended, unless that would break rule 10.
+  claim if succeeds {
+    every stay in result.stays {
+      if may_be_extended(plan, stay.parcel) and outlasted_its_period(plan, stay) {
+        stay.is_extended
+          == would_leave_in_time(plan, stay.parcel, stay.site, stay.door, stay.placed_at)
+      }
     }
   }
 

@@ -223,7 +223,7 @@ pub fn Calendar.is_withheld(self, parcel: Int, site: Int, door: Int, at: Moment)
 }
 
 // Of a door's closures of one kind that aren't over by this time, gives the earliest start.
-fn Calendar.first_start(self, kind: ClosureKind, site: Int, door: Int, at: Moment) -> Moment? {
+pub fn Calendar.first_start(self, kind: ClosureKind, site: Int, door: Int, at: Moment) -> Moment? {
   spec closures = @plan.sites.get(site)?.closures else []
   claim if result is some(start) {
     any closure in closures {
@@ -261,10 +261,23 @@ fn Calendar.is_cleared_by(
   proved require 0 <= parcel < @plan.parcels.size and 0 <= site < @plan.sites.size
   claim result == rules.is_cleared_by(@plan, parcel, site, placed_at, deadline)
 
-  stops = @stops[site]
-  last = stops.get(stops.partition_point(stop => stop <= deadline) - 1) else return false
+  last = @last_stop(site, deadline) else return false
   match @plan.parcels[parcel].kind {
     :delivery => last - placed_at >= @plan.policy.collection_period
     :customer_return => last > placed_at
   }
+}
+
+// Gives a site's last stop that's no later than a deadline.
+pub fn Calendar.last_stop(self, site: Int, deadline: Moment) -> Moment? {
+  proved require 0 <= site < @plan.sites.size
+  claim if result is some(last) { last <= deadline and courier_comes(@plan, site, last) }
+  claim every time: Moment {
+    if time <= deadline and courier_comes(@plan, site, time) {
+      result is some(last) and time <= last
+    }
+  }
+
+  stops = @stops[site]
+  stops.get(stops.partition_point(stop => stop <= deadline) - 1)
 }

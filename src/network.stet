@@ -62,7 +62,7 @@ pub type Network {
   claim every stay in @stays { @plan.allows(stay.parcel, stay.site) }
   claim every stay in @stays { had_an_open_door(@plan, stay) }
   claim every stay in @stays {
-    stay.is_extended == earns_an_extension(@plan, stay.parcel, stay.site, stay.placed_at)
+    stay.is_extended == earns_an_extension(@plan, stay.parcel, stay.site, stay.door, stay.placed_at)
   }
   claim never_share_a_door(@stays)
   claim take_smallest_doors(@plan, @stays)
@@ -254,7 +254,7 @@ pub fn Network.place(edit self, parcel: Int, site: Int) -> Int? {
     return none
   }
 
-  is_extended = will_extend(@calendar, parcel, site, @now)
+  is_extended = will_extend(@calendar, parcel, site, door, @now)
   extension = if is_extended { @plan.policy.extension } else { 0s }
   expires_at: Moment? = match @plan.parcels[parcel].kind {
     :delivery => @now + @plan.policy.collection_period + extension

@@ -3,7 +3,7 @@
 import /lockers { simulate }
 import /src/occupancy { Reading }
 import /src/plan { Plan }
-import /src/samples { large }
+import /src/samples { close, large }
 import ./week { add, for_ever, friday, monday, site_a, site_b, thursday, tuesday, wednesday, week }
 
 // A day's extension is on offer, and a parcel comes to A on Monday for a customer who extends.
@@ -97,4 +97,60 @@ test "a return is never extended" {
   plan.parcels[0].ready_at = monday(12)
   expect outcome(plan) == (false, none, tuesday(9))
   expect simulate(plan).statuses == [:removed]
+}
+
+// A's door is withdrawn from this time. Wednesday's stop is in time for a parcel that isn't
+// extended.
+fn withdrawn(start: Moment, wait: Duration = for_ever) -> Plan {
+  var plan = offer(wait)
+  close(edit plan, site_a, :withdrawal, [0], start)
+  plan
+}
+
+test "a door isn't barred to a customer because they extend" {
+  expect outcome(withdrawn(wednesday(9), 8h)) == (false, wednesday(9), monday(17))
+}
+
+test "a parcel isn't extended if it would then be in its door when that's withdrawn" {
+  plan = withdrawn(each(wednesday(9), wednesday(18), thursday(9) - 1us))
+  expect outcome(plan) == (false, wednesday(9), wednesday(9))
+  expect simulate(plan).statuses == [:removed]
+}
+
+test "it is if a courier will take it by then, once it has expired" {
+  var plan = withdrawn(thursday(9))
+  expect outcome(plan) == (true, thursday(9), thursday(9))
+
+  plan.policy.extension = 24h + 1us
+  plan.sites[site_a].closures[0].starts_at = friday(9) - 1us
+  expect outcome(plan) == (false, wednesday(9), wednesday(9))
+}
+
+test "it is if its customer will collect it by then" {
+  expect outcome(withdrawn(wednesday(9), 48h)) == (true, thursday(9), wednesday(9))
+  expect outcome(withdrawn(wednesday(21), 60h)) == (true, thursday(9), wednesday(21))
+  expect outcome(withdrawn(wednesday(21), 60h + 1us)) == (false, wednesday(9), wednesday(9))
+}
+
+test "a customer who comes before the withdrawal, but after the extension, is no help" {
+  var plan = withdrawn(wednesday(21), 50h)
+  plan.policy.extension = 2h
+  expect outcome(plan) == (false, wednesday(9), wednesday(9))
+}
+
+test "a withdrawal stops an extension even if it's short, or after the plan's end" {
+  var plan = withdrawn(wednesday(12), 60h)
+  plan.sites[site_a].closures[0].ends_at = wednesday(13)
+  plan.ends_at = each(plan.ends_at, wednesday(10))
+  expect outcome(plan) == (false, wednesday(9), wednesday(9))
+}
+
+test "a breakdown doesn't, and nor does a withdrawal that's over or is another door's" {
+  var plan = offer()
+  plan.sites[site_a].compartments.push(large)
+  close(edit plan, site_a, :breakdown, [0], wednesday(12))
+  close(edit plan, site_a, :withdrawal, [0], monday(0), monday(9))
+  close(edit plan, site_a, :withdrawal, [1], wednesday(12))
+  close(edit plan, site_b, :withdrawal, [0], wednesday(12))
+  expect outcome(plan) == (true, thursday(9), thursday(9))
 }

@@ -4,7 +4,7 @@
 import /src/chains { Cause, Overflow, Shortage }
 import /src/network { Stay }
 import /src/occupancy { Reading }
-import /src/plan { Closure, ClosureKind, Plan }
+import /src/plan { Closure, ClosureKind, Habit, Plan, Stop }
 import /src/report { FailedDelivery, Reminder, Report, Status }
 import /src/samples { unset }
 import /src/shapes { Shape }
@@ -94,16 +94,42 @@ fn Model.extend(edit self) -> Bool {
   for number, stay in copy @report.stays {
     if stay.ended_at is not none or stay.is_extended or stay.expires_at != @now { continue }
     if @extension_for(stay.parcel) == 0s { continue }
-    @report.stays[number] = Stay {
-      ..stay,
-      expires_at: @now + @plan.policy.extension,
-      is_extended: true,
-    }
-
+    extended = Stay { ..stay, expires_at: @now + @plan.policy.extension, is_extended: true }
+    if @would_be_towed_away(extended) { continue }
+    @report.stays[number] = extended
     return true
   }
 
   false
+}
+
+// Walks on through the hours, past the plan's end if need be, until the parcel or its door goes.
+fn Model.would_be_towed_away(self, stay: Stay) -> Bool {
+  parcel = @plan.parcels[stay.parcel]
+  customer = @plan.customers[parcel.customer]
+  habit = if stay.site == parcel.site { customer.at_chosen_site } else { customer.when_redirected }
+  var at = @now
+  while @closures(:withdrawal, stay.site, stay.door).any(closure => at < closure.ends_at) {
+    is_taken = if stay.expires_at is some(expiry) and at < expiry {
+      @comes_after(habit, at - stay.placed_at)
+    } else {
+      @plan.rounds.any(round => round.stops.has(Stop { site: stay.site, at }))
+    }
+
+    if is_taken { return false }
+    if @is_closed(:withdrawal, stay.site, stay.door, at) { return true }
+    at += 1h
+  }
+
+  false
+}
+
+fn Model.comes_after(self, habit: Habit, waited: Duration) -> Bool {
+  for position, delay in @plan.policy.reminders {
+    if habit.after_reminders.get(position) == waited - delay { return true }
+  }
+
+  habit.collects_after == waited
 }
 
 fn Model.collect(edit self) -> Bool {
@@ -140,13 +166,7 @@ fn Model.collect_ghost(edit self) -> Bool {
     waited = @now - ghost.since
     if parcel.kind is :customer_return or waited >= @plan.policy.collection_period { continue }
 
-    habit = @plan.customers[parcel.customer].at_chosen_site
-    var comes = habit.collects_after == waited
-    for position, delay in @plan.policy.reminders {
-      if habit.after_reminders.get(position) == waited - delay { comes = true }
-    }
-
-    if comes {
+    if @comes_after(@plan.customers[parcel.customer].at_chosen_site, waited) {
       _ = @ghosts.remove(number)
       return true
     }

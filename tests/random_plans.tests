@@ -2,6 +2,7 @@
 
 import random { Rng }
 import /lockers { simulate }
+import /src/network { Stay }
 import /src/plan { Customer, Habit, InvalidPlan, Neighbor, Parcel, Plan, Policy, Round, Site, Stop }
 import /src/report { Status }
 import /src/samples { close, hour, unset }
@@ -75,6 +76,36 @@ test "they agree on plans with extensions, in which extended parcels meet every 
   }
 
   expect statuses == Set.of([Status.in_locker, Status.collected, Status.removed])
+}
+
+test "they agree on which extensions a withdrawal stops, and no parcel is towed away" {
+  set_time_limit(120s)
+  var stopped = 0
+  for seed in 0..5000 {
+    plan = with_extensions(random_plan_with_closures(seed), seed)
+    report = simulate(plan)
+    expect not report.stays.any(stay => is_towed_away(plan, stay))
+    expect report == model_report(plan)
+
+    stopped += report.stays.count(stay => {
+      plan.customers[plan.parcels[stay.parcel].customer].extends
+        and not stay.is_extended
+        and stay.expires_at is some(expiry)
+        and stay.ended_at is some(end)
+        and end >= expiry
+    })
+  }
+
+  expect stopped > 100
+}
+
+fn is_towed_away(plan: Plan, stay: Stay) -> Bool {
+  plan.sites[stay.site].closures.any(closure => {
+    closure.kind is :withdrawal
+      and closure.doors.has(stay.door)
+      and stay.placed_at < closure.ends_at
+      and closure.starts_at < (stay.ended_at else plan.ends_at)
+  })
 }
 
 test "an extension that nobody buys, or one of zero, changes nothing" (seed: u32) {

@@ -51,6 +51,7 @@ pub spec fn applies_to(closure: Closure, kind: ClosureKind, door: Int) -> Bool {
 }
 
 // Says whether a courier is sure to have taken a parcel by a deadline, if its customer hasn't.
+// No extension is counted, since one is only given if the parcel would still leave in time.
 pub spec fn is_cleared_by(
   plan: Plan,
   number: Int,

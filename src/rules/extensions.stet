@@ -3,7 +3,8 @@
 import ../network { Stay }
 import ../plan { Plan }
 import ./blame { missed_stay }
-import ./endings { customer_comes }
+import ./closures { applies_to }
+import ./endings { customer_comes, is_wanted }
 
 // Says whether a parcel is a delivery whose customer extends, and there's an extension to be had.
 pub spec fn may_be_extended(plan: Plan, number: Int) -> Bool {
@@ -19,11 +20,37 @@ pub spec fn outlasted_its_period(plan: Plan, stay: Stay) -> Bool {
   period_end < plan.ends_at and if stay.ended_at is some(end) { end >= period_end }
 }
 
-// The same rule, in terms of what's known when a parcel is placed.
-pub spec fn earns_an_extension(plan: Plan, parcel: Int, site: Int, placed_at: Moment) -> Bool {
+// Says whether, once extended, a parcel would be gone by the start of every withdrawal of its door.
+pub spec fn would_leave_in_time(
+  plan: Plan,
+  parcel: Int,
+  site: Int,
+  door: Int,
+  placed_at: Moment,
+) -> Bool {
+  expires_at = placed_at + plan.policy.collection_period + plan.policy.extension
+  stay = Stay { parcel, site, door, placed_at, expires_at, ended_at: none }
+  plan.sites.get(site) is some(bank) and every closure in bank.closures {
+    if applies_to(closure, :withdrawal, door) and placed_at < closure.ends_at {
+      any visit: Moment { visit <= closure.starts_at and is_wanted(plan, stay, visit) }
+    }
+  }
+}
+
+// The whole rule, in terms of what's known when a parcel is placed.
+pub spec fn earns_an_extension(
+  plan: Plan,
+  parcel: Int,
+  site: Int,
+  door: Int,
+  placed_at: Moment,
+) -> Bool {
   period_end = placed_at + plan.policy.collection_period
   stay = missed_stay(plan, parcel, site, placed_at)
-  may_be_extended(plan, parcel) and period_end < plan.ends_at and every time: Moment {
-    if customer_comes(plan, stay, time) { time >= period_end }
-  }
+  may_be_extended(plan, parcel)
+    and period_end < plan.ends_at
+    and would_leave_in_time(plan, parcel, site, door, placed_at)
+    and every time: Moment {
+      if customer_comes(plan, stay, time) { time >= period_end }
+    }
 }
