@@ -3,7 +3,7 @@
 import ./kept_out { Leaving }
 import ./network { Network, Refusal, comes_before, fits }
 import ./plan { Kind, Plan }
-import ./rules/blame { could_take_turns, would_have_left }
+import ./rules/blame { could_take_turns, missed_stay, would_have_left }
 import ./rules/closures { is_open_to }
 import ./rules/endings { courier_comes }
 import ./rules/links { has_door_for }
@@ -101,7 +101,7 @@ spec fn is_gone_by(plan: Plan, overflow: Overflow, leaving: Leaving) -> Bool {
     :uncollected(site, expiry) => would_have_left(plan, overflow, expiry)
       or (overflow.site == site
         and overflow.at < expiry
-        and overflow.at + plan.policy.collection_period == expiry)
+        and missed_stay(plan, overflow.parcel, site, overflow.at).expires_at == expiry)
     :next_stop(site, since) => would_have_left(plan, overflow, since)
       or (plan.parcels.get(overflow.parcel)?.kind == Kind.customer_return
         and overflow.site == site

@@ -18,8 +18,8 @@ pub fn will_extend(
   claim result == earns_an_extension(calendar.plan, parcel, site, door, placed_at)
 
   plan = calendar.plan
-  if plan.policy.extension == 0s or plan.parcels[parcel].kind is :customer_return { return false }
-  if not plan.customer_of(parcel).extends { return false }
+  extension = plan.extension_for(parcel)
+  if extension == 0s or plan.parcels[parcel].kind is :customer_return { return false }
 
   period_end = placed_at + plan.policy.collection_period
   visit = first_visit(plan, parcel, site, placed_at)
@@ -27,7 +27,7 @@ pub fn will_extend(
 
   // The door was chosen for the period alone, and still has to be empty when it's withdrawn.
   withdrawal = calendar.first_start(:withdrawal, site, door, placed_at) else return true
-  expiry = period_end + plan.policy.extension
+  expiry = period_end + extension
   if visit < expiry { return visit <= withdrawal }
   calendar.last_stop(site, withdrawal) is some(stop) and stop >= expiry
 }

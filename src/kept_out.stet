@@ -20,11 +20,11 @@ pub fn leaving(plan: Plan, number: Int, now: Moment) -> Leaving {
   if parcel.kind is :customer_return { return :next_stop(parcel.site, now) }
 
   first = first_visit(plan, number, parcel.site, now)
-  expiry = now + plan.policy.collection_period
+  expiry = now + plan.policy.collection_period + plan.extension_for(number)
   if first < expiry { :collected(first) } else { :uncollected(parcel.site, expiry) }
 }
 
-// A delivery would have left at its customer's first visit, if that's within its period.
+// A delivery would have left at its customer's first visit, if that's before its expiry.
 pub spec fn is_right_leaving(plan: Plan, number: Int, now: Moment, leaving: Leaving) -> Bool {
   parcel = plan.parcels.get(number) else return false
   stay = missed_stay(plan, number, parcel.site, now)

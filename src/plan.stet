@@ -111,6 +111,13 @@ pub fn Plan.habit(self, parcel: Int, site: Int) -> read Habit {
   if @is_redirected(parcel, site) { customer.when_redirected } else { customer.at_chosen_site }
 }
 
+// How much longer a delivery's customer would ask for, if they were late.
+pub fn Plan.extension_for(self, parcel: Int) -> Duration {
+  proved require 0 <= parcel < @parcels.size and 0 <= @parcels[parcel].customer < @customers.size
+
+  if @customer_of(parcel).extends { @policy.extension } else { 0s }
+}
+
 // The first mistake in a plan. The field is a path, such as "parcels[3].site".
 pub data InvalidPlan { field: Text, reason: Text }
 

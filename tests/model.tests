@@ -164,7 +164,7 @@ fn Model.collect_ghost(edit self) -> Bool {
   for number, ghost in copy @ghosts {
     parcel = @plan.parcels[ghost.parcel]
     waited = @now - ghost.since
-    if parcel.kind is :customer_return or waited >= @plan.policy.collection_period { continue }
+    if parcel.kind is :customer_return or @has_expired(ghost) { continue }
 
     if @comes_after(@plan.customers[parcel.customer].at_chosen_site, waited) {
       _ = @ghosts.remove(number)
@@ -220,8 +220,8 @@ fn Model.stop(edit self) -> Bool {
 
       @ghosts = @ghosts.filter(ghost => {
         parcel = @plan.parcels[ghost.parcel]
-        has_expired = @now - ghost.since >= @plan.policy.collection_period
-        is_due = parcel.kind is :customer_return or (has_expired and ghost.culprit is :door(_, _))
+        is_due =
+          parcel.kind is :customer_return or (@has_expired(ghost) and ghost.culprit is :door(_, _))
         not is_due or parcel.site != stop.site
       })
 
@@ -377,6 +377,11 @@ fn Model.is_collectable(self, stay: Stay) -> Bool {
     and stay.ended_at is none
     and stay.expires_at is some(expiry)
     and @now < expiry
+}
+
+// A ghost that's still there as its period ends is extended, if its customer extends.
+fn Model.has_expired(self, ghost: Ghost) -> Bool {
+  @now - ghost.since >= @plan.policy.collection_period + @extension_for(ghost.parcel)
 }
 
 fn Model.extension_for(self, parcel: Int) -> Duration {

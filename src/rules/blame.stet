@@ -4,6 +4,7 @@ import ../chains { Overflow }
 import ../network { Stay }
 import ../plan { Plan }
 import ./endings { is_wanted }
+import ./extensions { may_be_extended }
 
 // The parcels that are blamed on one redirected parcel, or on one door, could have taken turns in
 // that door.
@@ -28,9 +29,16 @@ pub spec fn would_have_left(plan: Plan, overflow: Overflow, time: Moment) -> Boo
   any visit: Moment { visit <= time and is_wanted(plan, stay, visit) }
 }
 
-// The stay that a parcel would have begun. Its door makes no difference to when it would end.
+// The stay that a parcel would have begun. Its door makes no difference to when it would end. Nor
+// does it matter that it has its extension from the start, since it would get it if it were needed.
 pub spec fn missed_stay(plan: Plan, parcel: Int, site: Int, at: Moment) -> Stay {
   is_delivery = plan.parcels.get(parcel) is some(item) and item.kind is :delivery
-  expires_at: Moment? = if is_delivery { at + plan.policy.collection_period } else { none }
+  extension = if may_be_extended(plan, parcel) { plan.policy.extension } else { 0s }
+  expires_at: Moment? = if is_delivery {
+    at + plan.policy.collection_period + extension
+  } else {
+    none
+  }
+
   Stay { parcel, site, door: 0, placed_at: at, expires_at, ended_at: none }
 }
