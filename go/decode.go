@@ -65,12 +65,13 @@ func (d decoder) reading(reading C.lockers_Reading) Reading {
 
 func (d decoder) stay(stay C.lockers_Stay) Stay {
 	return Stay{
-		Parcel:    int(stay.parcel),
-		Site:      int(stay.site),
-		Door:      int(stay.door),
-		PlacedAt:  d.moment(stay.placed_at),
-		ExpiresAt: d.momentOrZero(stay.expires_at),
-		EndedAt:   d.momentOrZero(stay.ended_at),
+		Parcel:     int(stay.parcel),
+		Site:       int(stay.site),
+		Door:       int(stay.door),
+		PlacedAt:   d.moment(stay.placed_at),
+		ExpiresAt:  d.momentOrZero(stay.expires_at),
+		EndedAt:    d.momentOrZero(stay.ended_at),
+		IsExtended: bool(stay.is_extended),
 	}
 }
 

@@ -70,6 +70,7 @@ func (e *encoder) customer(_ int, customer Customer) C.lockers_Customer {
 		allowed_meters:  C.int64_t(customer.AllowedMeters),
 		at_chosen_site:  e.habit(customer.AtChosenSite),
 		when_redirected: e.habit(customer.WhenRedirected),
+		extends:         C.bool(customer.Extends),
 	}
 }
 
@@ -108,6 +109,7 @@ func (e *encoder) policy(policy Policy) (out C.lockers_Policy) {
 	out.reminders.data, out.reminders.size = e.durations(policy.Reminders)
 	out.detour = duration(policy.Detour)
 	out.max_attempts = C.int64_t(policy.MaxAttempts)
+	out.extension = duration(policy.Extension)
 	return out
 }
 

@@ -193,6 +193,34 @@ func TestMistakenClosures(t *testing.T) {
 	}
 }
 
+// extending is crowded, but its absent customer buys another day.
+func extending() Plan {
+	plan := crowded()
+	plan.Policy.Extension = 24 * time.Hour
+	plan.Customers[absent].Extends = true
+	return plan
+}
+
+func TestAnExtension(t *testing.T) {
+	plan := extending()
+	plan.Policy.Extension += tick
+	expect(t, simulate(t, plan).Stays, []Stay{
+		{Parcel: 0, Door: 1, PlacedAt: hour(1), ExpiresAt: hour(49), EndedAt: hour(6)},
+		{Parcel: 1, Door: 0, PlacedAt: hour(1), ExpiresAt: hour(73).Add(tick), IsExtended: true},
+	})
+
+	plan.Policy.Extension = Never
+	expect(t, simulate(t, plan).Stays[1].ExpiresAt, hour(49).Add(Never.Truncate(tick)))
+}
+
+func TestAnExtensionNeedsAnOfferAndABuyer(t *testing.T) {
+	unbought, tooShort := extending(), extending()
+	unbought.Customers[absent].Extends = false
+	tooShort.Policy.Extension = tick - 1
+	expect(t, simulate(t, unbought), simulate(t, crowded()))
+	expect(t, simulate(t, tooShort), simulate(t, crowded()))
+}
+
 func TestEmptyPlan(t *testing.T) {
 	report := simulate(t, Plan{Policy: crowded().Policy, EndsAt: hour(0)})
 	expect(t, report.Stays, []Stay{})
@@ -205,6 +233,7 @@ func TestMistakes(t *testing.T) {
 		{"customers[1].at_chosen_site.collects_after", "is negative"}: func(p *Plan) {
 			p.Customers[absent].AtChosenSite.CollectsAfter = None
 		},
+		{"policy.extension", "is negative"}: func(p *Plan) { p.Policy.Extension = -time.Nanosecond },
 		{"rounds[0].stops[0].at", "is unset or out of range"}: func(p *Plan) {
 			p.Rounds[0].Stops[0].At = hour(0).AddDate(600_000, 0, 0)
 		},

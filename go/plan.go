@@ -52,6 +52,7 @@ type Customer struct {
 	AllowedMeters  int   // How far from the site that they chose a parcel may be left.
 	AtChosenSite   Habit // Needed if they have a delivery.
 	WhenRedirected Habit // Needed if a delivery's site lists a neighbor within AllowedMeters.
+	Extends        bool  // They buy the policy's Extension for a delivery that they haven't collected in time.
 }
 
 // A Habit says when a customer comes. One with a wait of zero and no AfterReminders is unset, and
@@ -93,6 +94,11 @@ type Policy struct {
 	Reminders        []time.Duration // How long after it's placed each is sent, in rising order.
 	Detour           time.Duration   // How long it takes to get a redirected parcel to the next site.
 	MaxAttempts      int             // How many rounds may fail before a parcel goes back to its sender.
+
+	// How much later a delivery expires if its customer Extends, and it's still in its door as its
+	// period ends. That happens once, and not if the parcel would then be in a door that's withdrawn.
+	// Zero extends nothing.
+	Extension time.Duration
 }
 
 // A PlanError is a mistake in a Plan.

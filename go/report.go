@@ -74,6 +74,7 @@ type Stay struct {
 	PlacedAt           time.Time
 	ExpiresAt          time.Time // The first moment at which it's too late to collect it. Zero for a return.
 	EndedAt            time.Time // Zero if it's still there.
+	IsExtended         bool      // If so, ExpiresAt includes the policy's Extension.
 }
 
 // A Reminder is a message for the customer of a parcel that they can still collect.
