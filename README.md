@@ -1,5 +1,5 @@
 # Lockers Full by Thursday
-A library for Go that simulates a neighborhood's parcel lockers. Your planner supplies compartments, closures, distances, courier rounds, parcels and customers' habits. The library assigns doors, accepts returns, sends reminders and redirects overflow. It reports occupancy, failed deliveries, and the original shortage behind each chain of redirections.
+A library for Go that simulates a neighborhood's parcel lockers. Your planner supplies compartments, closures, distances, courier rounds, parcels and customers' habits. The library assigns doors, accepts returns, sends reminders, extends collection periods and redirects overflow. It reports occupancy, failed deliveries, and the original shortage behind each chain of redirections.
 
 ## Running it
 You need Stet, Go 1.23 or later, and a C compiler for cgo.
@@ -112,13 +112,35 @@ site.Closures = append(site.Closures,
 
 Building works are a single withdrawal, and a fault is a closure with `IsBreakdown: true`. [go/example_test.go](go/example_test.go) has the whole example.
 
+### Offering an extension
+Give the policy an `Extension`, and say which customers buy it. Here two customers have 48 hours from Monday at 09:00, and both take 60:
+
+```go
+plan.Policy.Extension = 24 * time.Hour
+plan.Customers[0].Extends = true
+
+report, err := lockers.Simulate(plan)
+if err != nil {
+	log.Fatal(err)
+}
+for _, stay := range report.Stays {
+	fmt.Println(stay.IsExtended, stay.ExpiresAt.Format("Mon 15:04"), report.Statuses[stay.Parcel])
+}
+// Output:
+// true Thu 09:00 collected
+// false Wed 09:00 removed
+```
+
+To weigh the offer, run the plan with and without it, and compare the deliveries that are `Removed` and the `FailedDeliveries`. [go/example_test.go](go/example_test.go) has the whole example.
+
 ## What happens in a simulation
 - **Rounds.** A parcel goes on the first round to its site that leaves once it's ready. At a stop, the courier removes returns and expired parcels, and then unloads, oldest first.
 - **Customers** come when their habit says, or sooner if they answer a reminder. They have one habit for the site that they chose, and one for any other.
+- **Extensions.** If a delivery is still in its door as its period ends, at any site, and its customer extends, it expires later by `Extension`. That happens once, before all else at that moment. Until then it can be collected, and reminders are still sent, timed from its placing. Doors and sites are chosen without regard to extensions, so there's one exception: a parcel isn't extended if it would then be in its door when that's withdrawn, because neither its customer nor a courier would have taken it.
 - **An unset habit** has a wait of zero, after rounding down to the microsecond, and no waits after reminders. The plan is refused if it could be needed: `AtChosenSite` if the customer has a delivery, and `WhenRedirected` if the chosen site of one of their deliveries lists a neighbor within their distance. A wait of zero with at least one wait after a reminder means "at once", as in `Habit{AfterReminders: []time.Duration{0}}`.
-- **Closures** stop some of a site's doors from taking parcels, from their start up to their end. A *breakdown* comes without warning, and a parcel that's inside leaves as usual. A *withdrawal* is known in advance, so before it a door is *barred* to a parcel unless a stop at that site is sure to clear it by then: one at or after a delivery's expiry, or after a return is brought. A door that's neither closed nor barred is *open* to that parcel.
+- **Closures** stop some of a site's doors from taking parcels, from their start up to their end. A *breakdown* comes without warning, and a parcel that's inside leaves as usual. A *withdrawal* is known in advance, so before it a door is *barred* to a parcel unless a stop at that site is sure to clear it by then: one at or after the end of a delivery's collection period, or after a return is brought. A door that's neither closed nor barred is *open* to that parcel.
 - **Overflow** goes to the nearest site within the customer's distance that has room, and gets there after `Detour`. A door counts as room if it's empty and unbroken just then, and no withdrawal would close or bar it on arrival. If the room has gone by then, it goes on to the nearest such site that it hasn't tried. With none left, the delivery fails, and a later round tries again, up to `MaxAttempts` in all.
-- **Chains.** If a redirected parcel holds an open door that would have fitted, the new overflow joins that parcel's chain. It only took one door, so it isn't blamed again until the parcel that it kept out would have left: a delivery when its customer came, and a return at the next courier's stop. If that customer wouldn't have come in time, it's never blamed again. Any other overflow at a parcel's chosen site belongs to that site's own shortage.
+- **Chains.** If a redirected parcel holds an open door that would have fitted, the new overflow joins that parcel's chain. It only took one door, so it isn't blamed again until the parcel that it kept out would have left: a delivery when its customer came, and a return at the next courier's stop. If that customer wouldn't have come in time, even with the extension that they'd have bought, it's never blamed again. Any other overflow at a parcel's chosen site belongs to that site's own shortage.
 - **Closed doors.** If no redirected parcel is to blame, but an empty door that fits is closed or barred, the overflow's cause is `Closed`, and its `Door` is the smallest such door. It begins or shares a shortage as a full one does. That door too isn't blamed again until the parcel would have left, which for a customer who wouldn't have come in time is the first stop at or after the expiry.
 - **Blame is an estimate.** The site isn't replayed without its redirected parcels, so the number of displaced overflows may differ from the number that would have been avoided. A longer cause isn't followed: if a redirected parcel pushes a small one into the only large door, a large parcel that then finds no room counts as the site's own shortage.
 

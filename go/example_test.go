@@ -86,3 +86,38 @@ func ExampleClosure() {
 	// Thursday undeliverable
 	// Friday undeliverable
 }
+
+// Two customers come half a day late, and one of them buys another day. README.md shows the offer.
+func ExamplePolicy_extension() {
+	monday := time.Date(2027, time.January, 11, 9, 0, 0, 0, time.UTC)
+	door := lockers.Shape{Width: 380, Height: 190, Depth: 640}
+	late := lockers.Customer{AtChosenSite: lockers.Habit{CollectsAfter: 60 * time.Hour}}
+	plan := lockers.Plan{
+		Sites:     []lockers.Site{{Compartments: []lockers.Shape{door, door}}},
+		Customers: []lockers.Customer{late, late},
+		Parcels: []lockers.Parcel{
+			{Customer: 0, Shape: door, ReadyAt: monday},
+			{Customer: 1, Shape: door, ReadyAt: monday},
+		},
+		Policy: lockers.Policy{CollectionPeriod: 48 * time.Hour, MaxAttempts: 1},
+		EndsAt: monday.AddDate(0, 0, 7),
+	}
+	for day := range 7 {
+		at := monday.AddDate(0, 0, day)
+		plan.Rounds = append(plan.Rounds, lockers.Round{LeavesAt: at, Stops: []lockers.Stop{{Site: 0, At: at}}, BackAt: at})
+	}
+
+	plan.Policy.Extension = 24 * time.Hour
+	plan.Customers[0].Extends = true
+
+	report, err := lockers.Simulate(plan)
+	if err != nil {
+		log.Fatal(err)
+	}
+	for _, stay := range report.Stays {
+		fmt.Println(stay.IsExtended, stay.ExpiresAt.Format("Mon 15:04"), report.Statuses[stay.Parcel])
+	}
+	// Output:
+	// true Thu 09:00 collected
+	// false Wed 09:00 removed
+}
