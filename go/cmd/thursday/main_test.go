@@ -47,10 +47,23 @@ func TestSlowCollectionSpreadsTheShortage(t *testing.T) {
 	}
 }
 
+// withExtension gives a copy of a plan in which everybody buys another day.
+func withExtension(plan lockers.Plan) lockers.Plan {
+	plan.Policy.Extension = hours(24)
+	plan.Customers = slices.Clone(plan.Customers)
+	for i := range plan.Customers {
+		plan.Customers[i].Extends = true
+	}
+	return plan
+}
+
 func TestNothingIsTowedAwayInATemporaryLocker(t *testing.T) {
 	arrives, leaves := at(2, 8), at(4, 18)
-	for seed := range uint64(30) {
+	for seed := range uint64(60) {
 		plan := planWeek(neighborhood, seed, 3)
+		if seed >= 30 {
+			plan = withExtension(plan)
+		}
 		report := simulate(t, withTemporaryLocker(plan, rynek, column, arrives, leaves))
 		taken := 0
 		for _, stay := range report.Stays {
@@ -105,9 +118,17 @@ func TestCity(t *testing.T) {
 	}
 }
 
+func TestCityWithClosures(t *testing.T) { runWithClosures(t, cityWeek()) }
+
+func TestCityWithClosuresAndExtensions(t *testing.T) {
+	report := runWithClosures(t, withExtension(cityWeek()))
+	if !slices.ContainsFunc(report.Stays, func(stay lockers.Stay) bool { return stay.IsExtended }) {
+		t.Error("nothing was extended")
+	}
+}
+
 // Every site has a column withdrawn for a day, and a different door breaks in each hour of the week.
-func TestCityWithClosures(t *testing.T) {
-	plan := cityWeek()
+func runWithClosures(t *testing.T, plan lockers.Plan) *lockers.Report {
 	for number := range plan.Sites {
 		site := &plan.Sites[number]
 		works := lockers.Closure{StartsAt: at(number%7, 12), EndsAt: at(number%7+1, 12)}
@@ -144,4 +165,5 @@ func TestCityWithClosures(t *testing.T) {
 	if len(report.Stays) < len(plan.Parcels)*8/10 || !slices.ContainsFunc(report.Overflows, isClosed) {
 		t.Errorf("%d stays and %d overflows", len(report.Stays), len(report.Overflows))
 	}
+	return report
 }
