@@ -11,7 +11,10 @@ import ./src/report { Report }
 import ./src/rules/blame { could_take_turns, missed_stay }
 import ./src/rules/closures { is_out_for_withdrawals }
 import ./src/rules/endings { ends_promptly, ends_properly, rests_on_a_set_habit }
-import ./src/rules/extensions { may_be_extended, outlasted_its_period, would_leave_in_time }
+import ./src/rules/extensions {
+  has_one_extension, may_be_extended, outlasted_its_period, waits_for_its_customer,
+  would_leave_in_time,
+}
 import ./src/rules/links {
   failures_match_overflows, has_real_cause, is_explained, is_sent_properly,
   name_rounds_and_attempts,
@@ -111,14 +114,22 @@ export fn simulate(plan: Plan) -> Report fails InvalidPlan {
     every stay in result.stays { is_out_for_withdrawals(plan, stay) }
   }
 
-  // 12. A parcel is only extended if its customer extends, and it was still there when its period
-  //    ended. The claim on the whole period says that it's only by one extension.
+  // 12. A parcel is extended once at most, and only if its customer extends and it was still there
+  //    when its period ended.
+  claim if succeeds {
+    every stay in result.stays {
+      if stay.is_extended { has_one_extension(plan, stay) }
+    }
+  }
+
   claim if succeeds {
     every stay in result.stays {
       if stay.is_extended {
         may_be_extended(plan, stay.parcel) and outlasted_its_period(plan, stay)
       }
     }
+  } by {
+    if stay.is_extended { waits_for_its_customer(plan, stay) }
   }
 
   // Every such parcel is extended, unless that would break rule 10.

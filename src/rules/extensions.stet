@@ -1,10 +1,10 @@
 // When a delivery is extended. These terms are only for claims.
 
-import ../network { Stay }
+import ../network { Stay, has_whole_period }
 import ../plan { Plan }
 import ./blame { missed_stay }
 import ./closures { applies_to }
-import ./endings { customer_comes, is_wanted }
+import ./endings { customer_comes, ends_properly, is_wanted }
 
 // Says whether a parcel is a delivery whose customer extends, and there's an extension to be had.
 pub spec fn may_be_extended(plan: Plan, number: Int) -> Bool {
@@ -18,6 +18,13 @@ pub spec fn may_be_extended(plan: Plan, number: Int) -> Bool {
 pub spec fn outlasted_its_period(plan: Plan, stay: Stay) -> Bool {
   period_end = stay.placed_at + plan.policy.collection_period
   period_end < plan.ends_at and if stay.ended_at is some(end) { end >= period_end }
+}
+
+// This subtracts, so that it would notice a sum that stopped at the end of the range of times.
+pub spec fn has_one_extension(plan: Plan, stay: Stay) -> Bool {
+  stay.expires_at is some(expiry)
+    and expiry.micros() - stay.placed_at.micros()
+      == plan.policy.collection_period.micros() + plan.policy.extension.micros()
 }
 
 // Says whether, once extended, a parcel would be gone by the start of every withdrawal of its door.
@@ -53,4 +60,16 @@ pub spec fn earns_an_extension(
     and every time: Moment {
       if customer_comes(plan, stay, time) { time >= period_end }
     }
+}
+
+// Only its customer could take a parcel within its period, and one who earns an extension doesn't.
+pub proof fn waits_for_its_customer(plan: Plan, stay: Stay) {
+  require has_whole_period(plan, stay) and ends_properly(plan, stay)
+  require earns_an_extension(plan, stay.parcel, stay.site, stay.door, stay.placed_at)
+  claim outlasted_its_period(plan, stay)
+
+  missed = missed_stay(plan, stay.parcel, stay.site, stay.placed_at)
+  prove if stay.ended_at is some(end) {
+    customer_comes(plan, stay, end) == customer_comes(plan, missed, end)
+  }
 }
