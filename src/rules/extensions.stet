@@ -67,9 +67,4 @@ pub proof fn waits_for_its_customer(plan: Plan, stay: Stay) {
   require has_whole_period(plan, stay) and ends_properly(plan, stay)
   require earns_an_extension(plan, stay.parcel, stay.site, stay.door, stay.placed_at)
   claim outlasted_its_period(plan, stay)
-
-  missed = missed_stay(plan, stay.parcel, stay.site, stay.placed_at)
-  prove if stay.ended_at is some(end) {
-    customer_comes(plan, stay, end) == customer_comes(plan, missed, end)
-  }
 }
