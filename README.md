@@ -156,7 +156,8 @@ The claims are on `simulate` in [lockers.stet](lockers.stet). They cover the Ste
 - **Sharing.** No compartment holds two parcels at once.
 - **Closures.** No parcel is placed in a door that's closed or barred to it. At no time before the plan's end does a door hold a parcel while it's withdrawn.
 - **Distance.** A parcel is only sent to, or placed at, the site that its customer chose or one within their allowed distance of it. A return is never redirected.
-- **Collection.** A delivery expires exactly one collection period after it's placed. Until then only its customer takes it, at the first time that their habit or a reminder brings them.
+- **Collection.** A delivery expires exactly one collection period after it's placed, and exactly one extension later if its stay says that it was extended. Until then only its customer takes it, at the first time that their habit or a reminder brings them.
+- **Extensions.** A stay is only extended if it's a delivery's, its customer extends, the extension isn't zero, and the parcel was still there when its period ended, before the plan did. Every such stay is extended, unless neither its customer nor a courier would then have taken it by the time that its door is withdrawn.
 - **Habits.** No delivery is placed where its customer's habit is unset, and none is reported as displaced or closed if their habit for that site is.
 - **Removal.** An expired parcel or a return only leaves at a courier's stop at that site. It's gone by the first stop once it has expired, or after the moment at which it was returned.
 - **No parcel is doubled.** It has at most one stay. Its status is in a locker, collected or removed exactly when its stay says so.
@@ -165,20 +166,21 @@ The claims are on `simulate` in [lockers.stet](lockers.stet). They cover the Ste
   - For a parcel on the road, a round that left once it was ready has yet to reach its site, or it was redirected too late to arrive.
   - An undeliverable parcel has used up its attempts, and a refused return has an overflow.
 - **Chains.** Following any overflow back ends at the site and time of the shortage that it names, which came no later. A continued overflow is the same parcel, arriving where and when the previous one sent it. A displaced one's culprit was sent to that site by the previous one, and was then in a door that would have fitted and was open to it. A closed one names a door that would have fitted but was closed or barred, and that held no parcel from before that moment. Every stay away from the chosen site has an overflow that sent it there.
-- **Blame.** Of any two parcels that are blamed on one redirected parcel, or on one closed door, a customer or a courier would have come for the first by the time that the second was turned away. The order within one moment is only tested, such as that a wait of zero lasts until the stop is over.
+- **Blame.** Of any two parcels that are blamed on one redirected parcel, or on one closed door, a customer or a courier would have come for the first by the time that the second was turned away, allowing for the extension that it would have had. The order within one moment is only tested, such as that a wait of zero lasts until the stop is over.
 - **Failed deliveries.** There's one for each overflow that left a delivery with nowhere to go, with the same parcel and time, and there are no others. Attempts count up from 1. The round that it names could have brought the parcel. That it's the round that did is only tested.
 
 **Proved,** of single steps:
 - An overflow is only recorded if the site had no free, open door that fits when the parcel was offered, whatever was filled later at that moment.
 - A delivery that's turned away is sent to the nearest untried site within the distance that has a door that fits, is empty and unbroken just then, and won't be withdrawn or barred on arrival. It only fails if there's none. Keeping track of which were tried is only tested.
 - Blame goes to the redirected parcel in the smallest open door that fits, of those that may still be blamed. With none, it goes to the smallest empty door that fits, is closed or barred, and may still be blamed. A site is only called full if there's neither. That a parcel or a door may be blamed again as soon as the parcel that it kept out would have left is only tested.
-- The time at which a delivery that was kept out would have been collected is the first that its customer's habit for the chosen site or a reminder brings them, and there's none if that's too late.
+- The time at which a delivery that was kept out would have been collected is the first that its customer's habit for the chosen site or a reminder brings them, and there's none if that's too late even with their extension.
 
 **Only tested:**
 - That a simulation ends, which round takes a parcel, when it's first offered to its site, and the order of unloading.
 - The list of reminders, occupancy with its count of closed doors, which overflows share a shortage, the order of the report's lists, and which mistake a refusal names.
+- That a plan in which nobody extends gives the same whole report as one with no extension on offer.
 - All of the Go code. Its tests cover each field that's copied, to the microsecond, and with glibc they check that a call leaves no memory behind.
 
-Whole reports are compared with a plain model on thousands of small, crowded plans, with and without closures. A week of 2,500 sites and 486,000 parcels takes about 3 seconds and 400 MB, or 4 seconds and 600 MB with 420,000 closures. A city that's nearly full takes much longer if customers will travel far, since parcels go from site to site: 400 sites at twice the demand, with distances of up to 5 km, give 7 million overflows in about 50 seconds and 1.2 GB.
+Whole reports are compared with a plain model on thousands of small, crowded plans, with and without closures and extensions. A week of 2,500 sites and 486,000 parcels takes about 3 seconds and 400 MB, or 4 seconds and 600 MB with 420,000 closures, whether or not everybody extends. A city that's nearly full takes much longer if customers will travel far, since parcels go from site to site: 400 sites at twice the demand, with distances of up to 5 km, give 7 million overflows in about 50 seconds and 1.2 GB.
 
 **Checked at run time:** Go refuses a time that's unset or out of range, and the library checks that occupancy's counts don't overflow. If a check in the library failed, `Simulate` would return an error.
