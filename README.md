@@ -147,38 +147,49 @@ To weigh the offer, run the plan with and without it, and compare the deliveries
 [NOTES.md](NOTES.md) has the finer rules.
 
 ## How sure it is
-The claims are on `simulate` in [lockers.stet](lockers.stet). They cover the Stet library, and stop where Go begins.
+The claims on whole reports are on `simulate` in [lockers.stet](lockers.stet), and those on single steps are in src/. They cover the Stet library, and stop where Go begins.
 
 **Proved,** of every plan: it's refused if it makes no sense or leaves unset a habit that could be needed, and not otherwise. No plan makes the library panic, unless an occupancy count passes 64 bits. This assumes that memory doesn't run out, and that Stet's own library works as it says.
 
-**Proved,** of every report:
-- **Doors.** Each parcel fits its compartment. When it was placed, every smaller one that fits was taken, closed or barred to it, and so was every equal one with a lower number. A site only turns a parcel away if every door that fits is taken, closed or barred to it. A door that's emptied at that very moment counts as free. But one that's filled at that moment counts as taken for all of it, since a report has no finer order than its times.
+**Proved,** of every report, up to the plan's end:
+- **Doors.** A parcel gets the smallest free door that fits and is open to it, and of two equal ones the lower number. A site only turns it away if there's none.
 - **Sharing.** No compartment holds two parcels at once.
-- **Closures.** No parcel is placed in a door that's closed or barred to it. At no time before the plan's end does a door hold a parcel while it's withdrawn.
+- **Closures.** No parcel is placed in a door that's closed or barred to it, and no door holds a parcel while it's withdrawn.
 - **Distance.** A parcel is only sent to, or placed at, the site that its customer chose or one within their allowed distance of it. A return is never redirected.
-- **Collection.** A delivery expires exactly one collection period after it's placed, and exactly one extension later if its stay says that it was extended. Until then only its customer takes it, at the first time that their habit or a reminder brings them.
-- **Extensions.** A stay is only extended if it's a delivery's, its customer extends, the extension isn't zero, and the parcel was still there when its period ended, before the plan did. Every such stay is extended, unless neither its customer nor a courier would then have taken it by the time that its door is withdrawn.
-- **Habits.** No delivery is placed where its customer's habit is unset, and none is reported as displaced or closed if their habit for that site is.
-- **Removal.** An expired parcel or a return only leaves at a courier's stop at that site. It's gone by the first stop once it has expired, or after the moment at which it was returned.
+- **Collection.** A delivery expires exactly one collection period after it's placed, plus one extension if it was extended. Until then only its customer takes it, at the first time that their habit or a reminder brings them.
+- **Extensions.** A delivery is extended if an extension is on offer, its customer extends, and it's still in its door as its period ends. The exception is one that would then be in its door when that's withdrawn. Nothing else is extended.
+- **Habits.** An unset habit never decides how long a delivery stays, or how long one that was kept out would have stayed.
+- **Removal.** An expired parcel or a return only leaves at a courier's stop at that site. It's gone by the first stop at or after its expiry, or for a return, the first stop after it was brought.
 - **No parcel is doubled.** It has at most one stay. Its status is in a locker, collected or removed exactly when its stay says so.
 - **No parcel is lost.** Every other status has a reason:
-  - A pending return isn't due before the end. A pending delivery has attempts left, and no round to its site left between the time that it was ready, or back from its last failure, and the end.
-  - For a parcel on the road, a round that left once it was ready has yet to reach its site, or it was redirected too late to arrive.
+  - A pending return isn't due before the end.
+  - A pending delivery has attempts left, and no round has left for its site since it was ready, or back from its last failure.
+  - For a parcel on the road, a round that could have taken it has yet to reach its site, or it was redirected too late to arrive.
   - An undeliverable parcel has used up its attempts, and a refused return has an overflow.
-- **Chains.** Following any overflow back ends at the site and time of the shortage that it names, which came no later. A continued overflow is the same parcel, arriving where and when the previous one sent it. A displaced one's culprit was sent to that site by the previous one, and was then in a door that would have fitted and was open to it. A closed one names a door that would have fitted but was closed or barred, and that held no parcel from before that moment. Every stay away from the chosen site has an overflow that sent it there.
-- **Blame.** Of any two parcels that are blamed on one redirected parcel, or on one closed door, a customer or a courier would have come for the first by the time that the second was turned away, allowing for the extension that it would have had. The order within one moment is only tested, such as that a wait of zero lasts until the stop is over.
-- **Failed deliveries.** There's one for each overflow that left a delivery with nowhere to go, with the same parcel and time, and there are no others. Attempts count up from 1. The round that it names could have brought the parcel. That it's the round that did is only tested.
+- **Chains.** Following any overflow back ends at the site and time of the shortage that it names, which came no later. A parcel is only placed away from its chosen site if an overflow sent it there. Each cause fits the facts:
+  - *Continued:* the previous overflow sent this parcel here, to arrive just then.
+  - *Displaced:* the previous overflow sent its parcel here, and that was in a door that this one could have had.
+  - *Closed:* the door that's named fits and was empty, but was closed or barred to this parcel.
+  - *Too large:* no door at the site fits. For *full*, one does.
+- **Blame.** If two parcels are blamed on the same redirected parcel, or the same closed door, the first would have left by the time that the second was turned away. That allows for any extension. It doesn't hold between two redirected parcels that have one door in turn, since each is blamed separately.
+- **Failed deliveries.** There's one for each overflow that left a delivery with nowhere to go, with the same parcel and time, and there are no others. Attempts count up from 1, and the round that's named could have brought the parcel.
+
+These rules go by the report's times, so they don't settle the order within one moment. For example, the rule on doors lets a door that's filled at 09:00 count as taken for every parcel that comes at 09:00.
 
 **Proved,** of single steps:
-- An overflow is only recorded if the site had no free, open door that fits when the parcel was offered, whatever was filled later at that moment.
-- A delivery that's turned away is sent to the nearest untried site within the distance that has a door that fits, is empty and unbroken just then, and won't be withdrawn or barred on arrival. It only fails if there's none. Keeping track of which were tried is only tested.
-- Blame goes to the redirected parcel in the smallest open door that fits, of those that may still be blamed. With none, it goes to the smallest empty door that fits, is closed or barred, and may still be blamed. A site is only called full if there's neither. That a parcel or a door may be blamed again as soon as the parcel that it kept out would have left is only tested.
-- The time at which a delivery that was kept out would have been collected is the first that its customer's habit for the chosen site or a reminder brings them, and there's none if that's too late even with their extension.
+- A parcel is only turned away if no free, open door fitted when it was offered, whatever was filled later at that moment.
+- A delivery that's turned away is sent to the nearest untried site within the distance that has room, as described under Overflow above. It only fails if there's none.
+- Of the parcels and doors that may still be blamed, blame goes to the redirected parcel in the smallest open door that fits. With none, it goes to the smallest empty door that fits and is closed or barred. A site is only called full if there's neither.
 
 **Only tested:**
-- That a simulation ends, which round takes a parcel, when it's first offered to its site, and the order of unloading.
-- The list of reminders, occupancy with its count of closed doors, which overflows share a shortage, the order of the report's lists, and which mistake a refusal names.
+- Occupancy, with its count of closed doors, and the list of reminders.
+- Keeping track of which sites a parcel has tried.
+- Keeping track of what may still be blamed, beyond the rule on blame above. That includes blaming a parcel or a door again as soon as the rules allow, and never blaming a parcel again once it has kept out one that wouldn't have been collected. So how overflows divide between displaced, closed and full is only partly proved.
+- Which overflows share a shortage, and that the report lists no extra overflow or shortage.
+- Which round takes a parcel, that a failed delivery names that round, and when a parcel is first offered to its site.
+- The order of unloading, of events within one moment, and of the report's lists.
 - That a plan in which nobody extends gives the same whole report as one with no extension on offer.
+- That a simulation ends, and which mistake a refusal names.
 - All of the Go code. Its tests cover each field that's copied, to the microsecond, and with glibc they check that a call leaves no memory behind.
 
 Whole reports are compared with a plain model on thousands of small, crowded plans, with and without closures and extensions. A week of 2,500 sites and 486,000 parcels takes about 3 seconds and 400 MB, or 4 seconds and 600 MB with 420,000 closures, whether or not everybody extends. A city that's nearly full takes much longer if customers will travel far, since parcels go from site to site: 400 sites at twice the demand, with distances of up to 5 km, give 7 million overflows in about 50 seconds and 1.2 GB.
