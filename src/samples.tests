@@ -73,6 +73,11 @@ pub fn round(leaves: Int, sites: [Int]) -> Round {
   }
 }
 
+// A round that takes no time.
+pub fn lone_stop(site: Int, at: Moment) -> Round {
+  Round { leaves_at: at, stops: [Stop { site, at }], back_at: at }
+}
+
 // Sites 0 and 1 have a door each. At 09:00, site 0 is brought two parcels, and sends parcel 1 to
 // site 1, where it stays from 09:15 for 40 hours.
 pub fn two_doors() -> Plan {

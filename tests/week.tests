@@ -12,6 +12,8 @@ pub fn tuesday(hours: Int) -> Moment { hour(24 + hours) }
 pub fn wednesday(hours: Int) -> Moment { hour(48 + hours) }
 pub fn thursday(hours: Int) -> Moment { hour(72 + hours) }
 pub fn friday(hours: Int) -> Moment { hour(96 + hours) }
+pub fn saturday(hours: Int) -> Moment { hour(120 + hours) }
+pub fn next(at: Moment) -> Moment { at + 7 * 24h }
 
 // A has a small door and a large one, and lists B, which has a large one. Each day's round stops at
 // A at 09:00 and at B at 09:10.
@@ -21,12 +23,22 @@ pub fn week() -> Plan {
   plan.customers = []
   plan.policy = Policy { collection_period: 48h, reminders: [], detour: 15m, max_attempts: 1 }
   plan.ends_at = hour(7 * 24)
-  for day in 0..7 {
-    at = hour(24 * day + 9)
-    stops: List<Stop> = [Stop { site: site_a, at }, Stop { site: site_b, at: at + 10m }]
-    plan.rounds.push(Round { leaves_at: at - 1h, stops, back_at: at + 1h })
-  }
+  plan.rounds = List.filled_by(7, day => daily_round(day))
+  plan
+}
 
+// The first Monday is day 0.
+pub fn daily_round(day: Int) -> Round {
+  at = hour(24 * day + 9)
+  stops: List<Stop> = [Stop { site: site_a, at }, Stop { site: site_b, at: at + 10m }]
+  Round { leaves_at: at - 1h, stops, back_at: at + 1h }
+}
+
+// The same week, with only the large door at A, and two attempts for each delivery.
+pub fn week_with_retries() -> Plan {
+  var plan = week()
+  plan.sites[site_a].compartments = [large]
+  plan.policy.max_attempts = 2
   plan
 }
 
