@@ -120,6 +120,35 @@ test "an extension that nobody buys, or one of zero, changes nothing" (seed: u32
   expect simulate(plan) == simulate(plain)
 }
 
+// Each plan gets just enough later rounds to be accepted, which is where more could matter most.
+test "rounds that leave after a plan's end and its last stop never change an accepted report" {
+  set_time_limit(120s)
+  for seed in 0..3000 {
+    var plan = random_plan_with_closures(seed)
+    if seed % 2 == 0 { plan = with_extensions(plan, seed) }
+    for _ in 0..48 {
+      if refusal_of(plan) is none { break }
+      add_later_round(edit plan)
+    }
+
+    report = simulate(plan)
+    for _ in 0..48 { add_later_round(edit plan) }
+    expect simulate(plan) == report
+  }
+}
+
+// Adds a round to every site, an hour after both the plan's end and its last stop.
+fn add_later_round(edit plan: Plan) {
+  var last = plan.ends_at
+  for round in plan.rounds {
+    for stop in round.stops { last = max(last, stop.at) }
+  }
+
+  at = last + 1h
+  stops = List.filled_by(plan.sites.size, site => Stop { site, at })
+  plan.rounds.push(Round { leaves_at: at, stops, back_at: at })
+}
+
 // This doesn't use the model, in case the two share a mistake.
 test "no parcel is lost, doubled, or taken from a customer who still has time" (seed: u32) {
   plan = if each(false, true) { random_plan_with_closures(seed) } else { random_plan(seed) }
