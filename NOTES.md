@@ -16,7 +16,8 @@
 10. No parcel is placed in a closed door, and no door holds a parcel while it's withdrawn.
 11. A door is never blamed for two parcels that would have needed it at the same time.
 12. A parcel is extended once at most, and only if its customer extends and it was still there when its period ended.
-13. A plan in which nobody extends gives the same answers as it would with no extension on offer.
+13. A plan in which nobody extends gives the same report, if it's accepted, as it would with no extension on offer.
+14. Adding rounds that leave after both a plan's end and its last stop never changes an accepted plan's report.
 
 ## Other rules
 - A customer's allowed distance is measured from the site that they chose, by the planner's own distances.
@@ -56,4 +57,6 @@
 - An overflow's cause is the first that applies of continued, too large, displaced, closed and full. A parcel is only too large if no door fits, open or closed.
 - A reading counts the doors that are both closed and empty, and not those that are only barred. A plan has no start, so a closure makes a reading when it begins, however long before the first parcel.
 - A closure is refused if it has no doors, a door that its site lacks, an unset time, or an end that isn't after its start once both are rounded down to the microsecond.
+- A withdrawal after the plan's end needs stops that allow for the policy's extension, even if nobody extends. The stops that are listed are taken to be all that there are until the last of them, so a long gap before one can still bar a door.
+- A withdrawal that needs later rounds is named after every other mistake but an unset habit. Of several, it's the lowest site's first.
 - Any other mistake in a plan is named ahead of an unset habit. Of several unset habits, it's the lowest customer's, and the one for the chosen site first.

@@ -107,10 +107,10 @@ site.Closures = append(site.Closures,
 
 - Start the first withdrawal before any parcel comes, and end the second well after the plan does.
 - The locker stops taking deliveries one collection period before the last stop that's in time to empty it. With stops at 09:00 and 48 hours to collect, one that leaves on Friday evening takes none after Wednesday at 09:00.
-- If it leaves after `EndsAt`, list the rounds that will empty it too. Only a stop that's in the plan counts.
+- If it leaves after `EndsAt`, list the site's later rounds too, since only a stop that's in the plan counts. They have to go on until it leaves, or until `EndsAt` plus the policy's `Detour`, `CollectionPeriod` and `Extension` if that's sooner. Without a stop at or after that time, the plan is refused.
 - While it's away, its doors count as closed in the readings, and may be blamed for overflows.
 
-Building works are a single withdrawal, and a fault is a closure with `IsBreakdown: true`. [go/example_test.go](go/example_test.go) has the whole example.
+Building works are a single withdrawal, with the same limit: if they start after `EndsAt`, list those later rounds or leave the works out. A fault is a closure with `IsBreakdown: true`, and needs no later rounds. [go/example_test.go](go/example_test.go) has the whole example.
 
 ### Offering an extension
 Give the policy an `Extension`, and say which customers buy it. Here two customers have 48 hours from Monday at 09:00, and both take 60:
@@ -139,6 +139,7 @@ To weigh the offer, run the plan with and without it, and compare the deliveries
 - **Extensions.** If a delivery is still in its door as its period ends, at any site, and its customer extends, it expires later by `Extension`. That happens once, before all else at that moment. Until then it can be collected, and reminders are still sent, timed from its placing. Doors and sites are chosen without regard to extensions, so there's one exception: a parcel isn't extended if it would then be in its door when that's withdrawn, because neither its customer nor a courier would have taken it.
 - **An unset habit** has a wait of zero, after rounding down to the microsecond, and no waits after reminders. The plan is refused if it could be needed: `AtChosenSite` if the customer has a delivery, and `WhenRedirected` if the chosen site of one of their deliveries lists a neighbor within their distance. A wait of zero with at least one wait after a reminder means "at once", as in `Habit{AfterReminders: []time.Duration{0}}`.
 - **Closures** stop some of a site's doors from taking parcels, from their start up to their end. A *breakdown* comes without warning, and a parcel that's inside leaves as usual. A *withdrawal* is known in advance, so before it a door is *barred* to a parcel unless a stop at that site is sure to clear it by then: one at or after the end of a delivery's collection period, or after a return is brought. A door that's neither closed nor barred is *open* to that parcel.
+- **A withdrawal that starts after the plan's end** is refused, whatever parcels there are, unless its site has a stop at or after the earlier of its start and `EndsAt` plus `Detour`, `CollectionPeriod` and `Extension`. So adding rounds that leave after both the end and the last stop never changes an accepted plan's report.
 - **Overflow** goes to the nearest site within the customer's distance that has room, and gets there after `Detour`. A door counts as room if it's empty and unbroken just then, and no withdrawal would close or bar it on arrival. If the room has gone by then, it goes on to the nearest such site that it hasn't tried. With none left, the delivery fails, and a later round tries again, up to `MaxAttempts` in all.
 - **Chains.** If a redirected parcel holds an open door that would have fitted, the new overflow joins that parcel's chain. It only took one door, so it isn't blamed again until the parcel that it kept out would have left: a delivery when its customer came, and a return at the next courier's stop. If that customer wouldn't have come in time, even with the extension that they'd have bought, it's never blamed again. Any other overflow at a parcel's chosen site belongs to that site's own shortage.
 - **Closed doors.** If no redirected parcel is to blame, but an empty door that fits is closed or barred, the overflow's cause is `Closed`, and its `Door` is the smallest such door. It begins or shares a shortage as a full one does. That door too isn't blamed again until the parcel would have left, which for a customer who wouldn't have come in time is the first stop at or after the expiry.

@@ -193,6 +193,17 @@ func TestMistakenClosures(t *testing.T) {
 	}
 }
 
+func TestAWithdrawalAfterTheEndNeedsLaterRounds(t *testing.T) {
+	plan := crowded()
+	plan.Sites[0].Closures = []Closure{{Doors: []int{1}, StartsAt: hour(9000), EndsAt: hour(9024)}}
+	_, err := Simulate(plan)
+	expect[error](t, err, &PlanError{"sites[0].closures[0]", "is a withdrawal after the plan's end, " +
+		"and its site's stops run out too soon, so list later rounds or leave the closure out"})
+
+	plan.Rounds = append(plan.Rounds, round(147, 0))
+	expect(t, simulate(t, plan), simulate(t, crowded()))
+}
+
 // extending is crowded, but its absent customer buys another day.
 func extending() Plan {
 	plan := crowded()

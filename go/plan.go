@@ -36,6 +36,9 @@ type Site struct {
 // by its start, so until then they only take a parcel that a stop in the plan's Rounds is sure to
 // clear in time. Stops and withdrawals count even after the plan's EndsAt.
 //
+// A withdrawal that starts after the plan's EndsAt is refused, unless its site has a stop at or after
+// the earlier of its start and that EndsAt plus the policy's Detour, CollectionPeriod and Extension.
+//
 // A temporary locker is doors that are withdrawn before it arrives, and again once it leaves.
 type Closure struct {
 	IsBreakdown bool  // It comes without warning, and a parcel that's inside leaves as usual.

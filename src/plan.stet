@@ -1,6 +1,7 @@
 // What the planner supplies. Sites, doors, customers, parcels and rounds are known by their
 // positions in these lists, from 0.
 
+import ./rules/endings { courier_comes }
 import ./shapes { Shape }
 
 pub data Plan {
@@ -132,6 +133,7 @@ pub spec fn Plan.is_valid(self) -> Bool {
     and (every customer in @customers {
       if customer.extends { @ends_at.micros() + @policy.extension.micros() <= 1 << 59 }
     })
+    and @has_rounds_for_withdrawals()
     and every parcel in @parcels { @has_habits_for(parcel) }
 }
 
@@ -168,6 +170,23 @@ spec fn Plan.is_valid_parcel(self, parcel: Parcel) -> Bool {
   0 <= parcel.customer < @customers.size
     and 0 <= parcel.site < @sites.size
     and is_solid(parcel.shape)
+}
+
+// A plan can't show what rounds follow its last. So a withdrawal after its end needs the site's
+// stops to go on until it starts, or until every parcel that the plan could place has expired.
+pub spec fn Plan.has_rounds_for_withdrawals(self) -> Bool {
+  opaque
+
+  last_expiry = @ends_at + @policy.detour + @policy.collection_period + @policy.extension
+  every number, site in @sites {
+    every closure in site.closures {
+      if closure.kind is :withdrawal and closure.starts_at > @ends_at {
+        any time: Moment {
+          courier_comes(self, number, time) and (time >= closure.starts_at or time >= last_expiry)
+        }
+      }
+    }
+  }
 }
 
 // A delivery's customer needs a habit for each site at which it could be left.
@@ -223,6 +242,7 @@ pub fn Plan.validate(self) {
     refuse("ends_at", "is too late for a whole extension to follow it")
   }
 
+  @check_late_withdrawals()
   @check_for_unset_habits()
 }
 
@@ -329,6 +349,49 @@ fn check_policy(policy: Policy) {
 
     latest = delay
   }
+}
+
+// Otherwise a door would be barred, or an extension denied, only because the rounds ran out.
+fn Plan.check_late_withdrawals(self) {
+  proved require every round in @rounds { @is_valid_round(round) }
+  claim succeeds == @has_rounds_for_withdrawals()
+
+  last_stops = @last_stops()
+  last_expiry = @ends_at + @policy.detour + @policy.collection_period + @policy.extension
+  for number, site in @sites {
+    for position, closure in site.closures {
+      if closure.kind is :breakdown or closure.starts_at <= @ends_at { continue }
+      if last_stops[number] is some(last) and last >= min(closure.starts_at, last_expiry) {
+        continue
+      }
+
+      refuse(
+        "sites[{number}].closures[{position}]",
+        "is a withdrawal after the plan's end, and its site's stops run out too soon, "
+          + "so list later rounds or leave the closure out",
+      )
+    }
+  }
+}
+
+// Gives each site's last stop, if it has any.
+fn Plan.last_stops(self) -> List<Moment?> {
+  proved require every round in @rounds { @is_valid_round(round) }
+  claim result.size == @sites.size
+  claim every site, last in result {
+    if last is some(time) { courier_comes(self, site, time) }
+  }
+
+  claim every round in @rounds {
+    every stop in round.stops { result[stop.site] is some(last) and stop.at <= last }
+  }
+
+  var last_stops = List<Moment?>.filled(@sites.size, none)
+  for round in @rounds {
+    for Stop { site, at } in round.stops { last_stops[site] = max(last_stops[site] else at, at) }
+  }
+
+  last_stops
 }
 
 // Of the habits that are unset and could be needed, this names the lowest customer's.

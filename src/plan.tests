@@ -1,4 +1,4 @@
-import ./samples { close, delivery, hour, link, plan_with, prompt, round, small, unset }
+import ./samples { close, delivery, hour, link, lone_stop, plan_with, prompt, round, small, unset }
 
 // Makes one change to a good plan, and returns what's then wrong with it.
 fn mistake(change: fn(edit Plan)) -> Text {
@@ -72,6 +72,24 @@ test "a closure has some of its site's doors, and ends after it starts" {
   }) == "sites[0].closures[1].ends_at isn't after its start"
 }
 
+test "a withdrawal after the end needs later rounds, and the error says what to do" {
+  expect mistake(p => {
+    close(edit p, 0, :breakdown, [0], hour(600), hour(601))
+    close(edit p, 0, :withdrawal, [0], hour(600), hour(601))
+  })
+    == "sites[0].closures[1] is a withdrawal after the plan's end, and its site's stops run out "
+      + "too soon, so list later rounds or leave the closure out"
+}
+
+test "with a detour that never ends, only a stop at or after the withdrawal's start will do" {
+  stop = each(9000, 8999)
+  expect mistake(p => {
+    p.policy.detour = Duration.from_ms(Int.max_value())
+    p.rounds.push(lone_stop(0, hour(stop)))
+    close(edit p, 0, :withdrawal, [0], hour(9000), hour(9001))
+  }).starts_with(if stop == 9000 { "nothing" } else { "sites[0].closures[0] " })
+}
+
 test "the last collection period has to fit in the range of times" {
   last = Moment.checked_from_micros(1 << 59) else panic("it's in range")
   expect mistake(p => p.ends_at = last - 48h) == "nothing"
@@ -121,6 +139,11 @@ test "any other mistake is named ahead of an unset habit" {
     p.customers[0].extends = true
     p.policy.extension = Duration.from_ms(Int.max_value())
   }) == "ends_at is too late for a whole extension to follow it"
+
+  expect mistake(p => {
+    p.customers[0].at_chosen_site = unset
+    close(edit p, 0, :withdrawal, [0], hour(600), hour(601))
+  }).starts_with("sites[0].closures[0] ")
 }
 
 test "the lowest customer's unset habit is named, whichever parcel comes first" {

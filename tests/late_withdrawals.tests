@@ -58,8 +58,14 @@ test "that stop has to allow for the extension too, even if nobody extends" {
   plan.rounds.push(lone_stop(site_a, each(next(wednesday(0)), next(thursday(0)) - 1us) + 15m))
   expect_refusal(plan)
 
-  plan.rounds[7] = lone_stop(site_a, next(thursday(0)) + each(15m, 2 * next_year))
+  plan.rounds[7] = lone_stop(site_a, each(next(thursday(0)) + 15m, monday(0) + next_year))
   expect_collection(plan)
+}
+
+test "if the next stop comes after the withdrawal starts, the plan shows that the door is barred" {
+  var plan = works(monday(0) + next_year)
+  plan.rounds.push(lone_stop(site_a, monday(0) + next_year + 1us))
+  expect simulate(plan).statuses == [:undeliverable]
 }
 
 test "a withdrawal that's sooner than that only needs a stop at or after its start" {

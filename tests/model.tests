@@ -4,7 +4,7 @@
 import /src/chains { Cause, Overflow, Shortage }
 import /src/network { Stay }
 import /src/occupancy { Reading }
-import /src/plan { Closure, ClosureKind, Habit, Plan, Stop }
+import /src/plan { Closure, ClosureKind, Habit, Plan, Policy, Stop }
 import /src/report { FailedDelivery, Reminder, Report, Status }
 import /src/samples { unset }
 import /src/shapes { Shape }
@@ -43,6 +43,26 @@ pub fn model_unset_habit(plan: Plan) -> Text? {
     if customer.when_redirected == unset
         and neighbors.any(neighbor => neighbor.meters <= customer.allowed_meters) {
       return "customers[{number}].when_redirected"
+    }
+  }
+
+  none
+}
+
+// Names the first withdrawal after the plan's end for which its site's stops run out too soon.
+pub fn model_late_withdrawal(plan: Plan) -> Text? {
+  Policy { detour, collection_period, extension, .. } = plan.policy
+  for number, site in plan.sites {
+    stops = plan.rounds.flat_map(round => round.stops).filter(stop => stop.site == number)
+    for position, closure in site.closures {
+      is_covered = stops.any(stop => {
+        stop.at >= closure.starts_at
+          or stop.at - plan.ends_at >= detour + collection_period + extension
+      })
+
+      if closure.kind is :withdrawal and closure.starts_at > plan.ends_at and not is_covered {
+        return "sites[{number}].closures[{position}]"
+      }
     }
   }
 

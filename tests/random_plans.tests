@@ -7,7 +7,7 @@ import /src/plan { Customer, Habit, InvalidPlan, Neighbor, Parcel, Plan, Policy,
 import /src/report { Status }
 import /src/samples { close, hour, unset }
 import /src/shapes { Shape }
-import ./model { model_report, model_unset_habit }
+import ./model { model_late_withdrawal, model_report, model_unset_habit }
 
 test "the library agrees with the model" (seed: u32) {
   plan = random_plan(seed)
@@ -18,7 +18,7 @@ test "they agree on plans with closures, in which doors are blamed again and beg
   set_time_limit(120s)
   var blamed_again = 0, displaced = 0
   for seed in 0..3000 {
-    plan = random_plan_with_closures(seed)
+    plan = with_enough_rounds(random_plan_with_closures(seed))
     report = simulate(plan)
     expect report == model_report(plan)
 
@@ -82,7 +82,7 @@ test "they agree on which extensions a withdrawal stops, and no parcel is towed 
   set_time_limit(120s)
   var stopped = 0
   for seed in 0..5000 {
-    plan = with_extensions(random_plan_with_closures(seed), seed)
+    plan = with_enough_rounds(with_extensions(random_plan_with_closures(seed), seed))
     report = simulate(plan)
     expect not report.stays.any(stay => is_towed_away(plan, stay))
     expect report == model_report(plan)
@@ -109,8 +109,9 @@ fn is_towed_away(plan: Plan, stay: Stay) -> Bool {
 }
 
 test "an extension that nobody buys, or one of zero, changes nothing" (seed: u32) {
-  plain = random_plan_with_closures(seed)
-  var plan = with_extensions(plain, seed)
+  var plain = random_plan_with_closures(seed)
+  var plan = with_enough_rounds(with_extensions(plain, seed))
+  plain.rounds = plan.rounds
   if each(false, true) {
     plan.policy.extension = 0s
   } else {
@@ -126,15 +127,41 @@ test "rounds that leave after a plan's end and its last stop never change an acc
   for seed in 0..3000 {
     var plan = random_plan_with_closures(seed)
     if seed % 2 == 0 { plan = with_extensions(plan, seed) }
-    for _ in 0..48 {
-      if refusal_of(plan) is none { break }
-      add_later_round(edit plan)
-    }
-
+    plan = with_enough_rounds(plan)
     report = simulate(plan)
     for _ in 0..48 { add_later_round(edit plan) }
     expect simulate(plan) == report
   }
+}
+
+test "they agree on which withdrawal needs later rounds, and on when it has them" {
+  set_time_limit(120s)
+  var refused = 0, accepted = 0
+  for seed in 0..3000 {
+    var plan = random_plan_with_closures(seed)
+    if seed % 2 == 0 { plan = with_extensions(plan, seed) }
+    while model_late_withdrawal(plan) is some(field) {
+      expect refusal_of(plan)?.field == field
+      refused += 1
+      add_later_round(edit plan)
+    }
+
+    expect refusal_of(plan) is none
+    accepted += Int(plan.sites.any(site => site.closures.any(closure => {
+      closure.kind is :withdrawal and closure.starts_at > plan.ends_at
+    })))
+  }
+
+  expect refused > 100 and accepted > 100
+}
+
+fn with_enough_rounds(take plan: Plan) -> Plan {
+  while refusal_of(plan) is some(refusal) {
+    expect refusal.field == model_late_withdrawal(plan)
+    add_later_round(edit plan)
+  }
+
+  plan
 }
 
 // Adds a round to every site, an hour after both the plan's end and its last stop.
@@ -151,7 +178,8 @@ fn add_later_round(edit plan: Plan) {
 
 // This doesn't use the model, in case the two share a mistake.
 test "no parcel is lost, doubled, or taken from a customer who still has time" (seed: u32) {
-  plan = if each(false, true) { random_plan_with_closures(seed) } else { random_plan(seed) }
+  drawn = if each(false, true) { random_plan_with_closures(seed) } else { random_plan(seed) }
+  plan = with_enough_rounds(drawn)
   report = simulate(plan)
   expect report.statuses.size == plan.parcels.size
   for parcel, status in report.statuses {
