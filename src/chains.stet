@@ -334,7 +334,7 @@ spec fn Chains.is_suspect(self, network: Network, parcel: Int, site: Int, number
     and fits(network.plan, parcel, site, stay.door)
     and is_open_to(network.plan, parcel, site, stay.door, network.now)
     and @guests.get(number) is some(guest)
-    and not @is_still_blamed(:guest(guest), network.now)
+    and not @is_spared(:guest(guest), parcel, network.now)
 }
 
 spec fn Chains.is_first_closed_door(
@@ -355,7 +355,23 @@ spec fn Chains.is_first_closed_door(
 spec fn Chains.is_closed_door(self, network: Network, parcel: Int, site: Int, door: Int) -> Bool {
   network.is_free_for(parcel, site, door)
     and not is_open_to(network.plan, parcel, site, door, network.now)
-    and not @is_still_blamed(:door(site, door), network.now)
+    and not @is_spared(:door(site, door), parcel, network.now)
+}
+
+// Only another parcel can spare a culprit from blame. Which came last is read from the overflows,
+// and not from what's kept about blame.
+spec fn Chains.is_spared(self, culprit: Culprit, parcel: Int, now: Moment) -> Bool {
+  @is_still_blamed(culprit, now) and any number, overflow in @overflows {
+    is_last_blamed_on(@overflows, number, culprit) and overflow.parcel != parcel
+  }
+}
+
+spec fn is_last_blamed_on(overflows: [Overflow], number: Int, culprit: Culprit) -> Bool {
+  overflows.get(number) is some(last)
+    and culprit_of(last.cause, last.site) == culprit
+    and every later, overflow in overflows {
+      if later > number { culprit_of(overflow.cause, overflow.site) != culprit }
+    }
 }
 
 // Says whether the last parcel that a culprit kept out would still be in its door.

@@ -348,20 +348,25 @@ fn Model.cause(edit self, parcel: Int, site: Int) -> Cause {
     stay = @stay_in(site, door) else continue
     holder = @report.stays[stay].parcel
     if @plan.parcels[holder].site == site or not @is_open_to(parcel, site, door) { continue }
-    if @ghosts.any(g => g.culprit == :stay(stay)) { continue }
-    @ghosts.push(Ghost { culprit: :stay(stay), parcel, since: @now })
+    if not @imagine(parcel, :stay(stay)) { continue }
     return :displaced(
       @report.overflows.find_last_where(o => o.parcel == holder) else panic("it was sent")
     )
   }
 
   for door in @empty_doors(parcel, site) {
-    if @ghosts.any(g => g.culprit == :door(site, door)) { continue }
-    @ghosts.push(Ghost { culprit: :door(site, door), parcel, since: @now })
-    return :closed(door)
+    if @imagine(parcel, :door(site, door)) { return :closed(door) }
   }
 
   if doors.is_empty() { :too_large } else { :full }
+}
+
+// Imagines a parcel in a culprit's door from now, unless another parcel is imagined there.
+fn Model.imagine(edit self, parcel: Int, culprit: Blamed) -> Bool {
+  if @ghosts.any(ghost => ghost.culprit == culprit and ghost.parcel != parcel) { return false }
+  @ghosts.retain(ghost => ghost.culprit != culprit)
+  @ghosts.push(Ghost { culprit, parcel, since: @now })
+  true
 }
 
 fn Model.take_reading(edit self, site: Int) {

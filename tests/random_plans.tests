@@ -2,6 +2,7 @@
 
 import random { Rng }
 import /lockers { simulate }
+import /src/chains { Overflow }
 import /src/network { Stay }
 import /src/plan { Customer, Habit, InvalidPlan, Neighbor, Parcel, Plan, Policy, Round, Site, Stop }
 import /src/report { Status }
@@ -119,6 +120,48 @@ test "an extension that nobody buys, or one of zero, changes nothing" (seed: u32
   }
 
   expect simulate(plan) == simulate(plain)
+}
+
+// A customer who collects at once leaves nothing to imagine in the door by the next attempt. So if
+// no other parcel comes between its attempts, a parcel has to get the same causes as theirs would.
+test "a parcel's own earlier attempt never stops anything from being blamed for it" {
+  set_time_limit(120s)
+  var closed = 0, displaced = 0
+  for seed in 0..3000 {
+    var plan = with_enough_rounds(with_extensions(random_plan_with_closures(seed), seed))
+    plan.parcels.truncate(seed % 30)
+    plan.policy.max_attempts = 4
+    for number, parcel in plan.parcels {
+      attempts = lone_attempts(plan, number)
+      if attempts.size < 2 { continue }
+
+      var hasty = copy plan
+      at_once = Habit { collects_after: 0s, after_reminders: [0s] }
+      hasty.customers.push(Customer { ..plan.customers[parcel.customer], at_chosen_site: at_once })
+      hasty.parcels[number].customer = plan.customers.size
+      expect lone_attempts(hasty, number) == attempts
+
+      closed += Int(attempts[1].cause is :closed(_))
+      displaced += Int(attempts[1].cause is :displaced(_))
+    }
+  }
+
+  expect closed > 100 and displaced > 20
+}
+
+// Gives a parcel's overflows at its chosen site, from its first until that turns another away.
+fn lone_attempts(plan: Plan, parcel: Int) -> List<Overflow> {
+  var attempts = List<Overflow>()
+  for overflow in simulate(plan).overflows {
+    if overflow.site != plan.parcels[parcel].site or overflow.cause is :continued(_) { continue }
+    if overflow.parcel == parcel {
+      attempts.push(overflow)
+    } else if not attempts.is_empty() {
+      break
+    }
+  }
+
+  attempts
 }
 
 // Each plan gets just enough later rounds to be accepted, which is where more could matter most.
