@@ -11,13 +11,14 @@
 5. An expired parcel or a return keeps its compartment until a courier removes it.
 6. No parcel is lost, or is in two places.
 7. Every redirection leads back to one original shortage, which came no later than it did.
-8. A redirected parcel is never blamed for two parcels that would have needed its door at the same time.
+8. A redirected parcel is never blamed for two different parcels that would have needed its door at the same time.
 9. No report rests on a habit that was left unset.
 10. No parcel is placed in a closed door, and no door holds a parcel while it's withdrawn.
-11. A door is never blamed for two parcels that would have needed it at the same time.
+11. A door is never blamed for two different parcels that would have needed it at the same time.
 12. A parcel is extended once at most, and only if its customer extends and it was still there when its period ended.
 13. A plan in which nobody extends gives the same report, if it's accepted, as it would with no extension on offer.
 14. Adding rounds that leave after both a plan's end and its last stop never changes an accepted plan's report.
+15. A parcel's own earlier attempt never stops anything from being blamed for it.
 
 ## Other rules
 - A customer's allowed distance is measured from the site that they chose, by the planner's own distances.
@@ -42,9 +43,10 @@
 - Neighbors are one-way, and a site that isn't listed is too far. A site at exactly the allowed distance is allowed, and of two at one distance, the lower number is tried first.
 - If several redirected parcels could be blamed, it's the one in the smallest door that fits. Of two doors of one volume it's the lower number, whichever parcel came first. An expired one still counts. Closed doors are chosen for blame in the same order.
 - A parcel that was kept out is imagined in the door from that moment, whatever really becomes of it. A delivery's customer follows their habit for the chosen site, reminders and any extension included, and a return leaves at the site's next stop, before the unloading.
+- If a later attempt is blamed on something else, the parcel is imagined in both doors, each from its own moment.
 - No withdrawal stops such an imagined parcel from being extended, just as none stops it from being in the door.
 - That keeps the usual order within a moment. So blame is possible again at the very moment of the collection, but after a wait of zero, only once the stop is over.
-- If the customer of a delivery that a door kept out wouldn't have come in time, the door may be blamed again from the site's first stop at or after the expiry, before the unloading.
+- If the customer of a delivery that a door kept out wouldn't have come in time, the door may be blamed for another parcel from the site's first stop at or after the expiry, before the unloading.
 - Blame stays with a door from one closure to the next, whatever the door holds in between. Blame on a door and blame on a parcel don't affect each other.
 - A refused return is an overflow too, so it can begin or join a chain.
 - All that a site turns away at one moment, with no redirected parcel to blame, shares one shortage.

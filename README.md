@@ -141,8 +141,9 @@ To weigh the offer, run the plan with and without it, and compare the deliveries
 - **Closures** stop some of a site's doors from taking parcels, from their start up to their end. A *breakdown* comes without warning, and a parcel that's inside leaves as usual. A *withdrawal* is known in advance, so before it a door is *barred* to a parcel unless a stop at that site is sure to clear it by then: one at or after the end of a delivery's collection period, or after a return is brought. A door that's neither closed nor barred is *open* to that parcel.
 - **A withdrawal that starts after the plan's end** is refused, whatever parcels there are, unless its site has a stop at or after the earlier of its start and `EndsAt` plus `Detour`, `CollectionPeriod` and `Extension`. So adding rounds that leave after both the end and the last stop never changes an accepted plan's report.
 - **Overflow** goes to the nearest site within the customer's distance that has room, and gets there after `Detour`. A door counts as room if it's empty and unbroken just then, and no withdrawal would close or bar it on arrival. If the room has gone by then, it goes on to the nearest such site that it hasn't tried. With none left, the delivery fails, and a later round tries again, up to `MaxAttempts` in all.
-- **Chains.** If a redirected parcel holds an open door that would have fitted, the new overflow joins that parcel's chain. It only took one door, so it isn't blamed again until the parcel that it kept out would have left: a delivery when its customer came, and a return at the next courier's stop. If that customer wouldn't have come in time, even with the extension that they'd have bought, it's never blamed again. Any other overflow at a parcel's chosen site belongs to that site's own shortage.
-- **Closed doors.** If no redirected parcel is to blame, but an empty door that fits is closed or barred, the overflow's cause is `Closed`, and its `Door` is the smallest such door. It begins or shares a shortage as a full one does. That door too isn't blamed again until the parcel would have left, which for a customer who wouldn't have come in time is the first stop at or after the expiry.
+- **Chains.** If a redirected parcel holds an open door that would have fitted, the new overflow joins that parcel's chain. It only took one door, so it isn't blamed for another parcel until the one that it kept out would have left: a delivery when its customer came, and a return at the next courier's stop. If that customer wouldn't have come in time, even with the extension that they'd have bought, it's never blamed for another. Any other overflow at a parcel's chosen site belongs to that site's own shortage.
+- **Closed doors.** If no redirected parcel is to blame, but an empty door that fits is closed or barred, the overflow's cause is `Closed`, and its `Door` is the smallest such door. It begins or shares a shortage as a full one does. That door too isn't blamed for another parcel until this one would have left, which for a customer who wouldn't have come in time is the first stop at or after the expiry.
+- **A parcel that's tried again** doesn't keep itself out. A redirected parcel or closed door that was last blamed for it may be blamed for it again at once, even if its customer would never have come. The other conditions and the usual order still apply, and the parcel is then imagined in that door from the new moment.
 - **Blame is an estimate.** The site isn't replayed without its redirected parcels, so the number of displaced overflows may differ from the number that would have been avoided. A longer cause isn't followed: if a redirected parcel pushes a small one into the only large door, a large parcel that then finds no room counts as the site's own shortage.
 
 [NOTES.md](NOTES.md) has the finer rules.
@@ -172,7 +173,7 @@ The claims on whole reports are on `simulate` in [lockers.stet](lockers.stet), a
   - *Displaced:* the previous overflow sent its parcel here, and that was in a door that this one could have had.
   - *Closed:* the door that's named fits and was empty, but was closed or barred to this parcel.
   - *Too large:* no door at the site fits. For *full*, one does.
-- **Blame.** If two parcels are blamed on the same redirected parcel, or the same closed door, the first would have left by the time that the second was turned away. That allows for any extension. It doesn't hold between two redirected parcels that have one door in turn, since each is blamed separately.
+- **Blame.** If two different parcels are blamed on the same redirected parcel, or the same closed door, the first would have left by the time that the second was turned away. That allows for any extension. It doesn't hold between two redirected parcels that have one door in turn, since each is blamed separately.
 - **Failed deliveries.** There's one for each overflow that left a delivery with nowhere to go, with the same parcel and time, and there are no others. Attempts count up from 1, and the round that's named could have brought the parcel.
 
 These rules go by the report's times, so they don't settle the order within one moment. For example, the rule on doors lets a door that's filled at 09:00 count as taken for every parcel that comes at 09:00.
@@ -181,11 +182,12 @@ These rules go by the report's times, so they don't settle the order within one 
 - A parcel is only turned away if no free, open door fitted when it was offered, whatever was filled later at that moment.
 - A delivery that's turned away is sent to the nearest untried site within the distance that has room, as described under Overflow above. It only fails if there's none.
 - Of the parcels and doors that may still be blamed, blame goes to the redirected parcel in the smallest open door that fits. With none, it goes to the smallest empty door that fits and is closed or barred. A site is only called full if there's neither.
+- A redirected parcel or a door may always be blamed for a parcel if it was last blamed for that same one, or has never been blamed.
 
 **Only tested:**
 - Occupancy, with its count of closed doors, and the list of reminders.
 - Keeping track of which sites a parcel has tried.
-- Keeping track of what may still be blamed, beyond the rule on blame above. That includes blaming a parcel or a door again as soon as the rules allow, and never blaming a parcel again once it has kept out one that wouldn't have been collected. So how overflows divide between displaced, closed and full is only partly proved.
+- Keeping track of what may still be blamed, beyond the rules on blame above. That includes blaming a parcel or a door for another as soon as the rules allow, and never blaming a parcel for another once it has kept out one that wouldn't have been collected. So how overflows divide between displaced, closed and full is only partly proved.
 - Which overflows share a shortage, and that the report lists no extra overflow or shortage.
 - Which round takes a parcel, that a failed delivery names that round, and when a parcel is first offered to its site.
 - The order of unloading, of events within one moment, and of the report's lists.

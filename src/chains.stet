@@ -3,7 +3,7 @@
 import ./kept_out { Leaving }
 import ./network { Network, Refusal, comes_before, fits }
 import ./plan { Kind, Plan }
-import ./rules/blame { could_take_turns, missed_stay, would_have_left }
+import ./rules/blame { could_take_turns, leaves_no_later, missed_stay, would_have_left }
 import ./rules/closures { is_open_to }
 import ./rules/endings { courier_comes }
 import ./rules/links { has_door_for }
@@ -40,14 +40,17 @@ type Culprit =
   | guest(Int)      // The parcel that this overflow redirected.
   | door(Int, Int)  // At this site, this door.
 
+// The last overflow that was blamed on a culprit, and when its parcel would have left.
+type Blame { overflow: Int, leaving: Leaving }
+
 pub type Chains {
   pub readonly overflows: List<Overflow> = [],
   pub readonly shortages: List<Shortage> = [],
   // The overflow behind each stay of a redirected parcel.
   pub readonly guests: Map<Int, Int> = Map(),
-  // One door can only have held one parcel at a time. So for each culprit, this has when the last
-  // parcel that it kept out would have left.
-  blamed: Map<Culprit, Leaving> = Map(),
+  // One door can only have held one parcel at a time. So for each culprit, this has the last parcel
+  // that it kept out.
+  blamed: Map<Culprit, Blame> = Map(),
   // The culprits that have been blamed during the stop that's being made. Nobody collects until
   // it's over, even after a wait of zero.
   blamed_at_this_stop: Set<Culprit> = Set(),
@@ -58,6 +61,7 @@ pub type Chains {
 }
   claim lead_back_to_shortages(@overflows, @shortages)
   claim every _, overflow in @guests { 0 <= overflow < @overflows.size }
+  claim every culprit, blame in @blamed { is_last_blamed_on(@overflows, blame.overflow, culprit) }
   claim every _, number in @latest { 0 <= number < @shortages.size }
   claim every site, number in @latest { @shortages[number].site == site }
 
@@ -81,7 +85,11 @@ pub spec fn Chains.remembers_blame(self, plan: Plan, now: Moment) -> Bool {
   (every site, at in @last_stops { at <= now and courier_comes(plan, site, at) })
     and every overflow in @overflows {
       if culprit_of(overflow.cause, overflow.site) is some(culprit) {
-        @blamed.get(culprit) is some(leaving) and is_gone_by(plan, overflow, leaving)
+        plan.parcels.get(overflow.parcel)?.site == overflow.site
+          and @blamed.get(culprit) is some(blame)
+          and @overflows.get(blame.overflow) is some(last)
+          and overflow.at <= last.at <= now
+          and is_gone_by(plan, last, blame.leaving)
       }
     }
 }
@@ -156,60 +164,68 @@ pub fn Chains.record(
     @blame(network, parcel, site)
   }
 
-  // The culprit's earlier parcels would have left by now, and so before this one would.
-  prove if culprit_of(cause, site) is some(culprit) {
-    every earlier in @overflows {
-      if culprit_of(earlier.cause, earlier.site) == culprit {
-        would_have_left(network.plan, earlier, network.now)
-      }
-    }
-  }
-
-  prove @remembers_blame(network.plan, network.now)
-
   shortage = match cause {
     :full | :too_large | :closed(_) => @shortage_at(site, network.now)
     :displaced(earlier) | :continued(earlier) => @overflows[earlier].shortage
   }
 
+  overflow = @overflows.size
   @overflows.push(Overflow { parcel, site, at: network.now, cause, shortage, sent_to })
-  @overflows.size - 1
+  culprit = match cause {
+    :displaced(guest) => Culprit.guest(guest)
+    :closed(door) => Culprit.door(site, door)
+    :full | :too_large | :continued(_) => return overflow
+  }
+
+  proof others_have_left(old self, network.plan, culprit, parcel, network.now)
+  leaving = kept_out.leaving(network.plan, parcel, network.now)
+  @blamed[culprit] = Blame { overflow, leaving }
+  if network.plan.parcels[parcel].kind is :delivery { @blamed_at_this_stop.add(culprit) }
+  overflow
+}
+
+// If a culprit may be blamed for a parcel, every other that it has kept out would have left by now.
+proof fn others_have_left(chains: Chains, plan: Plan, culprit: Culprit, parcel: Int, now: Moment) {
+  require plan.is_valid() and could_take_turns(plan, chains.overflows)
+  require chains.remembers_blame(plan, now) and not chains.is_spared(culprit, parcel, now)
+  claim every earlier in chains.overflows {
+    if culprit_of(earlier.cause, earlier.site) == culprit and earlier.parcel != parcel {
+      would_have_left(plan, earlier, now)
+    }
+  } by {
+    if chains.blamed.get(culprit) is some(blame) {
+      leaves_no_later(plan, earlier, chains.overflows[blame.overflow], now)
+    }
+  }
 }
 
 // Blames the redirected parcel in the smallest door that fits, since that's the door it would get,
 // or failing that the smallest closed door. A tie goes to the lower number, as it does when a door
 // is chosen.
-fn Chains.blame(edit self, network: Network, parcel: Int, site: Int) -> Cause {
+fn Chains.blame(self, network: Network, parcel: Int, site: Int) -> Cause {
   proved require 0 <= parcel < network.plan.parcels.size and 0 <= site < network.plan.sites.size
   proved require network.plan.is_valid()
-  claim (old self).is_right_blame(network, parcel, site, result)
+  claim @is_right_blame(network, parcel, site, result)
 
   shape = network.plan.parcels[parcel].shape
   compartments = network.plan.sites[site].compartments
   if not compartments.any(compartment => shape.fits_in(compartment)) { return :too_large }
 
   if @first_suspect(network, parcel, site) is some(stay) {
-    guest = @guests.get(stay) else panic("every suspect is a guest")
-    @note_blame(:guest(guest), network.plan, parcel, network.now)
-    return :displaced(guest)
+    return :displaced(@guests.get(stay) else panic("every suspect is a guest"))
   }
 
   door = @first_closed_door(network, parcel, site) else return :full
-  @note_blame(:door(site, door), network.plan, parcel, network.now)
   :closed(door)
 }
 
-fn Chains.note_blame(edit self, culprit: Culprit, plan: Plan, parcel: Int, now: Moment) {
-  proved require plan.is_valid() and 0 <= parcel < plan.parcels.size
+// Says whether every other parcel that a culprit has kept out would have left its door by now.
+fn Chains.may_blame(self, culprit: Culprit, parcel: Int, now: Moment) -> Bool {
+  claim result == not @is_spared(culprit, parcel, now)
 
-  @blamed[culprit] = kept_out.leaving(plan, parcel, now)
-  if plan.parcels[parcel].kind is :delivery { @blamed_at_this_stop.add(culprit) }
-}
-
-// Says whether every parcel that a culprit has kept out would have left its door by now.
-fn Chains.may_blame(self, culprit: Culprit, now: Moment) -> Bool {
-  leaving = @blamed.get(culprit) else return true
-  match leaving {
+  blame = @blamed.get(culprit) else return true
+  if @overflows[blame.overflow].parcel == parcel { return true }
+  match blame.leaving {
     :collected(at) => at <= now and not @blamed_at_this_stop.has(culprit)
     :uncollected(site, expiry) =>
       culprit is :door(_, _) and @last_stops.get(site) is some(stop) and stop >= expiry
@@ -242,7 +258,7 @@ fn Chains.first_suspect(self, network: Network, parcel: Int, site: Int) -> Int? 
     stay = holder else continue
     if not shape.fits_in(compartments[door]) { continue }
     guest = @guests.get(stay) else continue
-    if not @may_blame(:guest(guest), network.now) { continue }
+    if not @may_blame(:guest(guest), parcel, network.now) { continue }
     if not network.calendar.is_open_to(parcel, site, door, network.now) { continue }
     if best is some(other)
         and compartments[network.stays[other].door].volume() <= compartments[door].volume() {
@@ -283,7 +299,7 @@ fn Chains.first_closed_door(self, network: Network, parcel: Int, site: Int) -> I
     }
 
     if network.calendar.is_open_to(parcel, site, door, network.now) { continue }
-    if @may_blame(:door(site, door), network.now) { best = door }
+    if @may_blame(:door(site, door), parcel, network.now) { best = door }
   }
 
   best
@@ -376,7 +392,7 @@ spec fn is_last_blamed_on(overflows: [Overflow], number: Int, culprit: Culprit) 
 
 // Says whether the last parcel that a culprit kept out would still be in its door.
 spec fn Chains.is_still_blamed(self, culprit: Culprit, now: Moment) -> Bool {
-  @blamed.get(culprit) is some(leaving) and match leaving {
+  @blamed.get(culprit) is some(blame) and match blame.leaving {
     :collected(at) => now < at or @blamed_at_this_stop.has(culprit)
     :uncollected(site, expiry) => culprit is :guest(_)
       or if @last_stops.get(site) is some(stop) { stop < expiry }

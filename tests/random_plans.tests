@@ -127,7 +127,7 @@ test "an extension that nobody buys, or one of zero, changes nothing" (seed: u32
 test "a parcel's own earlier attempt never stops anything from being blamed for it" {
   set_time_limit(120s)
   var closed = 0, displaced = 0
-  for seed in 0..3000 {
+  for seed in 0..10_000 {
     var plan = with_enough_rounds(with_extensions(random_plan_with_closures(seed), seed))
     plan.parcels.truncate(seed % 30)
     plan.policy.max_attempts = 4

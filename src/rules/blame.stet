@@ -3,15 +3,16 @@
 import ../chains { Overflow }
 import ../network { Stay }
 import ../plan { Plan }
-import ./endings { is_wanted }
+import ./endings { is_in_period, is_wanted }
 import ./extensions { may_be_extended }
 
 // The parcels that are blamed on one redirected parcel, or on one door, could have taken turns in
-// that door.
+// that door. A parcel that's tried again doesn't have to wait for itself.
 pub spec fn could_take_turns(plan: Plan, overflows: [Overflow]) -> Bool {
   every later, second in overflows {
     every earlier in 0..later {
-      if share_a_culprit(overflows[earlier], second) {
+      if share_a_culprit(overflows[earlier], second)
+          and overflows[earlier].parcel != second.parcel {
         would_have_left(plan, overflows[earlier], second.at)
       }
     }
@@ -27,6 +28,30 @@ spec fn share_a_culprit(a: Overflow, b: Overflow) -> Bool {
 pub spec fn would_have_left(plan: Plan, overflow: Overflow, time: Moment) -> Bool {
   stay = missed_stay(plan, overflow.parcel, overflow.site, overflow.at)
   any visit: Moment { visit <= time and is_wanted(plan, stay, visit) }
+}
+
+// A parcel would have left no later, had it been placed on an earlier attempt.
+pub proof fn leaves_no_later(plan: Plan, first: Overflow, second: Overflow, time: Moment) {
+  require plan.is_valid()
+  claim if first.parcel == second.parcel
+      and first.site == second.site
+      and first.at <= second.at
+      and would_have_left(plan, second, time) {
+    would_have_left(plan, first, time)
+  }
+
+  // The same courier would have taken it, or its customer would have come after the same wait.
+  sooner = missed_stay(plan, first.parcel, first.site, first.at)
+  later = missed_stay(plan, first.parcel, first.site, second.at)
+  prove every visit: Moment {
+    if first.at <= second.at and is_wanted(plan, later, visit) {
+      is_wanted(
+        plan,
+        sooner,
+        if is_in_period(later, visit) { first.at + (visit - second.at) } else { visit },
+      )
+    }
+  }
 }
 
 // The stay that a parcel would have begun. Its door makes no difference to when it would end. Nor
