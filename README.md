@@ -131,7 +131,21 @@ for _, stay := range report.Stays {
 // false Wed 09:00 removed
 ```
 
-To weigh the offer, run the plan with and without it, and compare the deliveries that are `Removed` and the `FailedDeliveries`. [go/example_test.go](go/example_test.go) has the whole example.
+To weigh the offer, run the plan with and without it. Run both plans on, with more rounds and a later `EndsAt`, until no delivery is pending, on the road or in a locker. Otherwise an extension seems to save parcels whose removal it has only put off until after the end. A report's `Statuses` show whether you've gone far enough:
+
+```go
+func isFinished(plan lockers.Plan, report *lockers.Report) bool {
+	for parcel, status := range report.Statuses {
+		isUnderWay := status == lockers.Pending || status == lockers.OnTheRoad || status == lockers.InLocker
+		if isUnderWay && !plan.Parcels[parcel].IsReturn {
+			return false
+		}
+	}
+	return true
+}
+```
+
+Once that's true of both, compare the deliveries that are `Removed` and the `FailedDeliveries`. [go/example_test.go](go/example_test.go) has the whole examples.
 
 ## What happens in a simulation
 - **Rounds.** A parcel goes on the first round to its site that leaves once it's ready. At a stop, the courier removes returns and expired parcels, and then unloads, oldest first.

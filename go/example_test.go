@@ -121,3 +121,50 @@ func ExamplePolicy_extension() {
 	// true Thu 09:00 collected
 	// false Wed 09:00 removed
 }
+
+// isFinished says whether a plan ran on until no delivery was pending, on the road or in a locker.
+func isFinished(plan lockers.Plan, report *lockers.Report) bool {
+	for parcel, status := range report.Statuses {
+		isUnderWay := status == lockers.Pending || status == lockers.OnTheRoad || status == lockers.InLocker
+		if isUnderWay && !plan.Parcels[parcel].IsReturn {
+			return false
+		}
+	}
+	return true
+}
+
+// A day is sold to a customer who never comes, which can save nothing. On Wednesday it seems to have
+// saved their parcel, but that plan ends too soon to compare. README.md shows isFinished.
+func ExamplePolicy_weighingAnExtension() {
+	day := func(number, hour int) time.Time {
+		return time.Date(2027, time.January, 11+number, hour, 0, 0, 0, time.UTC)
+	}
+	door := lockers.Shape{Width: 380, Height: 190, Depth: 640}
+	plan := lockers.Plan{
+		Sites:     []lockers.Site{{Compartments: []lockers.Shape{door}}},
+		Customers: []lockers.Customer{{AtChosenSite: lockers.Habit{CollectsAfter: lockers.Never}, Extends: true}},
+		Parcels:   []lockers.Parcel{{Shape: door, ReadyAt: day(0, 0)}},
+		Policy:    lockers.Policy{CollectionPeriod: 48 * time.Hour, MaxAttempts: 2},
+	}
+	for number := range 7 {
+		stops := []lockers.Stop{{Site: 0, At: day(number, 9)}}
+		plan.Rounds = append(plan.Rounds, lockers.Round{LeavesAt: day(number, 8), Stops: stops, BackAt: day(number, 10)})
+	}
+
+	for _, end := range []time.Time{day(2, 12), day(7, 0)} {
+		for _, extension := range []time.Duration{0, 24 * time.Hour} {
+			plan.EndsAt, plan.Policy.Extension = end, extension
+			report, err := lockers.Simulate(plan)
+			if err != nil {
+				log.Fatal(err)
+			}
+			fmt.Printf("Until %s, with %.0f more hours: %s, finished %t\n",
+				end.Weekday(), extension.Hours(), report.Statuses[0], isFinished(plan, report))
+		}
+	}
+	// Output:
+	// Until Wednesday, with 0 more hours: removed, finished true
+	// Until Wednesday, with 24 more hours: in a locker, finished false
+	// Until Monday, with 0 more hours: removed, finished true
+	// Until Monday, with 24 more hours: removed, finished true
+}

@@ -5,7 +5,7 @@ import /lockers { simulate }
 import /src/chains { Overflow }
 import /src/network { Stay }
 import /src/plan { Customer, Habit, InvalidPlan, Neighbor, Parcel, Plan, Policy, Round, Site, Stop }
-import /src/report { Status }
+import /src/report { Report, Status }
 import /src/samples { close, hour, unset }
 import /src/shapes { Shape }
 import ./model { model_late_withdrawal, model_report, model_unset_habit }
@@ -175,6 +175,38 @@ test "rounds that leave after a plan's end and its last stop never change an acc
     for _ in 0..48 { add_later_round(edit plan) }
     expect simulate(plan) == report
   }
+}
+
+// README.md's way to weigh an extension relies on this.
+test "once no delivery is under way, running on changes no delivery's fate and adds no failure" {
+  set_time_limit(120s)
+  for seed in 0..1000 {
+    var plan = with_enough_rounds(with_extensions(random_plan_with_closures(seed), seed))
+    while fates(plan, simulate(plan)).any(fate => fate is :pending | :on_the_road | :in_locker) {
+      run_on(edit plan, 3)
+    }
+
+    before = simulate(plan)
+    run_on(edit plan, 48)
+    after = simulate(plan)
+    expect fates(plan, after) == fates(plan, before)
+    expect after.failed_deliveries == before.failed_deliveries
+  }
+}
+
+// Gives the status of each delivery.
+fn fates(plan: Plan, report: Report) -> List<Status> {
+  var statuses = List<Status>()
+  for parcel, status in report.statuses {
+    if plan.parcels[parcel].kind is :delivery { statuses.push(status) }
+  }
+
+  statuses
+}
+
+fn run_on(edit plan: Plan, hours: Int) {
+  for _ in 0..hours { add_later_round(edit plan) }
+  plan.ends_at += 1h * hours
 }
 
 test "they agree on which withdrawal needs later rounds, and on when it has them" {
