@@ -45,7 +45,7 @@ Leaves Sat 18:00                    17         73                 37
 A site with dots can still be short of a size. `go test ./...` runs the Go tests.
 
 ## Calling it
-Build the library as above, and add `require lockers v0.0.0` and `replace lockers => PATH/go` to your go.mod. Then `import "lockers"`:
+Build the library as above, and add `require lockers v0.0.0` and `replace lockers => PATH/go` to your go.mod. If you vendor your dependencies, run `go mod vendor` after each build of the library. Then `import "lockers"`:
 
 ```go
 monday := time.Date(2027, time.January, 11, 8, 0, 0, 0, time.UTC)

@@ -9,16 +9,17 @@ package lockers
 import "C"
 
 import (
-	_ "embed"
+	"embed"
 	"errors"
 	"runtime"
 	"unsafe"
 )
 
-// Go's cache doesn't look at an archive in LDFLAGS, so this makes it notice a new build.
+// Go doesn't know that cgo uses the files in lib. Embedding them makes it vendor them, and makes its
+// cache notice a new build. The linker leaves this unused copy out of the program.
 //
-//go:embed lib/liblockers.a
-var _ string
+//go:embed lib
+var _ embed.FS
 
 // Simulate plays out a plan, or returns a *PlanError if it has a mistake. The same plan always
 // gives the same report, and any number of goroutines may call this at once.
