@@ -155,6 +155,7 @@ Once that's true of both, compare the deliveries that are `Removed` and the `Fai
 - **Closures** stop some of a site's doors from taking parcels, from their start up to their end. A *breakdown* comes without warning, and a parcel that's inside leaves as usual. A *withdrawal* is known in advance, so before it a door is *barred* to a parcel unless a stop at that site is sure to clear it by then: one at or after the end of a delivery's collection period, or after a return is brought. A door that's neither closed nor barred is *open* to that parcel.
 - **A withdrawal that starts after the plan's end** is refused, whatever parcels there are, unless its site has a stop at or after the earlier of its start and `EndsAt` plus `Detour`, `CollectionPeriod` and `Extension`. So adding rounds that leave after both the end and the last stop never changes an accepted plan's report.
 - **Overflow** goes to the nearest site within the customer's distance that has room, and gets there after `Detour`. A door counts as room if it's empty and unbroken just then, and no withdrawal would close or bar it on arrival. If the room has gone by then, it goes on to the nearest such site that it hasn't tried. With none left, the delivery fails, and a later round tries again, up to `MaxAttempts` in all.
+- **Side trips have no time limit,** since a plan doesn't say when couriers give up. A parcel goes from site to site for as long as an untried one has room, even at night and after its round is back, and counts as delivered whenever it's placed. So in a wide outage, the report may have too few failed deliveries.
 - **Chains.** If a redirected parcel holds an open door that would have fitted, the new overflow joins that parcel's chain. It only took one door, so it isn't blamed for another parcel until the one that it kept out would have left: a delivery when its customer came, and a return at the next courier's stop. If that customer wouldn't have come in time, even with the extension that they'd have bought, it's never blamed for another. Any other overflow at a parcel's chosen site belongs to that site's own shortage.
 - **Closed doors.** If no redirected parcel is to blame, but an empty door that fits is closed or barred, the overflow's cause is `Closed`, and its `Door` is the smallest such door. It begins or shares a shortage as a full one does. That door too isn't blamed for another parcel until this one would have left, which for a customer who wouldn't have come in time is the first stop at or after the expiry.
 - **A parcel that's tried again** doesn't keep itself out. A redirected parcel or closed door that was last blamed for it may be blamed for it again at once, even if its customer would never have come. The other conditions and the usual order still apply, and the parcel is then imagined in that door from the new moment.

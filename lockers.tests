@@ -148,6 +148,19 @@ test "a parcel that loses its door on the way goes on, but only near the site th
     == [FailedDelivery { parcel: 2, round: 0, at: hour(3), attempt: 1, overflow: 5 }]
 }
 
+test "side trips go on however long ago their round was back" {
+  var plan = plan_with([[], [small], [small]])
+  link(edit plan, 0, 1, 100)
+  link(edit plan, 0, 2, 200)
+  plan.policy.detour = 20h
+  plan.parcels = List.filled(2, delivery(prompt, 0))
+  plan.rounds = [round(0, [0])]
+
+  report = simulate(plan)
+  expect report.stays.map(stay => stay.placed_at) == [hour(21), hour(41)]
+  expect report.failed_deliveries.is_empty()
+}
+
 test "a return isn't redirected" {
   var plan = plan_with([[], [small]])
   link(edit plan, 0, 1, 0)
