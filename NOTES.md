@@ -1,7 +1,7 @@
 # Notes
 
 ## Open questions about the spec
-- **What should happen if an extension would leave a parcel in a door that's being withdrawn?** Doors are chosen by the collection period alone, so extending every parcel would break rule 10. For now that rule wins, and just those parcels aren't extended. This goes by when the customer really comes, which an operator couldn't know, so near a withdrawal a plan may save more parcels than they could. The alternatives are to refuse whenever no courier is sure to be in time, or to bar the door to a customer who extends. Both would also change plans in which no parcel is at risk.
+None.
 
 ## Rules that must always hold
 1. A parcel goes into the smallest free compartment that fits it and is neither closed nor barred to it, and is turned away only if there is none.
@@ -53,7 +53,7 @@
 - A closure includes its start and not its end. Closures may overlap, and may list a door twice.
 - A parcel that's inside a broken door is collected, expires or is taken away as usual. Couriers still stop at a site whose doors are all closed.
 - A door with a withdrawal ahead is barred to a parcel unless a stop at that site, no later than the withdrawal's start, is sure to clear it. For a delivery that's a stop at or after the end of its collection period, whatever its customer's habit and whether or not they extend, and for a return it's one later than the moment when it's brought. Stops and withdrawals count even after the plan's end.
-- A parcel isn't extended if it would then be in its door at the start of a withdrawal, even one after the plan's end. A customer or a courier who comes just as it starts is in time. An extension is never given in part.
+- A parcel isn't extended if it would then be in its door at the start of a withdrawal, even one after the plan's end, so rule 10 comes before the extension. That goes by when its customer really comes, and the door isn't barred to them because they extend. A customer or a courier who comes just as it starts is in time. An extension is never given in part.
 - A stay whose period doesn't end before the plan does isn't extended, and nor is any if the extension is zero once it's rounded down to the microsecond.
 - A negative extension is refused, even if nobody extends. If anybody does, a plan is also refused if a whole extension after its end would pass the last time that can be held, some 18,000 years from now.
 - An overflow's cause is the first that applies of continued, too large, displaced, closed and full. A parcel is only too large if no door fits, open or closed.

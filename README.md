@@ -150,7 +150,7 @@ Once that's true of both, compare the deliveries that are `Removed` and the `Fai
 ## What happens in a simulation
 - **Rounds.** A parcel goes on the first round to its site that leaves once it's ready. At a stop, the courier removes returns and expired parcels, and then unloads, oldest first.
 - **Customers** come when their habit says, or sooner if they answer a reminder. They have one habit for the site that they chose, and one for any other.
-- **Extensions.** If a delivery is still in its door as its period ends, at any site, and its customer extends, it expires later by `Extension`. That happens once, before all else at that moment. Until then it can be collected, and reminders are still sent, timed from its placing. Doors and sites are chosen without regard to extensions, so there's one exception: a parcel isn't extended if it would then be in its door when that's withdrawn, because neither its customer nor a courier would have taken it.
+- **Extensions.** If a delivery is still in its door as its period ends, at any site, and its customer extends, it expires later by `Extension`. That happens once, before all else at that moment. Until then it can be collected, and reminders are still sent, timed from its placing. Doors and sites are chosen without regard to extensions, so there's one exception: a parcel isn't extended if it would then be in its door when that's withdrawn, because neither its customer nor a courier would have taken it. That goes by when the customer really comes, which an operator couldn't know, so near a withdrawal a plan may save more parcels than they could.
 - **An unset habit** has a wait of zero, after rounding down to the microsecond, and no waits after reminders. The plan is refused if it could be needed: `AtChosenSite` if the customer has a delivery, and `WhenRedirected` if the chosen site of one of their deliveries lists a neighbor within their distance. A wait of zero with at least one wait after a reminder means "at once", as in `Habit{AfterReminders: []time.Duration{0}}`.
 - **Closures** stop some of a site's doors from taking parcels, from their start up to their end. A *breakdown* comes without warning, and a parcel that's inside leaves as usual. A *withdrawal* is known in advance, so before it a door is *barred* to a parcel unless a stop at that site is sure to clear it by then: one at or after the end of a delivery's collection period, or after a return is brought. A door that's neither closed nor barred is *open* to that parcel.
 - **A withdrawal that starts after the plan's end** is refused, whatever parcels there are, unless its site has a stop at or after the earlier of its start and `EndsAt` plus `Detour`, `CollectionPeriod` and `Extension`. So adding rounds that leave after both the end and the last stop never changes an accepted plan's report.
