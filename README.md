@@ -166,7 +166,7 @@ Once that's true of both, compare the deliveries that are `Removed` and the `Fai
 ## How sure it is
 The claims on whole reports are on `simulate` in [lockers.stet](lockers.stet), and those on single steps are in src/. They cover the Stet library, and stop where Go begins.
 
-**Proved,** of every plan: it's refused if it makes no sense or leaves unset a habit that could be needed, and not otherwise. No plan makes the library panic, unless an occupancy count passes 64 bits. This assumes that memory doesn't run out, and that Stet's own library works as it says.
+**Proved,** of every plan: it's refused if it makes no sense, has a withdrawal that needs later rounds, or leaves unset a habit that could be needed, and not otherwise. No plan makes the library panic, unless an occupancy count passes 64 bits. This assumes that memory doesn't run out, and that Stet's own library works as it says.
 
 **Proved,** of every report, up to the plan's end:
 - **Doors.** A parcel gets the smallest free door that fits and is open to it, and of two equal ones the lower number. A site only turns it away if there's none.
@@ -197,7 +197,8 @@ These rules go by the report's times, so they don't settle the order within one 
 - A parcel is only turned away if no free, open door fitted when it was offered, whatever was filled later at that moment.
 - A delivery that's turned away is sent to the nearest untried site within the distance that has room, as described under Overflow above. It only fails if there's none.
 - Of the parcels and doors that may still be blamed, blame goes to the redirected parcel in the smallest open door that fits. With none, it goes to the smallest empty door that fits and is closed or barred. A site is only called full if there's neither.
-- A redirected parcel or a door may always be blamed for a parcel if it was last blamed for that same one, or has never been blamed.
+- Earlier blame only spares a redirected parcel or a door if it was last blamed for a different parcel.
+- In an accepted plan, adding stops after both its end and its last stop changes neither which doors are barred, up to a detour after the end, nor whether a given stay is extended.
 
 **Only tested:**
 - Occupancy, with its count of closed doors, and the list of reminders.
@@ -206,9 +207,10 @@ These rules go by the report's times, so they don't settle the order within one 
 - Which overflows share a shortage, and that the report lists no extra overflow or shortage.
 - Which round takes a parcel, that a failed delivery names that round, and when a parcel is first offered to its site.
 - The order of unloading, of events within one moment, and of the report's lists.
-- That a plan in which nobody extends gives the same whole report as one with no extension on offer.
+- That an accepted plan in which nobody extends gives the same whole report as one with no extension on offer.
+- That later rounds leave an accepted plan's whole report as it was, and that running on changes no delivery's fate once none is under way.
 - That a simulation ends, and which mistake a refusal names.
-- All of the Go code. Its tests cover each field that's copied, to the microsecond, and with glibc they check that a call leaves no memory behind.
+- All of the Go code. Its tests cover each field that's copied, to the microsecond, and with glibc they check that a call leaves no memory behind. A script builds the first example and the demo with their dependencies vendored.
 
 Whole reports are compared with a plain model on thousands of small, crowded plans, with and without closures and extensions. A week of 2,500 sites and 486,000 parcels takes about 3 seconds and 400 MB, or 4 seconds and 600 MB with 420,000 closures, whether or not everybody extends. A city that's nearly full takes much longer if customers will travel far, since parcels go from site to site: 400 sites at twice the demand, with distances of up to 5 km, give 7 million overflows in about 50 seconds and 1.2 GB.
 
