@@ -145,7 +145,7 @@ func isFinished(plan lockers.Plan, report *lockers.Report) bool {
 }
 ```
 
-Once that's true of both, compare the deliveries that are `Removed` and the `FailedDeliveries`. [go/example_test.go](go/example_test.go) has the whole examples.
+Once that's true of both, compare the deliveries that are `Removed` and the `FailedDeliveries`. [go/example_test.go](go/example_test.go) has both examples in full.
 
 ## What happens in a simulation
 - **Rounds.** A parcel goes on the first round to its site that leaves once it's ready. At a stop, the courier removes returns and expired parcels, and then unloads, oldest first.
