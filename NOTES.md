@@ -11,14 +11,13 @@ None.
 5. An expired parcel or a return keeps its compartment until a courier removes it.
 6. No parcel is lost, or is in two places.
 7. Every redirection leads back to one original shortage, which came no later than it did.
-8. A redirected parcel is never blamed for two different parcels that would have needed its door at the same time.
+8. Neither a redirected parcel nor a closed or barred door is ever blamed for two different parcels that would have needed the door at the same time.
 9. No report rests on a habit that was left unset.
 10. No parcel is placed in a closed door, and no door holds a parcel while it's withdrawn.
-11. A door is never blamed for two different parcels that would have needed it at the same time.
+11. A parcel's own earlier attempt never stops anything from being blamed for it.
 12. A parcel is extended once at most, and only if its customer extends and it was still there when its period ended.
 13. A plan in which nobody extends gives the same report, if it's accepted, as it would with no extension on offer.
 14. Adding rounds that leave after both a plan's end and its last stop never changes an accepted plan's report.
-15. A parcel's own earlier attempt never stops anything from being blamed for it.
 
 ## Other rules
 - A customer's allowed distance is measured from the site that they chose, by the planner's own distances.
@@ -28,7 +27,7 @@ None.
 - One redirection only causes another if its parcel holds a door that the next would have fitted, and that's neither closed nor barred to the next. A longer cause isn't followed, such as a redirected parcel that pushed a small one into the only large door.
 - An expired parcel can't be collected, though it's still in its locker.
 - A return is refused if its site has no room. It's never redirected or tried again.
-- Things that fall at one moment happen in this order: extensions, collections, reminders, rounds leaving, stops, redirected parcels arriving, and returns. Within a kind, the lower number goes first.
+- Things that fall at one moment happen in this order: extensions, collections, reminders, rounds leaving, stops, redirected parcels arriving, and returns. Redirected parcels arrive in the order that they were sent, and collections and reminders go in the order that their parcels were placed. Of two rounds or two returns, the lower number goes first.
 - The search for another site sees its doors as they are just then. It doesn't count on a door that a courier is about to empty, even later at the same moment, or on a repair. It doesn't foresee a breakdown either. Only withdrawals are judged as of the parcel's arrival, even if that's after the plan's end.
 - A customer whose wait is zero collects once the stop that brought their parcel is over. The door is free for whatever comes later at that moment, but not for the rest of that stop's parcels.
 - A customer who comes exactly as a parcel expires is too late, and a courier who comes then removes the parcel.
@@ -47,7 +46,7 @@ None.
 - No withdrawal stops such an imagined parcel from being extended, just as none stops it from being in the door.
 - That keeps the usual order within a moment. So blame is possible again at the very moment of the collection, but after a wait of zero, only once the stop is over.
 - If the customer of a delivery that a door kept out wouldn't have come in time, the door may be blamed for another parcel from the site's first stop at or after the expiry, before the unloading.
-- Blame stays with a door from one closure to the next, whatever the door holds in between. Blame on a door and blame on a parcel don't affect each other.
+- Blame stays with a door from one closure to the next, whatever the door holds in between. Each door and each redirected parcel is blamed separately, so two parcels that have one door in turn may be blamed for two that it couldn't both have held.
 - A refused return is an overflow too, so it can begin or join a chain.
 - All that a site turns away at one moment, with no redirected parcel to blame, shares one shortage.
 - A closure includes its start and not its end. Closures may overlap, and may list a door twice.

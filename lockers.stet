@@ -88,8 +88,8 @@ export fn simulate(plan: Plan) -> Report fails InvalidPlan {
 
   claim if succeeds { name_rounds_and_attempts(plan, result.failed_deliveries) }
 
-  // 8 and 11. Neither a redirected parcel nor a door is blamed for two different parcels that
-  //    would have needed the door at the same time.
+  // 8. Neither a redirected parcel nor a closed or barred door is blamed for two different parcels
+  //    that would have needed the door at the same time.
   claim if succeeds { could_take_turns(plan, result.overflows) }
 
   // 9. No stay rests on a habit that was left unset, and nor does one that's imagined for blame.
