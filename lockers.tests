@@ -1,8 +1,8 @@
 import ./src/plan { Habit, Kind, Policy }
 import ./src/report { FailedDelivery }
 import ./src/samples {
-  absent, bring, customer_return, delivery, hour, link, plan_with, prompt, round, small, two_doors,
-  unset,
+  absent, bring, customer_return, delivery, for_ever, hour, link, plan_with, prompt, round, small,
+  two_doors, unset,
 }
 
 test "a plan with a mistake isn't run" {
@@ -111,7 +111,7 @@ test "a reminder can bring a customer sooner, but never later" {
   var plan = plan_with([[small, small]])
   plan.policy.reminders = [2h, 24h, 36h]
   plan.customers[prompt].at_chosen_site.after_reminders = [10h]
-  plan.customers[absent].at_chosen_site.after_reminders = [1000h, 3h]
+  plan.customers[absent].at_chosen_site.after_reminders = [for_ever, 3h]
   plan.parcels = [delivery(prompt, 0), delivery(absent, 0)]
   plan.rounds = [round(0, [0])]
 
@@ -183,18 +183,17 @@ test "a customer who doesn't wait frees the door for the next stop, but not for 
 
 // The claims add times as the code does, stopping at the end of their range.
 test "a wait that runs past the last time that can be held never ends" {
-  forever = Duration.from_ms(Int.max_value())
   last = Moment.checked_from_micros(1 << 59) else panic("it's in range")
   var plan = plan_with([[small], [small]])
   link(edit plan, 0, 1, 100)
   plan.policy = Policy {
     collection_period: 1us,
-    reminders: [forever],
-    detour: forever,
+    reminders: [for_ever],
+    detour: for_ever,
     max_attempts: 1,
   }
 
-  plan.customers[prompt].at_chosen_site.collects_after = forever
+  plan.customers[prompt].at_chosen_site.collects_after = for_ever
   plan.ends_at = last - 1us
   plan.parcels = [delivery(prompt, 0), delivery(prompt, 0)]
   plan.rounds = [round(0, [0])]

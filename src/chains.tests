@@ -1,7 +1,7 @@
 import ./plan { Habit, Kind, Plan }
 import ./samples {
-  absent, bring, customer_return, delivery, hour, large, link, plan_with, prompt, round, small,
-  two_doors,
+  absent, bring, customer_return, delivery, for_ever, hour, large, link, plan_with, prompt, round,
+  small, two_doors,
 }
 import ./simulation { run }
 
@@ -141,7 +141,7 @@ test "a collection would have freed the door without a courier" {
 
 test "there's no more blame after a parcel whose customer would never have come" {
   var plan = with_arrivals([(:delivery, hour(12)), (:delivery, hour(36))])
-  plan.customers[2].at_chosen_site.collects_after = Duration.from_ms(Int.max_value())
+  plan.customers[2].at_chosen_site.collects_after = for_ever
   expect causes(plan) == [:displaced(0), :full]
 }
 

@@ -1,4 +1,6 @@
-import ./samples { close, delivery, hour, link, lone_stop, plan_with, prompt, round, small, unset }
+import ./samples {
+  close, delivery, for_ever, hour, link, lone_stop, plan_with, prompt, round, small, unset,
+}
 
 // Makes one change to a good plan, and returns what's then wrong with it.
 fn mistake(change: fn(edit Plan)) -> Text {
@@ -84,7 +86,7 @@ test "a withdrawal after the end needs later rounds, and the error says what to 
 test "with a detour that never ends, only a stop at or after the withdrawal's start will do" {
   stop = each(9000, 8999)
   expect mistake(p => {
-    p.policy.detour = Duration.from_ms(Int.max_value())
+    p.policy.detour = for_ever
     p.rounds.push(lone_stop(0, hour(stop)))
     close(edit p, 0, :withdrawal, [0], hour(9000), hour(9001))
   }).starts_with(if stop == 9000 { "nothing" } else { "sites[0].closures[0] " })
@@ -131,13 +133,13 @@ test "any other mistake is named ahead of an unset habit" {
   // These are the last of the other checks.
   expect mistake(p => {
     p.customers[0].at_chosen_site = unset
-    p.ends_at += Duration.from_ms(Int.max_value())
+    p.ends_at += for_ever
   }) == "ends_at is too late for a whole collection period to follow it"
 
   expect mistake(p => {
     p.customers[0].at_chosen_site = unset
     p.customers[0].extends = true
-    p.policy.extension = Duration.from_ms(Int.max_value())
+    p.policy.extension = for_ever
   }) == "ends_at is too late for a whole extension to follow it"
 
   expect mistake(p => {

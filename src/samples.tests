@@ -9,7 +9,10 @@ pub const small = Shape { width: 380, height: 80, depth: 640 }
 pub const medium = Shape { width: 380, height: 190, depth: 640 }
 pub const large = Shape { width: 380, height: 410, depth: 640 }
 
-// The customers of `plan_with`.
+// The wait of a customer who never comes, as `Never` is in Go.
+pub const for_ever = Duration.from_ms(Int.max_value())
+
+// The customers of `plan_with`, who wait 5 hours and for ever at the site that they chose.
 pub const prompt = 0
 pub const absent = 1
 
@@ -22,7 +25,7 @@ pub fn hour(count: Int) -> Moment { Moment.epoch() + 1h * count }
 pub fn plan_with(sites: List<List<Shape>>) -> Plan {
   Plan {
     sites: sites.map(compartments => Site { compartments, neighbors: [] }),
-    customers: [customer_after(5h), customer_after(1000h)],
+    customers: [customer_after(5h), customer_after(for_ever)],
     parcels: [],
     rounds: [],
     policy: Policy { collection_period: 48h, reminders: [], detour: 1h, max_attempts: 2 },

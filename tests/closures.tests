@@ -3,8 +3,8 @@
 import /lockers { simulate }
 import /src/chains { Cause, Shortage }
 import /src/plan { Habit, Plan }
-import /src/samples { close, large }
-import ./week { add, for_ever, monday, site_a, site_b, thursday, tuesday, wednesday, week }
+import /src/samples { close, for_ever, large }
+import ./week { add, monday, site_a, site_b, thursday, tuesday, wednesday, week }
 
 fn doors(plan: Plan) -> List<Int> { simulate(plan).stays.map(stay => stay.door) }
 

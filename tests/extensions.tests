@@ -4,8 +4,8 @@ import /lockers { simulate }
 import /src/chains { Cause }
 import /src/occupancy { Reading }
 import /src/plan { ClosureKind, Plan }
-import /src/samples { close, large }
-import ./week { add, for_ever, friday, monday, site_a, site_b, thursday, tuesday, wednesday, week }
+import /src/samples { close, for_ever, large }
+import ./week { add, friday, monday, site_a, site_b, thursday, tuesday, wednesday, week }
 
 // A day's extension is on offer, and a parcel comes to A on Monday for a customer who extends.
 fn offer(wait: Duration = for_ever, allowed_meters: Int = 0) -> Plan {

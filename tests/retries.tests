@@ -3,8 +3,8 @@
 import /lockers { simulate }
 import /src/chains { Cause, Shortage }
 import /src/plan { Plan }
-import /src/samples { close, large, small }
-import ./week { add, for_ever, monday, site_a, site_b, tuesday, wednesday, week_with_retries }
+import /src/samples { close, for_ever, large, small }
+import ./week { add, monday, site_a, site_b, tuesday, wednesday, week_with_retries }
 
 // Parcel 1 is at B from Monday at 09:15, and keeps out parcel 2 from Tuesday.
 fn displacing(wait: Duration) -> Plan {

@@ -62,5 +62,3 @@ pub fn add(
     extends,
   })
 }
-
-pub const for_ever = 1000h
