@@ -1,9 +1,9 @@
 import ./src/plan { Habit, Kind, Policy }
 import ./src/report { FailedDelivery }
 import ./src/samples {
-  absent, bring, customer_return, delivery, for_ever, hour, link, plan_with, prompt, round, small,
-  two_doors, unset,
+  absent, customer_return, delivery, for_ever, hour, link, plan_with, prompt, round, small, unset,
 }
+import ./tests/week { add, site_b, spilling }
 
 test "a plan with a mistake isn't run" {
   plan = Plan { ..plan_with([]), parcels: [delivery(prompt, 0)] }
@@ -207,7 +207,7 @@ test "a wait that runs past the last time that can be held never ends" {
 }
 
 test "a habit when redirected has to be set if a neighbor is within the customer's distance" {
-  var plan = two_doors()
+  var plan = spilling()
   plan.customers[1].when_redirected = unset
   plan.customers[1].allowed_meters = each(500, 400)
   expect simulate(plan) fails InvalidPlan {
@@ -220,7 +220,7 @@ test "a habit when redirected has to be set if a neighbor is within the customer
 }
 
 test "a wait of zero means at once, if there's a wait after a reminder" {
-  var plan = two_doors()
+  var plan = spilling()
   plan.customers[1].when_redirected = Habit { ..unset, after_reminders: [each(0s, 1h)] }
 
   report = simulate(plan)
@@ -230,8 +230,8 @@ test "a wait of zero means at once, if there's a wait after a reminder" {
 
 test "a habit at the chosen site has to be set for a delivery, but not for a return" {
   kind = each(Kind.delivery, Kind.customer_return)
-  var plan = two_doors()
-  bring(edit plan, kind, hour(12))
+  var plan = spilling()
+  add(edit plan, hour(12), kind, site_b)
   plan.customers[2].at_chosen_site = unset
   plan.customers[2].when_redirected = unset
   if kind is :delivery {

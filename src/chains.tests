@@ -1,7 +1,8 @@
-import ./plan { Habit, Kind, Plan }
+import /tests/week { add, site_b, spilling }
+import ./plan { Habit, Kind, Plan, Round }
 import ./samples {
-  absent, bring, customer_return, delivery, for_ever, hour, large, link, plan_with, prompt, round,
-  small, two_doors,
+  absent, customer_return, delivery, for_ever, hour, large, link, lone_stop, plan_with, prompt,
+  round, small,
 }
 import ./simulation { run }
 
@@ -83,10 +84,23 @@ test "blame goes to the smallest door and then the lower number, whoever came fi
     == [:displaced(3), :displaced(0), :displaced(1), :displaced(2), :full]
 }
 
-// Parcels 2, 3 and so on come to the site whose only door parcel 1 was redirected to.
+// Parcel 1 has B's door for 40 hours, while parcels 2, 3 and so on come there. After Monday's
+// round, the only couriers are those who bring the deliveries, one each.
 fn with_arrivals(arrivals: [(Kind, Moment)]) -> Plan {
-  var plan = two_doors()
-  for (kind, at) in arrivals { bring(edit plan, kind, at) }
+  var plan = spilling()
+  plan.customers[1].when_redirected.collects_after = 40h
+  plan.rounds.truncate(1)
+  for (kind, at) in arrivals {
+    if kind is :customer_return {
+      add(edit plan, at, kind, site_b)
+    } else {
+      // Each round leaves before the next delivery is ready.
+      leaves_at = hour(plan.parcels.size)
+      add(edit plan, leaves_at, kind, site_b)
+      plan.rounds.push(Round { ..lone_stop(site_b, at), leaves_at })
+    }
+  }
+
   plan
 }
 

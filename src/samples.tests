@@ -1,7 +1,7 @@
 // Short ways to write plans in tests.
 
 import ./plan {
-  Closure, ClosureKind, Customer, Habit, Kind, Neighbor, Parcel, Plan, Policy, Round, Site, Stop,
+  Closure, ClosureKind, Customer, Habit, Neighbor, Parcel, Plan, Policy, Round, Site, Stop,
 }
 import ./shapes { Shape }
 
@@ -79,38 +79,4 @@ pub fn round(leaves: Int, sites: [Int]) -> Round {
 // A round that takes no time.
 pub fn lone_stop(site: Int, at: Moment) -> Round {
   Round { leaves_at: at, stops: [Stop { site, at }], back_at: at }
-}
-
-// Sites 0 and 1 have a door each. At 09:00, site 0 is brought two parcels, and sends parcel 1 to
-// site 1, where it stays from 09:15 for 40 hours.
-pub fn two_doors() -> Plan {
-  var plan = plan_with([[large], [large]])
-  plan.sites[0].neighbors = [Neighbor { site: 1, meters: 400 }]
-  plan.policy = Policy { collection_period: 48h, reminders: [], detour: 15m, max_attempts: 1 }
-  plan.ends_at = hour(7 * 24)
-  plan.customers = []
-  plan.parcels = [delivery(add_customer(edit plan), 0), delivery(add_customer(edit plan), 0)]
-  plan.rounds = [round(8, [0])]
-  plan
-}
-
-// Adds a parcel for site 1 of `two_doors`, with a customer of its own. A delivery has its own round
-// too, which leaves at the hour of the parcel's number.
-pub fn bring(edit plan: Plan, kind: Kind, at: Moment) {
-  customer = add_customer(edit plan)
-  ready_at = if kind is :delivery { hour(plan.parcels.size) } else { at }
-  plan.parcels.push(Parcel { kind, customer, site: 1, shape: small, ready_at })
-  if kind is :delivery {
-    plan.rounds.push(Round { leaves_at: ready_at, stops: [Stop { site: 1, at }], back_at: at })
-  }
-}
-
-fn add_customer(edit plan: Plan) -> Int {
-  plan.customers.push(Customer {
-    allowed_meters: 500,
-    at_chosen_site: Habit { collects_after: 8h, after_reminders: [] },
-    when_redirected: Habit { collects_after: 40h, after_reminders: [] },
-  })
-
-  plan.customers.size - 1
 }

@@ -3,8 +3,8 @@
 import /lockers { simulate }
 import /src/chains { Cause, Shortage }
 import /src/plan { Habit, Plan }
-import /src/samples { close, for_ever, large }
-import ./week { add, monday, site_a, site_b, thursday, tuesday, wednesday, week }
+import /src/samples { close, for_ever, large, small }
+import ./week { add, monday, site_a, site_b, spilling, thursday, tuesday, wednesday, week }
 
 fn doors(plan: Plan) -> List<Int> { simulate(plan).stays.map(stay => stay.door) }
 
@@ -14,7 +14,7 @@ fn readings(plan: Plan) -> List<(Moment, Int, Int)> {
 }
 
 test "a broken door takes no parcel from its start, and takes one again at its end" {
-  var plan = week()
+  var plan = week([small, large])
   close(edit plan, site_a, :breakdown, [0], monday(9), tuesday(9))
   add(edit plan)
   add(edit plan, tuesday(0))
@@ -30,7 +30,7 @@ test "a broken door takes no parcel from its start, and takes one again at its e
 }
 
 test "a parcel that's inside when its door breaks leaves as usual" {
-  var plan = week()
+  var plan = week([small, large])
   close(edit plan, site_a, :breakdown, [0], monday(12), tuesday(9))
   close(edit plan, site_a, :breakdown, [1], monday(12))
   add(edit plan)
@@ -43,7 +43,7 @@ test "a parcel that's inside when its door breaks leaves as usual" {
 }
 
 test "a door takes a delivery if a stop at its expiry is in time for the withdrawal" {
-  var plan = week()
+  var plan = week([small, large])
   close(edit plan, site_a, :withdrawal, [0], wednesday(9))
   add(edit plan, wait: for_ever)
 
@@ -56,7 +56,7 @@ test "a door takes a delivery if a stop at its expiry is in time for the withdra
 }
 
 test "it's barred if that stop is too late, however soon the customer would come" {
-  var plan = week()
+  var plan = week([small, large])
   close(edit plan, site_a, :withdrawal, [0], wednesday(9) - 1m)
   add(edit plan, wait: each(8h, for_ever))
   plan.ends_at = each(plan.ends_at, tuesday(0))
@@ -71,17 +71,10 @@ test "a return needs a later stop that's in time for the withdrawal" {
     (tuesday(9), monday(9), 0),
   )
 
-  var plan = week()
+  var plan = week([small, large])
   close(edit plan, site_a, :withdrawal, [0], start)
   add(edit plan, brought_at, :customer_return)
   expect doors(plan) == [door]
-}
-
-// Two large parcels come to A, which has no room for the second.
-fn spilling() -> Plan {
-  var plan = week()
-  for _ in 0..2 { add(edit plan, shape: large, allowed_meters: 500) }
-  plan
 }
 
 fn expect_placed_at_b(plan: Plan) {
@@ -130,7 +123,7 @@ test "it skips a door that would be barred on arrival" {
 fn causes(plan: Plan) -> List<Cause> { simulate(plan).overflows.map(overflow => overflow.cause) }
 
 test "each closed or barred door is blamed for one parcel, and they share a shortage" {
-  var plan = week()
+  var plan = week([small, large])
   close(edit plan, site_a, :withdrawal, [0, 1], each(monday(0), tuesday(0)))
   for _ in 0..3 { add(edit plan) }
 
@@ -142,7 +135,7 @@ test "each closed or barred door is blamed for one parcel, and they share a shor
 }
 
 test "a door is blamed again once the parcel that it kept out would have been collected or removed" {
-  var plan = week()
+  var plan = week([small, large])
   close(edit plan, site_a, :breakdown, [1], monday(0))
   for day in [monday(0), tuesday(0), wednesday(0)] { add(edit plan, day, shape: large) }
   expect causes(plan) == [:closed(1), :closed(1), :closed(1)]
@@ -157,7 +150,7 @@ test "a door is blamed again once the parcel that it kept out would have been co
 
 // The claims can't tell one stop from another at the same moment.
 test "after a wait of zero, a door is blamed again once the stop is over" {
-  var plan = week()
+  var plan = week([small, large])
   close(edit plan, site_b, :breakdown, [0], monday(0))
   for _ in 0..2 { add(edit plan, site: site_b) }
   add(edit plan, monday(9) + 10m, :customer_return, site_b)
@@ -203,14 +196,14 @@ test "blame on a door doesn't shield a redirected parcel that's put there later"
 
 test "a door that's only barred isn't counted, and nor is a change at the plan's end" {
   start = each(monday(0), tuesday(0), monday(-1000))
-  var plan = week()
+  var plan = week([small, large])
   close(edit plan, site_a, :withdrawal, [0, 1], start)
   for _ in 0..3 { add(edit plan) }
   expect readings(plan) == [(start, 0, 2)]
 }
 
 test "a door counts once, however often it's listed" {
-  var plan = week()
+  var plan = week([small, large])
   close(edit plan, site_a, :breakdown, [0, 0], monday(0), wednesday(0))
   expect readings(plan) == [(monday(0), 0, 1), (wednesday(0), 0, 0)]
 

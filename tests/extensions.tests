@@ -5,15 +5,15 @@ import /src/chains { Cause }
 import /src/occupancy { Reading }
 import /src/plan { ClosureKind, Plan }
 import /src/samples { close, for_ever, large }
-import ./week { add, friday, monday, site_a, site_b, thursday, tuesday, wednesday, week }
+import ./week {
+  add, friday, monday, site_a, site_b, spilling, thursday, tuesday, wednesday, week, with_extension,
+}
 
 // A day's extension is on offer, and a parcel comes to A on Monday for a customer who extends.
-fn offer(wait: Duration = for_ever, allowed_meters: Int = 0) -> Plan {
+fn offer(wait: Duration = for_ever) -> Plan {
   var plan = week()
-  plan.sites[site_a].compartments = [large]
-  plan.policy.extension = 24h
-  add(edit plan, wait: wait, allowed_meters: allowed_meters, extends: true)
-  plan
+  add(edit plan, wait: wait)
+  with_extension(plan)
 }
 
 // Whether a parcel was extended, when it expires, and when it left.
@@ -74,15 +74,8 @@ test "a customer whom a reminder brings in time isn't extended" {
   expect outcome(plan) == (false, wednesday(9), tuesday(10))
 }
 
-// Two parcels come to A, and the second is placed at B on Monday at 09:15.
-fn spilling() -> Plan {
-  var plan = offer(allowed_meters: 500)
-  add(edit plan, wait: for_ever, allowed_meters: 500, extends: true)
-  plan
-}
-
 test "a redirected parcel is extended too, by its customer's habit there" {
-  var plan = spilling()
+  var plan = with_extension(spilling(for_ever))
   plan.customers[1].at_chosen_site.collects_after = each(for_ever, 1h)
   expect outcome(plan, 1) == (true, thursday(9) + 15m, friday(9) + 10m)
   expect simulate(plan).occupancy[site_b] == [
@@ -95,7 +88,7 @@ test "a redirected parcel is extended too, by its customer's habit there" {
 fn causes(plan: Plan) -> List<Cause> { simulate(plan).overflows.map(overflow => overflow.cause) }
 
 test "a delivery that a redirected parcel kept out would have been extended" {
-  var plan = spilling()
+  var plan = with_extension(spilling(for_ever))
   add(edit plan, tuesday(0), site: site_b, wait: 50h, extends: true)
   add(edit plan, thursday(12), :customer_return, site_b, extends: true)
   expect causes(plan) == [:full, :displaced(0), :displaced(0)]

@@ -4,15 +4,14 @@ import /lockers { simulate }
 import /src/plan { ClosureKind, InvalidPlan, Plan }
 import /src/samples { close, lone_stop }
 import ./week {
-  add, daily_round, monday, next, saturday, site_a, site_b, thursday, tuesday, wednesday,
-  week_with_retries,
+  add, daily_round, monday, next, saturday, site_a, site_b, thursday, tuesday, wednesday, week,
 }
 
 const next_year = 52 * 7 * 24h
 
 // The only parcel comes on Saturday, and A's door is closed for a day.
 fn works(start: Moment, kind: ClosureKind = :withdrawal) -> Plan {
-  var plan = week_with_retries()
+  var plan = week(max_attempts: 2)
   add(edit plan, saturday(0))
   close(edit plan, site_a, kind, [0], start, start + 24h)
   plan

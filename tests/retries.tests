@@ -4,12 +4,11 @@ import /lockers { simulate }
 import /src/chains { Cause, Shortage }
 import /src/plan { Plan }
 import /src/samples { close, for_ever, large, small }
-import ./week { add, monday, site_a, site_b, tuesday, wednesday, week_with_retries }
+import ./week { add, monday, site_a, site_b, spilling, tuesday, wednesday, week }
 
 // Parcel 1 is at B from Monday at 09:15, and keeps out parcel 2 from Tuesday.
 fn displacing(wait: Duration) -> Plan {
-  var plan = week_with_retries()
-  for _ in 0..2 { add(edit plan, wait: 60h, allowed_meters: 500) }
+  var plan = spilling(60h, max_attempts: 2)
   add(edit plan, tuesday(0), site: site_b, wait: wait)
   plan
 }
@@ -29,7 +28,7 @@ test "a redirected parcel is blamed for both attempts, even if the customer woul
 
 // A's door is broken all week, and a parcel comes on Monday.
 fn broken(wait: Duration = 30h) -> Plan {
-  var plan = week_with_retries()
+  var plan = week(max_attempts: 2)
   close(edit plan, site_a, :breakdown, [0], monday(0))
   add(edit plan, wait: wait)
   plan
@@ -71,8 +70,7 @@ test "a door that has since been blamed for another parcel isn't blamed at once"
 
 test "a second attempt's door is chosen in the usual order, and the first stays blamed" {
   // Door 1 is the smaller, and holds parcel 0 until Monday evening.
-  var plan = week_with_retries()
-  plan.sites[site_a].compartments = [large, small]
+  var plan = week([large, small], max_attempts: 2)
   close(edit plan, site_a, :breakdown, [0], monday(0))
   close(edit plan, site_a, :breakdown, [1], monday(12))
   add(edit plan)

@@ -15,13 +15,12 @@ pub fn friday(hours: Int) -> Moment { hour(96 + hours) }
 pub fn saturday(hours: Int) -> Moment { hour(120 + hours) }
 pub fn next(at: Moment) -> Moment { at + 7 * 24h }
 
-// A has a small door and a large one, and lists B, which has a large one. Each day's round stops at
-// A at 09:00 and at B at 09:10.
-pub fn week() -> Plan {
-  var plan = plan_with([[small, large], [large]])
+// A lists B, which has one large door. Each day's round stops at A at 09:00 and at B at 09:10.
+pub fn week(doors_at_a: List<Shape> = [large], max_attempts: Int = 1) -> Plan {
+  var plan = plan_with([doors_at_a, [large]])
   plan.sites[site_a].neighbors = [Neighbor { site: site_b, meters: 400 }]
   plan.customers = []
-  plan.policy = Policy { collection_period: 48h, reminders: [], detour: 15m, max_attempts: 1 }
+  plan.policy = Policy { collection_period: 48h, reminders: [], detour: 15m, max_attempts }
   plan.ends_at = hour(7 * 24)
   plan.rounds = List.filled_by(7, day => daily_round(day))
   plan
@@ -32,14 +31,6 @@ pub fn daily_round(day: Int) -> Round {
   at = hour(24 * day + 9)
   stops: List<Stop> = [Stop { site: site_a, at }, Stop { site: site_b, at: at + 10m }]
   Round { leaves_at: at - 1h, stops, back_at: at + 1h }
-}
-
-// The same week, with only the large door at A, and two attempts for each delivery.
-pub fn week_with_retries() -> Plan {
-  var plan = week()
-  plan.sites[site_a].compartments = [large]
-  plan.policy.max_attempts = 2
-  plan
 }
 
 // Adds a parcel with a customer of its own.
@@ -61,4 +52,22 @@ pub fn add(
     when_redirected: habit,
     extends,
   })
+}
+
+// A week in which two parcels come to A on Monday. Parcel 0 gets its door, and parcel 1 is sent to
+// B, where it arrives at 09:15.
+pub fn spilling(wait: Duration = 8h, max_attempts: Int = 1) -> Plan {
+  var plan = week(max_attempts: max_attempts)
+  for _ in 0..2 {
+    add(edit plan, shape: large, wait: wait, allowed_meters: 500)
+  }
+
+  plan
+}
+
+// Offers a day's extension, which every customer so far buys.
+pub fn with_extension(take plan: Plan) -> Plan {
+  plan.policy.extension = 24h
+  for edit customer in plan.customers { customer.extends = true }
+  plan
 }
