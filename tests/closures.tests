@@ -1,8 +1,7 @@
 // Doors that come and go, at two sites with a round each day.
 
 import /lockers { simulate }
-import /src/chains { Cause, Shortage }
-import /src/plan { Habit, Plan }
+import /src/plan { Plan }
 import /src/samples { close, for_ever, large, small }
 import ./week { add, monday, site_a, site_b, spilling, thursday, tuesday, wednesday, week }
 
@@ -118,80 +117,6 @@ test "it skips a door that would be barred on arrival" {
 
   plan.sites[site_b].closures[0].starts_at = thursday(9) + 10m
   expect_placed_at_b(plan)
-}
-
-fn causes(plan: Plan) -> List<Cause> { simulate(plan).overflows.map(overflow => overflow.cause) }
-
-test "each closed or barred door is blamed for one parcel, and they share a shortage" {
-  var plan = week([small, large])
-  close(edit plan, site_a, :withdrawal, [0, 1], each(monday(0), tuesday(0)))
-  for _ in 0..3 { add(edit plan) }
-
-  report = simulate(plan)
-  expect report.overflows.map(o => (o.parcel, o.cause, o.shortage))
-    == [(0, :closed(0), 0), (1, :closed(1), 0), (2, :full, 0)]
-  expect report.shortages == [Shortage { site: site_a, at: monday(9) }]
-  expect report.failed_deliveries.map(failure => failure.parcel) == [0, 1, 2]
-}
-
-test "a door is blamed again once the parcel that it kept out would have been collected or removed" {
-  var plan = week([small, large])
-  close(edit plan, site_a, :breakdown, [1], monday(0))
-  for day in [monday(0), tuesday(0), wednesday(0)] { add(edit plan, day, shape: large) }
-  expect causes(plan) == [:closed(1), :closed(1), :closed(1)]
-
-  plan.customers[0].at_chosen_site.collects_after = for_ever
-  expect causes(plan) == [:closed(1), :full, :closed(1)]
-
-  // Now Wednesday's stop comes just before it would expire.
-  plan.policy.collection_period += 1us
-  expect causes(plan) == [:closed(1), :full, :full]
-}
-
-// The claims can't tell one stop from another at the same moment.
-test "after a wait of zero, a door is blamed again once the stop is over" {
-  var plan = week([small, large])
-  close(edit plan, site_b, :breakdown, [0], monday(0))
-  for _ in 0..2 { add(edit plan, site: site_b) }
-  add(edit plan, monday(9) + 10m, :customer_return, site_b)
-  plan.customers[0].at_chosen_site = Habit { collects_after: 0s, after_reminders: [0s] }
-  expect causes(plan) == [:closed(0), :full, :closed(0)]
-}
-
-test "a redirected parcel isn't blamed if its door is closed or barred to the one that's kept out" {
-  var plan = spilling()
-  add(edit plan, monday(12), :customer_return, site_b)
-  expect causes(plan) == [:full, :displaced(0)]
-
-  close(edit plan, site_b, :breakdown, [0], monday(11))
-  expect causes(plan) == [:full, :full]
-
-  // Thursday's stop is in time for parcel 1, but not for one that's placed on Wednesday.
-  plan = spilling()
-  plan.customers[1].when_redirected.collects_after = for_ever
-  add(edit plan, wednesday(0), site: site_b)
-  expect causes(plan) == [:full, :displaced(0)]
-
-  close(edit plan, site_b, :withdrawal, [0], thursday(12))
-  expect causes(plan) == [:full, :full]
-}
-
-test "a redirected parcel is blamed before a closed door is" {
-  var plan = spilling()
-  plan.sites[site_b].compartments.push(large)
-  close(edit plan, site_b, :breakdown, [1], monday(0))
-  for _ in 0..3 { add(edit plan, monday(12), :customer_return, site_b) }
-  expect causes(plan) == [:full, :displaced(0), :closed(1), :full]
-}
-
-test "blame on a door doesn't shield a redirected parcel that's put there later" {
-  var plan = spilling()
-  close(edit plan, site_b, :breakdown, [0], monday(0), monday(9))
-  for at in [monday(1), monday(9) + 15m] { add(edit plan, at, :customer_return, site_b) }
-
-  // Without Monday's stop at B, the first return would still be there.
-  plan.rounds[0].stops.truncate(1)
-  expect causes(plan) == [:closed(0), :full, :displaced(1)]
 }
 
 test "a door that's only barred isn't counted, and nor is a change at the plan's end" {

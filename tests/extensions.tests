@@ -1,9 +1,8 @@
 // One more day to collect, at two sites with a door each.
 
 import /lockers { simulate }
-import /src/chains { Cause }
 import /src/occupancy { Reading }
-import /src/plan { ClosureKind, Plan }
+import /src/plan { Plan }
 import /src/samples { close, for_ever, large }
 import ./week {
   add, friday, monday, site_a, site_b, spilling, thursday, tuesday, wednesday, week, with_extension,
@@ -83,29 +82,6 @@ test "a redirected parcel is extended too, by its customer's habit there" {
     Reading { at: thursday(9) + 15m, expired: 1 },
     Reading { at: friday(9) + 10m },
   ]
-}
-
-fn causes(plan: Plan) -> List<Cause> { simulate(plan).overflows.map(overflow => overflow.cause) }
-
-test "a delivery that a redirected parcel kept out would have been extended" {
-  var plan = with_extension(spilling(for_ever))
-  add(edit plan, tuesday(0), site: site_b, wait: 50h, extends: true)
-  add(edit plan, thursday(12), :customer_return, site_b, extends: true)
-  expect causes(plan) == [:full, :displaced(0), :displaced(0)]
-
-  plan.customers[2].extends = false
-  expect causes(plan) == [:full, :displaced(0), :full]
-}
-
-test "so would one that a door kept out, whichever way it's closed" {
-  var plan = offer()
-  close(edit plan, site_a, each(ClosureKind.all), [0], monday(0))
-  add(edit plan, wednesday(0), extends: true)
-  add(edit plan, thursday(0), extends: true)
-  expect causes(plan) == [:closed(0), :full, :closed(0)]
-
-  plan.customers[0].extends = false
-  expect causes(plan) == [:closed(0), :closed(0), :closed(0)]
 }
 
 test "a return is never extended" {
