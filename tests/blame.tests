@@ -225,6 +225,25 @@ test "a delivery that a redirected parcel kept out would have been extended" {
   expect causes(plan) == [:full, :displaced(0), :full]
 }
 
+test "two redirected parcels that have one door in turn are blamed separately" {
+  var plan = week()
+  plan.rounds += [
+    lone_stop(site_b, monday(10)),
+    lone_stop(site_a, monday(14)),
+    lone_stop(site_b, monday(15)),
+  ]
+  add(edit plan, wait: 30h)
+  add(edit plan, wait: 3h, allowed_meters: 500)
+  add(edit plan, monday(10), site: site_b, wait: 40h)
+  add(edit plan, monday(14), wait: 3h, allowed_meters: 500)
+  add(edit plan, monday(15), site: site_b, wait: 40h)
+
+  expect simulate(plan).stays[1..].map(stay => (stay.parcel, stay.site, stay.placed_at))
+    == [(1, site_b, monday(9) + 15m), (3, site_b, monday(14) + 15m)]
+  expect parcels_and_causes(plan)
+    == [(1, :full), (2, :displaced(0)), (3, :full), (4, :displaced(2))]
+}
+
 // When a closed door may be blamed for another.
 
 test "a door is blamed again once the parcel that it kept out would have been collected or removed" {
@@ -261,6 +280,20 @@ test "a delivery that a door kept out would have been extended, whichever way it
 
   plan.customers[0].extends = false
   expect causes(plan) == [:closed(0), :closed(0), :closed(0)]
+}
+
+test "blame stays with a door from one closure to the next, whatever it holds in between" {
+  (wait, cause) = each((40h, Cause.full), (30h, Cause.closed(0)))
+  var plan = week()
+  close(edit plan, site_a, :breakdown, [0], monday(0), monday(12))
+  close(edit plan, site_a, :breakdown, [0], tuesday(18))
+  add(edit plan, wait: wait)
+  add(edit plan, tuesday(0))
+  add(edit plan, tuesday(20), :customer_return)
+
+  expect simulate(plan).stays.map(stay => (stay.parcel, stay.placed_at, stay.ended_at))
+    == [(1, tuesday(9), tuesday(17))]
+  expect parcels_and_causes(plan) == [(0, :closed(0)), (2, cause)]
 }
 
 test "blame on a door doesn't shield a redirected parcel that's put there later" {

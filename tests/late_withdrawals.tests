@@ -32,6 +32,17 @@ test "a withdrawal after the plan's end is refused if the rounds run out, whatev
   expect_refusal(plan)
 }
 
+test "of several such withdrawals, the lowest site's first is named" {
+  start = monday(0) + next_year
+  var plan = week(max_attempts: 2)
+  close(edit plan, site_a, :breakdown, [0], start, start + 24h)
+  for site in [site_a, site_a, site_b] {
+    close(edit plan, site, :withdrawal, [0], start, start + 24h)
+  }
+
+  expect simulate(plan) fails InvalidPlan { field: "sites[0].closures[1]", .. }
+}
+
 test "a breakdown needs no later rounds, and nor does a withdrawal that starts as the plan ends" {
   expect_collection(works(monday(0) + next_year, :breakdown))
   expect simulate(works(next(monday(0)))).statuses == [:undeliverable]
