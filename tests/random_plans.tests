@@ -10,19 +10,21 @@ import /src/samples { close, hour, unset }
 import /src/shapes { Shape }
 import ./model { model_late_withdrawal, model_report, model_unset_habit }
 
-test "the library agrees with the model" (seed: u32) {
-  plan = random_plan(seed)
-  expect simulate(plan) == model_report(plan)
+// Draws a plan, checks that the library and the model give the same report, and returns both.
+fn compare(seed: Int, has_closures: Bool = false, has_extensions: Bool = false) -> (Plan, Report) {
+  plan = accepted_plan(seed, has_closures, has_extensions)
+  report = simulate(plan)
+  expect report == model_report(plan)
+  (plan, report)
 }
+
+test "the library agrees with the model" (seed: u32) { _ = compare(seed) }
 
 test "they agree on plans with closures, in which doors are blamed again and begin chains" {
   set_time_limit(120s)
   var blamed_again = 0, displaced = 0
   for seed in 0..3000 {
-    plan = with_enough_rounds(random_plan_with_closures(seed))
-    report = simulate(plan)
-    expect report == model_report(plan)
-
+    (_, report) = compare(seed, has_closures: true)
     var blamed = Set<(Int, Int)>()
     for overflow in report.overflows {
       if overflow.cause is :closed(door) {
@@ -43,10 +45,7 @@ test "they agree on plans that reach every status and cause, and long chains" {
   set_time_limit(120s)
   var statuses = Set<Status>(), causes = Set<Text>()
   for seed in 0..3000 {
-    plan = random_plan(seed)
-    report = simulate(plan)
-    expect report == model_report(plan)
-
+    (_, report) = compare(seed)
     statuses.extend(report.statuses)
     for overflow in report.overflows {
       causes.add(match overflow.cause {
@@ -67,10 +66,7 @@ test "they agree on plans with extensions, in which extended parcels meet every 
   set_time_limit(120s)
   var statuses = Set<Status>()
   for seed in 0..3000 {
-    plan = with_extensions(random_plan(seed), seed)
-    report = simulate(plan)
-    expect report == model_report(plan)
-
+    (_, report) = compare(seed, has_extensions: true)
     for stay in report.stays {
       if stay.is_extended { statuses.add(report.statuses[stay.parcel]) }
     }
@@ -79,15 +75,11 @@ test "they agree on plans with extensions, in which extended parcels meet every 
   expect statuses == Set.of([Status.in_locker, Status.collected, Status.removed])
 }
 
-test "they agree on which extensions a withdrawal stops, and no parcel is towed away" {
+test "they agree on which extensions a withdrawal stops" {
   set_time_limit(120s)
   var stopped = 0
   for seed in 0..5000 {
-    plan = with_enough_rounds(with_extensions(random_plan_with_closures(seed), seed))
-    report = simulate(plan)
-    expect not report.stays.any(stay => is_towed_away(plan, stay))
-    expect report == model_report(plan)
-
+    (plan, report) = compare(seed, has_closures: true, has_extensions: true)
     stopped += report.stays.count(stay => {
       plan.customers[plan.parcels[stay.parcel].customer].extends
         and not stay.is_extended
@@ -100,6 +92,14 @@ test "they agree on which extensions a withdrawal stops, and no parcel is towed 
   expect stopped > 100
 }
 
+test "no parcel is towed away in a door that's withdrawn" {
+  set_time_limit(120s)
+  for seed in 0..5000 {
+    plan = accepted_plan(seed, has_closures: true, has_extensions: true)
+    expect not simulate(plan).stays.any(stay => is_towed_away(plan, stay))
+  }
+}
+
 fn is_towed_away(plan: Plan, stay: Stay) -> Bool {
   plan.sites[stay.site].closures.any(closure => {
     closure.kind is :withdrawal
@@ -110,9 +110,8 @@ fn is_towed_away(plan: Plan, stay: Stay) -> Bool {
 }
 
 test "an extension that nobody buys, or one of zero, changes nothing" (seed: u32) {
-  var plain = random_plan_with_closures(seed)
-  var plan = with_enough_rounds(with_extensions(plain, seed))
-  plain.rounds = plan.rounds
+  var plan = accepted_plan(seed, has_closures: true, has_extensions: true)
+  plain = Plan { ..random_plan(seed, has_closures: true), rounds: plan.rounds }
   if each(false, true) {
     plan.policy.extension = 0s
   } else {
@@ -128,7 +127,7 @@ test "a parcel's own earlier attempt never stops anything from being blamed for 
   set_time_limit(120s)
   var closed = 0, displaced = 0
   for seed in 0..10_000 {
-    var plan = with_enough_rounds(with_extensions(random_plan_with_closures(seed), seed))
+    var plan = accepted_plan(seed, has_closures: true, has_extensions: true)
     plan.parcels.truncate(seed % 30)
     plan.policy.max_attempts = 4
     for number, parcel in plan.parcels {
@@ -168,9 +167,7 @@ fn lone_attempts(plan: Plan, parcel: Int) -> List<Overflow> {
 test "rounds that leave after a plan's end and its last stop never change an accepted report" {
   set_time_limit(120s)
   for seed in 0..3000 {
-    var plan = random_plan_with_closures(seed)
-    if seed % 2 == 0 { plan = with_extensions(plan, seed) }
-    plan = with_enough_rounds(plan)
+    var plan = accepted_plan(seed, has_closures: true, has_extensions: seed % 2 == 0)
     report = simulate(plan)
     for _ in 0..48 { add_later_round(edit plan) }
     expect simulate(plan) == report
@@ -181,7 +178,7 @@ test "rounds that leave after a plan's end and its last stop never change an acc
 test "once no delivery is under way, running on changes no delivery's fate and adds no failure" {
   set_time_limit(120s)
   for seed in 0..1000 {
-    var plan = with_enough_rounds(with_extensions(random_plan_with_closures(seed), seed))
+    var plan = accepted_plan(seed, has_closures: true, has_extensions: true)
     while fates(plan, simulate(plan)).any(fate => fate is :pending | :on_the_road | :in_locker) {
       run_on(edit plan, 3)
     }
@@ -212,31 +209,36 @@ fn run_on(edit plan: Plan, hours: Int) {
 test "they agree on which withdrawal needs later rounds, and on when it has them" {
   set_time_limit(120s)
   var refused = 0, accepted = 0
-  for seed in 0..3000 {
-    var plan = random_plan_with_closures(seed)
-    if seed % 2 == 0 { plan = with_extensions(plan, seed) }
-    while model_late_withdrawal(plan) is some(field) {
-      expect refusal_of(plan)?.field == field
-      refused += 1
-      add_later_round(edit plan)
+  for seed in 0..10_000 {
+    for has_extensions in [false, true] {
+      var plan = random_plan(seed, has_closures: true, has_extensions: has_extensions)
+      refused += compare_refusals(edit plan)
+      accepted += Int(plan.sites.any(site => site.closures.any(closure => {
+        closure.kind is :withdrawal and closure.starts_at > plan.ends_at
+      })))
     }
-
-    expect refusal_of(plan) is none
-    accepted += Int(plan.sites.any(site => site.closures.any(closure => {
-      closure.kind is :withdrawal and closure.starts_at > plan.ends_at
-    })))
   }
 
-  expect refused > 100 and accepted > 100
+  expect refused > 700 and accepted > 700
 }
 
-fn with_enough_rounds(take plan: Plan) -> Plan {
-  while refusal_of(plan) is some(refusal) {
-    expect refusal.field == model_late_withdrawal(plan)
+test "they agree on that for any seed" (seed: u32) {
+  var plan = random_plan(seed, has_closures: true, has_extensions: each(false, true))
+  _ = compare_refusals(edit plan)
+}
+
+// Adds later rounds for as long as the model refuses a plan, checks that the library refuses it
+// just as long, and returns how many it took.
+fn compare_refusals(edit plan: Plan) -> Int {
+  var added = 0
+  while model_late_withdrawal(plan) is some(field) {
+    expect refusal_of(plan)?.field == field
     add_later_round(edit plan)
+    added += 1
   }
 
-  plan
+  expect refusal_of(plan) is none
+  added
 }
 
 // Adds a round to every site, an hour after both the plan's end and its last stop.
@@ -253,8 +255,7 @@ fn add_later_round(edit plan: Plan) {
 
 // This doesn't use the model, in case the two share a mistake.
 test "no parcel is lost, doubled, or taken from a customer who still has time" (seed: u32) {
-  drawn = if each(false, true) { random_plan_with_closures(seed) } else { random_plan(seed) }
-  plan = with_enough_rounds(drawn)
+  plan = accepted_plan(seed, has_closures: each(false, true))
   report = simulate(plan)
   expect report.statuses.size == plan.parcels.size
   for parcel, status in report.statuses {
@@ -303,7 +304,28 @@ fn refusal_of(plan: Plan) -> InvalidPlan? {
   none
 }
 
-fn random_plan(seed: Int) -> Plan {
+// A plan that has just enough later rounds for its withdrawals.
+fn accepted_plan(seed: Int, has_closures: Bool = false, has_extensions: Bool = false) -> Plan {
+  var plan = random_plan(seed, has_closures, has_extensions)
+  while needs_later_rounds(plan) { add_later_round(edit plan) }
+  plan
+}
+
+fn needs_later_rounds(plan: Plan) -> Bool {
+  plan.validate() catch e { return e.reason.contains("list later rounds") }
+  false
+}
+
+// One with closures may be refused for want of later rounds. For one seed, closures and extensions
+// are added to the same plan.
+fn random_plan(seed: Int, has_closures: Bool = false, has_extensions: Bool = false) -> Plan {
+  var plan = plain_plan(seed)
+  if has_closures { add_closures(edit plan, seed) }
+  if has_extensions { add_extensions(edit plan, seed) }
+  plan
+}
+
+fn plain_plan(seed: Int) -> Plan {
   var rng = random.new(seed)
   site_count = 1 + rng.below(5)
   var reminders = List<Duration>()
@@ -337,8 +359,8 @@ fn random_plan(seed: Int) -> Plan {
 }
 
 // Some closures begin before anything else happens, and some after the plan's end.
-fn random_plan_with_closures(seed: Int) -> Plan {
-  var rng = random.new(-1 - seed), plan = random_plan(seed)
+fn add_closures(edit plan: Plan, seed: Int) {
+  var rng = random.new(-1 - seed)
   for site in 0..plan.sites.size {
     door_count = plan.sites[site].compartments.size
     for _ in 0..rng.below(door_count + 2) {
@@ -356,15 +378,12 @@ fn random_plan_with_closures(seed: Int) -> Plan {
       )
     }
   }
-
-  plan
 }
 
-fn with_extensions(take plan: Plan, seed: Int) -> Plan {
+fn add_extensions(edit plan: Plan, seed: Int) {
   var rng = random.new(seed + (1 << 32))
   plan.policy.extension = 1h * (1 + rng.below(6))
   for edit customer in plan.customers { customer.extends = rng.chance(0.7) }
-  plan
 }
 
 fn random_site(edit rng: Rng, site: Int, site_count: Int) -> Site {
