@@ -1,12 +1,13 @@
 // What's blamed when a site turns away one of its own parcels.
 
 import /lockers { simulate }
-import /src/chains { Cause, Shortage }
-import /src/plan { ClosureKind, Habit, Kind, Plan, Round }
+import /src/chains { Cause, Overflow, Shortage }
+import /src/plan { ClosureKind, Customer, Habit, Kind, Plan, Round }
 import /src/samples {
   absent, close, customer_return, delivery, for_ever, hour, large, link, lone_stop, plan_with,
   prompt, round, small,
 }
+import ./random_plans { accepted_plan }
 import ./week {
   add, monday, site_a, site_b, spilling, thursday, tuesday, wednesday, week, with_extension,
 }
@@ -381,4 +382,46 @@ test "a redirected parcel whose door has broken since isn't blamed again" {
   var plan = displacing(30h)
   close(edit plan, site_b, :breakdown, [0], tuesday(12))
   expect parcels_and_causes(plan) == [(1, :full), (2, :displaced(0)), (2, :full)]
+}
+
+// A customer who collects at once leaves nothing to imagine in the door by the next attempt. So if
+// no other parcel comes between its attempts, a parcel has to get the same causes as theirs would.
+test "a parcel's own earlier attempt never stops anything from being blamed for it" {
+  set_time_limit(120s)
+  var closed = 0, displaced = 0
+  for seed in 0..10_000 {
+    var plan = accepted_plan(seed, has_closures: true, has_extensions: true)
+    plan.parcels.truncate(seed % 30)
+    plan.policy.max_attempts = 4
+    for number, parcel in plan.parcels {
+      attempts = lone_attempts(plan, number)
+      if attempts.size < 2 { continue }
+
+      var hasty = copy plan
+      at_once = Habit { collects_after: 0s, after_reminders: [0s] }
+      hasty.customers.push(Customer { ..plan.customers[parcel.customer], at_chosen_site: at_once })
+      hasty.parcels[number].customer = plan.customers.size
+      expect lone_attempts(hasty, number) == attempts
+
+      closed += Int(attempts[1].cause is :closed(_))
+      displaced += Int(attempts[1].cause is :displaced(_))
+    }
+  }
+
+  expect closed > 100 and displaced > 20
+}
+
+// Gives a parcel's overflows at its chosen site, from its first until that turns another away.
+fn lone_attempts(plan: Plan, parcel: Int) -> List<Overflow> {
+  var attempts = List<Overflow>()
+  for overflow in simulate(plan).overflows {
+    if overflow.site != plan.parcels[parcel].site or overflow.cause is :continued(_) { continue }
+    if overflow.parcel == parcel {
+      attempts.push(overflow)
+    } else if not attempts.is_empty() {
+      break
+    }
+  }
+
+  attempts
 }
