@@ -8,11 +8,11 @@ import ./src/network {
 import ./src/occupancy { Reading }
 import ./src/plan { InvalidPlan, Plan }
 import ./src/report { Report }
-import ./src/rules/blame { could_take_turns, missed_stay }
+import ./src/rules/blame { could_take_turns }
 import ./src/rules/closures { is_out_for_withdrawals }
 import ./src/rules/endings { ends_promptly, ends_properly, rests_on_a_set_habit }
 import ./src/rules/extensions {
-  has_one_extension, may_be_extended, outlasted_its_period, waits_for_its_customer,
+  has_one_extension, may_be_extended, outlasted_its_period, stay_if_placed, waits_for_its_customer,
   would_leave_in_time,
 }
 import ./src/rules/links {
@@ -100,7 +100,10 @@ export fn simulate(plan: Plan) -> Report fails InvalidPlan {
   claim if succeeds {
     every overflow in result.overflows {
       if overflow.cause is :displaced(_) | :closed(_) {
-        rests_on_a_set_habit(plan, missed_stay(plan, overflow.parcel, overflow.site, overflow.at))
+        rests_on_a_set_habit(
+          plan,
+          stay_if_placed(plan, overflow.parcel, overflow.site, overflow.at),
+        )
       }
     }
   }

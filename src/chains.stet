@@ -3,9 +3,10 @@
 import ./kept_out { Leaving }
 import ./network { Network, Refusal, comes_before, fits }
 import ./plan { Kind, Plan }
-import ./rules/blame { could_take_turns, leaves_no_later, missed_stay, would_have_left }
+import ./rules/blame { could_take_turns, leaves_no_later, would_have_left }
 import ./rules/closures { is_open_to }
 import ./rules/endings { courier_comes }
+import ./rules/extensions { stay_if_placed }
 import ./rules/links { has_door_for }
 
 // A parcel that found no room at a site.
@@ -109,7 +110,7 @@ spec fn is_gone_by(plan: Plan, overflow: Overflow, leaving: Leaving) -> Bool {
     :uncollected(site, expiry) => would_have_left(plan, overflow, expiry)
       or (overflow.site == site
         and overflow.at < expiry
-        and missed_stay(plan, overflow.parcel, site, overflow.at).expires_at == expiry)
+        and stay_if_placed(plan, overflow.parcel, site, overflow.at).expires_at == expiry)
     :next_stop(site, since) => would_have_left(plan, overflow, since)
       or (plan.parcels.get(overflow.parcel)?.kind == Kind.customer_return
         and overflow.site == site

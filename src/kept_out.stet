@@ -1,8 +1,8 @@
 // How long a parcel that's turned away would have had a door at the site that was chosen.
 
 import ./plan { Plan }
-import ./rules/blame { missed_stay }
 import ./rules/endings { customer_comes, is_in_period }
+import ./rules/extensions { stay_if_placed }
 import ./visits { first_visit }
 
 // When a parcel would have left a door.
@@ -27,7 +27,7 @@ pub fn leaving(plan: Plan, number: Int, now: Moment) -> Leaving {
 // A delivery would have left at its customer's first visit, if that's before its expiry.
 pub spec fn is_right_leaving(plan: Plan, number: Int, now: Moment, leaving: Leaving) -> Bool {
   parcel = plan.parcels.get(number) else return false
-  stay = missed_stay(plan, number, parcel.site, now)
+  stay = stay_if_placed(plan, number, parcel.site, now)
   match leaving {
     :collected(at) => at >= now
       and is_in_period(stay, at)

@@ -1,13 +1,13 @@
 // When a customer comes for a parcel.
 
 import ./plan { Plan }
-import ./rules/blame { missed_stay }
 import ./rules/endings { customer_comes }
+import ./rules/extensions { stay_if_placed }
 
 // The first time that their habit or a reminder would bring them, if the parcel never expired.
 pub fn first_visit(plan: Plan, parcel: Int, site: Int, placed_at: Moment) -> Moment {
   proved require plan.is_valid() and 0 <= parcel < plan.parcels.size
-  spec stay = missed_stay(plan, parcel, site, placed_at)
+  spec stay = stay_if_placed(plan, parcel, site, placed_at)
   claim result >= placed_at and customer_comes(plan, stay, result)
   claim every time: Moment {
     if customer_comes(plan, stay, time) { result <= time }

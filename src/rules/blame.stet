@@ -1,10 +1,9 @@
 // How much can be blamed on one redirected parcel or closed door. These terms are only for claims.
 
 import ../chains { Overflow }
-import ../network { Stay }
 import ../plan { Plan }
 import ./endings { is_in_period, is_wanted }
-import ./extensions { may_be_extended }
+import ./extensions { stay_if_placed }
 
 // The parcels that are blamed on one redirected parcel, or on one door, could have taken turns in
 // that door. A parcel that's tried again doesn't have to wait for itself.
@@ -26,7 +25,7 @@ spec fn share_a_culprit(a: Overflow, b: Overflow) -> Bool {
 // Says whether a customer or a courier would have come for a parcel by this time, had it been
 // placed when it was turned away.
 pub spec fn would_have_left(plan: Plan, overflow: Overflow, time: Moment) -> Bool {
-  stay = missed_stay(plan, overflow.parcel, overflow.site, overflow.at)
+  stay = stay_if_placed(plan, overflow.parcel, overflow.site, overflow.at)
   any visit: Moment { visit <= time and is_wanted(plan, stay, visit) }
 }
 
@@ -41,8 +40,8 @@ pub proof fn leaves_no_later(plan: Plan, first: Overflow, second: Overflow, time
   }
 
   // The same courier would have taken it, or its customer would have come after the same wait.
-  sooner = missed_stay(plan, first.parcel, first.site, first.at)
-  later = missed_stay(plan, first.parcel, first.site, second.at)
+  sooner = stay_if_placed(plan, first.parcel, first.site, first.at)
+  later = stay_if_placed(plan, first.parcel, first.site, second.at)
   prove every visit: Moment {
     if first.at <= second.at and is_wanted(plan, later, visit) {
       is_wanted(
@@ -52,18 +51,4 @@ pub proof fn leaves_no_later(plan: Plan, first: Overflow, second: Overflow, time
       )
     }
   }
-}
-
-// The stay that a parcel would have begun. Its door makes no difference to when it would end. Nor
-// does it matter that it has its extension from the start, since it would get it if it were needed.
-pub spec fn missed_stay(plan: Plan, parcel: Int, site: Int, at: Moment) -> Stay {
-  is_delivery = plan.parcels.get(parcel) is some(item) and item.kind is :delivery
-  extension = if may_be_extended(plan, parcel) { plan.policy.extension } else { 0s }
-  expires_at: Moment? = if is_delivery {
-    at + plan.policy.collection_period + extension
-  } else {
-    none
-  }
-
-  Stay { parcel, site, door: 0, placed_at: at, expires_at, ended_at: none }
 }

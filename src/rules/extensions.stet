@@ -2,7 +2,6 @@
 
 import ../network { Stay, has_whole_period }
 import ../plan { Plan }
-import ./blame { missed_stay }
 import ./closures { applies_to }
 import ./endings { customer_comes, ends_properly, is_wanted }
 
@@ -11,6 +10,21 @@ pub spec fn may_be_extended(plan: Plan, number: Int) -> Bool {
   parcel = plan.parcels.get(number) else return false
   customer = plan.customers.get(parcel.customer) else return false
   parcel.kind is :delivery and customer.extends and plan.policy.extension > 0s
+}
+
+// The stay that a parcel begins if it's placed at this site and time, whether or not it really is.
+// Its door makes no difference to when it would end. Nor does it matter that it has its extension
+// from the start, since it would get it if it were needed.
+pub spec fn stay_if_placed(plan: Plan, parcel: Int, site: Int, at: Moment) -> Stay {
+  is_delivery = plan.parcels.get(parcel) is some(item) and item.kind is :delivery
+  extension = if may_be_extended(plan, parcel) { plan.policy.extension } else { 0s }
+  expires_at: Moment? = if is_delivery {
+    at + plan.policy.collection_period + extension
+  } else {
+    none
+  }
+
+  Stay { parcel, site, door: 0, placed_at: at, expires_at, ended_at: none }
 }
 
 // Says whether a stay's period ended before the plan did, with the parcel still in its door. This
@@ -53,7 +67,7 @@ pub spec fn earns_an_extension(
   placed_at: Moment,
 ) -> Bool {
   period_end = placed_at + plan.policy.collection_period
-  stay = missed_stay(plan, parcel, site, placed_at)
+  stay = stay_if_placed(plan, parcel, site, placed_at)
   may_be_extended(plan, parcel)
     and period_end < plan.ends_at
     and would_leave_in_time(plan, parcel, site, door, placed_at)
