@@ -195,7 +195,8 @@ pub fn Calendar.is_open_to(self, parcel: Int, site: Int, door: Int, at: Moment) 
   proved require 0 <= parcel < @plan.parcels.size and 0 <= site < @plan.sites.size
   claim result == rules.is_open_to(@plan, parcel, site, door, at)
 
-  not @is_closed_by(:breakdown, site, door, at) and not @is_withheld(parcel, site, door, at)
+  not @is_closed_by(:breakdown, site, door, at)
+    and not @is_withdrawn_or_barred(parcel, site, door, at)
 }
 
 pub fn Calendar.is_closed(self, site: Int, door: Int, at: Moment) -> Bool {
@@ -211,7 +212,13 @@ pub fn Calendar.is_closed_by(self, kind: ClosureKind, site: Int, door: Int, at: 
 }
 
 // Says whether a withdrawal closes a door, or bars it to a parcel that comes at this time.
-pub fn Calendar.is_withheld(self, parcel: Int, site: Int, door: Int, at: Moment) -> Bool {
+pub fn Calendar.is_withdrawn_or_barred(
+  self,
+  parcel: Int,
+  site: Int,
+  door: Int,
+  at: Moment,
+) -> Bool {
   proved require 0 <= parcel < @plan.parcels.size and 0 <= site < @plan.sites.size
   claim result
     == (rules.is_closed_by(@plan, :withdrawal, site, door, at)

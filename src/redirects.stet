@@ -47,7 +47,7 @@ fn has_room(network: Network, parcel: Int, site: Int) -> Bool {
     if holder is none
         and shape.fits_in(compartments[door])
         and not network.calendar.is_closed_by(:breakdown, site, door, network.now)
-        and not network.calendar.is_withheld(parcel, site, door, arrives_at) {
+        and not network.calendar.is_withdrawn_or_barred(parcel, site, door, arrives_at) {
       return true
     }
   }
