@@ -25,7 +25,7 @@ pub fn leaving(plan: Plan, number: Int, now: Moment) -> Leaving {
 }
 
 // A delivery would have left at its customer's first visit, if that's before its expiry.
-pub spec fn is_right_leaving(plan: Plan, number: Int, now: Moment, leaving: Leaving) -> Bool {
+spec fn is_right_leaving(plan: Plan, number: Int, now: Moment, leaving: Leaving) -> Bool {
   parcel = plan.parcels.get(number) else return false
   stay = stay_if_placed(plan, number, parcel.site, now)
   match leaving {

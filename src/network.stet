@@ -74,7 +74,7 @@ pub type Network {
   }
 
 // Says whether it's too late to change which of a site's doors were free at a time.
-pub spec fn Network.is_final_at(self, site: Int, time: Moment) -> Bool {
+spec fn Network.is_final_at(self, site: Int, time: Moment) -> Bool {
   time < @now or (time == @now and @offered.has(site))
 }
 
@@ -185,7 +185,7 @@ pub fn Network.advance_to(edit self, time: Moment) {
 }
 
 // Returns the door of the smallest free compartment that fits a parcel, and is open to it now.
-pub fn Network.free_door(self, parcel: Int, site: Int) -> Int? {
+fn Network.free_door(self, parcel: Int, site: Int) -> Int? {
   require 0 <= parcel < @plan.parcels.size and 0 <= site < @plan.sites.size
   claim if result is some(door) { @would_take(parcel, site, door) }
   claim every other, _ in @plan.sites[site].compartments {
@@ -207,7 +207,7 @@ pub fn Network.free_door(self, parcel: Int, site: Int) -> Int? {
   best
 }
 
-pub spec fn Network.would_take(self, parcel: Int, site: Int, door: Int) -> Bool {
+spec fn Network.would_take(self, parcel: Int, site: Int, door: Int) -> Bool {
   @is_free_for(parcel, site, door) and is_open_to(@plan, parcel, site, door, @now)
 }
 

@@ -58,7 +58,7 @@ pub spec fn led_to(plan: Plan, overflow: Overflow, stay: Stay) -> Bool {
 }
 
 // Says whether a stay had a door that the overflow's parcel could have had, there and then.
-pub spec fn keeps_out(plan: Plan, stay: Stay, overflow: Overflow) -> Bool {
+spec fn keeps_out(plan: Plan, stay: Stay, overflow: Overflow) -> Bool {
   stay.site == overflow.site
     and holds_its_door(stay, overflow.at)
     and fits(plan, overflow.parcel, stay.site, stay.door)

@@ -58,7 +58,7 @@ pub spec fn failure_count(failures: [FailedDelivery], parcel: Int) -> Int {
   failures.count(failure => failure.parcel == parcel)
 }
 
-pub spec fn stops_at(round: Round, site: Int) -> Bool {
+spec fn stops_at(round: Round, site: Int) -> Bool {
   any stop in round.stops { stop.site == site }
 }
 
