@@ -1,7 +1,8 @@
 import ./src/plan { Habit, Kind, Policy }
 import ./src/report { FailedDelivery }
 import ./src/samples {
-  absent, customer_return, delivery, for_ever, hour, link, plan_with, prompt, round, small, unset,
+  absent, customer_return, delivery, end_of_time, for_ever, hour, link, plan_with, prompt, round,
+  small, unset,
 }
 import ./tests/week { add, site_b, spilling }
 
@@ -183,7 +184,7 @@ test "a customer who doesn't wait frees the door for the next stop, but not for 
 
 // The claims add times as the code does, stopping at the end of their range.
 test "a wait that runs past the last time that can be held never ends" {
-  last = Moment.checked_from_micros(1 << 59) else panic("it's in range")
+  last = end_of_time()
   var plan = plan_with([[small], [small]])
   link(edit plan, 0, 1, 100)
   plan.policy = Policy {

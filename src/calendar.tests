@@ -1,4 +1,6 @@
-import ./samples { close, customer_return, delivery, hour, plan_with, prompt, round, small }
+import ./samples {
+  close, customer_return, delivery, end_of_time, hour, plan_with, prompt, round, small,
+}
 
 // Parcel 0 is a delivery, and parcel 1 is a return.
 fn with_parcels() -> Plan {
@@ -41,7 +43,7 @@ test "each withdrawal bars a door once no stop at its site is sure to clear it" 
 }
 
 test "an expiry past the last time that can be held isn't in time for any stop" {
-  last = Moment.checked_from_micros(1 << 59) else panic("it's in range")
+  last = end_of_time()
   var plan = with_parcels()
   plan.rounds = [round(0, [0])]
   plan.rounds[0].stops[0].at = last - 1us

@@ -21,6 +21,11 @@ pub const unset = Habit { collects_after: 0s, after_reminders: [] }
 
 pub fn hour(count: Int) -> Moment { Moment.epoch() + 1h * count }
 
+// The last time that a Moment can hold.
+pub fn end_of_time() -> Moment {
+  Moment.checked_from_micros(1 << 59) else panic("it's in range")
+}
+
 // A plan with these sites' compartments, and no parcels or rounds yet.
 pub fn plan_with(sites: List<List<Shape>>) -> Plan {
   Plan {

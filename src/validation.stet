@@ -14,17 +14,7 @@ pub fn Plan.validate(self) {
   for number, parcel in @parcels { @check_parcel(parcel, number) }
   for number, round in @rounds { @check_round(round, number) }
   check_policy(@policy)
-
-  // Adding to a Moment stops at the end of its range, which would cut a collection period short.
-  if (@ends_at + @policy.collection_period) - @ends_at != @policy.collection_period {
-    refuse("ends_at", "is too late for a whole collection period to follow it")
-  }
-
-  if (@ends_at + @policy.extension) - @ends_at != @policy.extension
-      and @customers.any(customer => customer.extends) {
-    refuse("ends_at", "is too late for a whole extension to follow it")
-  }
-
+  @check_end()
   @check_late_withdrawals()
   @check_for_unset_habits()
 }
@@ -131,6 +121,21 @@ fn check_policy(policy: Policy) {
     }
 
     latest = delay
+  }
+}
+
+// Adding to a Moment stops at the end of its range, which would cut a period or an extension short.
+fn Plan.check_end(self) {
+  proved require is_valid_policy(@policy)
+  claim succeeds == @ends_early_enough()
+
+  if (@ends_at + @policy.collection_period) - @ends_at != @policy.collection_period {
+    refuse("ends_at", "is too late for a whole collection period to follow it")
+  }
+
+  if (@ends_at + @policy.extension) - @ends_at != @policy.extension
+      and @customers.any(customer => customer.extends) {
+    refuse("ends_at", "is too late for a whole extension to follow it")
   }
 }
 

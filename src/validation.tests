@@ -1,5 +1,6 @@
 import ./samples {
-  close, delivery, for_ever, hour, link, lone_stop, plan_with, prompt, round, small, unset,
+  close, delivery, end_of_time, for_ever, hour, link, lone_stop, plan_with, prompt, round, small,
+  unset,
 }
 
 // Makes one change to a good plan, and returns what's then wrong with it.
@@ -93,7 +94,7 @@ test "with a detour that never ends, only a stop at or after the withdrawal's st
 }
 
 test "the last collection period has to fit in the range of times" {
-  last = Moment.checked_from_micros(1 << 59) else panic("it's in range")
+  last = end_of_time()
   expect mistake(p => p.ends_at = last - 48h) == "nothing"
   expect mistake(p => p.ends_at = last - 47h)
     == "ends_at is too late for a whole collection period to follow it"
@@ -107,7 +108,7 @@ test "an extension isn't negative, whether or not anybody extends" {
 }
 
 test "the last extension has to fit in the range of times, but only if somebody extends" {
-  last = Moment.checked_from_micros(1 << 59) else panic("it's in range")
+  last = end_of_time()
   extends = each(false, true)
   excess = each(0s, 1us)
   expect mistake(p => {

@@ -9,10 +9,7 @@ pub spec fn Plan.is_valid(self) -> Bool {
     and (every parcel in @parcels { @is_valid_parcel(parcel) })
     and (every round in @rounds { @is_valid_round(round) })
     and is_valid_policy(@policy)
-    and @ends_at.micros() + @policy.collection_period.micros() <= 1 << 59
-    and (every customer in @customers {
-      if customer.extends { @ends_at.micros() + @policy.extension.micros() <= 1 << 59 }
-    })
+    and @ends_early_enough()
     and @has_rounds_for_withdrawals()
     and every parcel in @parcels { @has_habits_for(parcel) }
 }
@@ -52,9 +49,22 @@ spec fn Plan.is_valid_parcel(self, parcel: Parcel) -> Bool {
     and is_solid(parcel.shape)
 }
 
+// The last time that a Moment can hold, in microseconds from 1970. It's some 18,000 years away.
+const last_micros = 1 << 59
+
+// A whole collection period can follow the plan's end, and so can an extension if anybody extends.
+spec fn Plan.ends_early_enough(self) -> Bool {
+  @ends_at.micros() + @policy.collection_period.micros() <= last_micros
+    and every customer in @customers {
+      if customer.extends {
+        @ends_at.micros() + @policy.extension.micros() <= last_micros
+      }
+    }
+}
+
 // A plan can't show what rounds follow its last. So a withdrawal after its end needs the site's
 // stops to go on until it starts, or until every parcel that the plan could place has expired.
-pub spec fn Plan.has_rounds_for_withdrawals(self) -> Bool {
+spec fn Plan.has_rounds_for_withdrawals(self) -> Bool {
   opaque
 
   last_expiry = @ends_at + @policy.detour + @policy.collection_period + @policy.extension
