@@ -55,8 +55,8 @@ pub type Chains {
   // The culprits that have been blamed during the stop that's being made. Nobody collects until
   // it's over, even after a wait of zero.
   blamed_at_this_stop: Set<Culprit> = Set(),
-  // When a courier last stopped at each site.
-  last_stops: Map<Int, Moment> = Map(),
+  // Each site's latest stop so far.
+  latest_stops: Map<Int, Moment> = Map(),
   // Each site's latest shortage.
   latest: Map<Int, Int> = Map(),
 }
@@ -83,7 +83,7 @@ pub spec fn lead_back_to_shortages(overflows: [Overflow], shortages: [Shortage])
 
 // Says whether what's kept is enough to stop a culprit from being blamed again too soon.
 pub spec fn Chains.remembers_blame(self, plan: Plan, now: Moment) -> Bool {
-  (every site, at in @last_stops { at <= now and courier_comes(plan, site, at) })
+  (every site, at in @latest_stops { at <= now and courier_comes(plan, site, at) })
     and every overflow in @overflows {
       if culprit_of(overflow.cause, overflow.site) is some(culprit) {
         plan.parcels.get(overflow.parcel)?.site == overflow.site
@@ -120,7 +120,7 @@ spec fn is_gone_by(plan: Plan, overflow: Overflow, leaving: Leaving) -> Bool {
 
 pub fn Chains.new() -> Chains { Chains {} }
 
-pub fn Chains.begin_stop(edit self, site: Int, now: Moment) { @last_stops[site] = now }
+pub fn Chains.begin_stop(edit self, site: Int, now: Moment) { @latest_stops[site] = now }
 
 pub fn Chains.end_stop(edit self) { @blamed_at_this_stop = Set() }
 
@@ -229,8 +229,8 @@ fn Chains.may_blame(self, culprit: Culprit, parcel: Int, now: Moment) -> Bool {
   match blame.leaving {
     :collected(at) => at <= now and not @blamed_at_this_stop.has(culprit)
     :uncollected(site, expiry) =>
-      culprit is :door(_, _) and @last_stops.get(site) is some(stop) and stop >= expiry
-    :next_stop(site, since) => @last_stops.get(site) is some(stop) and stop > since
+      culprit is :door(_, _) and @latest_stops.get(site) is some(stop) and stop >= expiry
+    :next_stop(site, since) => @latest_stops.get(site) is some(stop) and stop > since
   }
 }
 
@@ -396,8 +396,8 @@ spec fn Chains.is_still_blamed(self, culprit: Culprit, now: Moment) -> Bool {
   @blamed.get(culprit) is some(blame) and match blame.leaving {
     :collected(at) => now < at or @blamed_at_this_stop.has(culprit)
     :uncollected(site, expiry) => culprit is :guest(_)
-      or if @last_stops.get(site) is some(stop) { stop < expiry }
-    :next_stop(site, since) => if @last_stops.get(site) is some(stop) { stop <= since }
+      or if @latest_stops.get(site) is some(stop) { stop < expiry }
+    :next_stop(site, since) => if @latest_stops.get(site) is some(stop) { stop <= since }
   }
 }
 

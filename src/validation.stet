@@ -144,12 +144,12 @@ fn Plan.check_late_withdrawals(self) {
   proved require every round in @rounds { @is_valid_round(round) }
   claim succeeds == @has_rounds_for_withdrawals()
 
-  last_stops = @last_stops()
+  final_stops = @final_stops()
   last_expiry = @ends_at + @policy.detour + @policy.collection_period + @policy.extension
   for number, site in @sites {
     for position, closure in site.closures {
       if closure.kind is :breakdown or closure.starts_at <= @ends_at { continue }
-      if last_stops[number] is some(last) and last >= min(closure.starts_at, last_expiry) {
+      if final_stops[number] is some(last) and last >= min(closure.starts_at, last_expiry) {
         continue
       }
 
@@ -162,8 +162,8 @@ fn Plan.check_late_withdrawals(self) {
   }
 }
 
-// Gives each site's last stop, if it has any.
-fn Plan.last_stops(self) -> List<Moment?> {
+// Gives each site's final stop in the whole plan, if it has any.
+fn Plan.final_stops(self) -> List<Moment?> {
   proved require every round in @rounds { @is_valid_round(round) }
   claim result.size == @sites.size
   claim every site, last in result {
@@ -174,12 +174,12 @@ fn Plan.last_stops(self) -> List<Moment?> {
     every stop in round.stops { result[stop.site] is some(last) and stop.at <= last }
   }
 
-  var last_stops = List<Moment?>.filled(@sites.size, none)
+  var final_stops = List<Moment?>.filled(@sites.size, none)
   for round in @rounds {
-    for Stop { site, at } in round.stops { last_stops[site] = max(last_stops[site] else at, at) }
+    for Stop { site, at } in round.stops { final_stops[site] = max(final_stops[site] else at, at) }
   }
 
-  last_stops
+  final_stops
 }
 
 // Of the habits that are unset and could be needed, this names the lowest customer's.
