@@ -319,6 +319,7 @@ fn Simulation.stop(edit self, round: Int, position: Int) {
   claim @agenda.current is none and @in_hand.is_empty()
 
   site = @network.plan.rounds[round].stops[position].site
+  @chains.begin_stop(site, @network.now)
   @clear(site)
   parcels = @unload(round, position)
   @deliver_all(parcels, round, site)
@@ -373,8 +374,6 @@ fn Simulation.clear(edit self, site: Int) {
   prove every parcel, status in old @statuses {
     (@statuses[parcel] is :pending) == (status is :pending)
   }
-
-  @chains.begin_stop(site, @network.now)
 }
 
 fn Simulation.arrive(edit self, overflow: Int) {
