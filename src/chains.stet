@@ -242,34 +242,14 @@ fn Chains.first_suspect(self, network: Network, parcel: Int, site: Int) -> Int? 
     every number, _ in network.stays { not @is_suspect(network, parcel, site, number) }
   }
 
-  shape = network.plan.parcels[parcel].shape
-  compartments = network.plan.sites[site].compartments
-  var best: Int? = none
-  for door, holder in network.holders[site] {
-    invariant if best is some(stay) {
-      @is_suspect(network, parcel, site, stay) and network.stays[stay].door < door
-    }
+  holders = network.holders[site]
+  smallest = try network.smallest_door(parcel, site, :taken, door => {
+    holders[door] is some(stay)
+      and @guests.get(stay) is some(guest)
+      and @may_blame(:guest(guest), parcel, network.now)
+  })
 
-    invariant every number, stay in network.stays {
-      if stay.door < door and @is_suspect(network, parcel, site, number) {
-        best is some(other) and not comes_before(compartments, stay.door, network.stays[other].door)
-      }
-    }
-
-    stay = holder else continue
-    if not shape.fits_in(compartments[door]) { continue }
-    guest = @guests.get(stay) else continue
-    if not @may_blame(:guest(guest), parcel, network.now) { continue }
-    if not network.calendar.is_open_to(parcel, site, door, network.now) { continue }
-    if best is some(other)
-        and compartments[network.stays[other].door].volume() <= compartments[door].volume() {
-      continue
-    }
-
-    best = stay
-  }
-
-  best
+  holders[smallest]
 }
 
 fn Chains.first_closed_door(self, network: Network, parcel: Int, site: Int) -> Int? {
@@ -280,30 +260,12 @@ fn Chains.first_closed_door(self, network: Network, parcel: Int, site: Int) -> I
     every door: Int { not @is_closed_door(network, parcel, site, door) }
   }
 
-  shape = network.plan.parcels[parcel].shape
-  compartments = network.plan.sites[site].compartments
-  var best: Int? = none
-  for door, holder in network.holders[site] {
-    invariant if best is some(chosen) {
-      @is_closed_door(network, parcel, site, chosen) and chosen < door
-    }
-
-    invariant every other in 0..door {
-      if @is_closed_door(network, parcel, site, other) {
-        best is some(chosen) and not comes_before(compartments, other, chosen)
-      }
-    }
-
-    if holder is not none or not shape.fits_in(compartments[door]) { continue }
-    if best is some(other) and compartments[other].volume() <= compartments[door].volume() {
-      continue
-    }
-
-    if network.calendar.is_open_to(parcel, site, door, network.now) { continue }
-    if @may_blame(:door(site, door), parcel, network.now) { best = door }
-  }
-
-  best
+  network.smallest_door(
+    parcel,
+    site,
+    :not_open,
+    door => @may_blame(:door(site, door), parcel, network.now),
+  )
 }
 
 // The cause to give when a site turns away one of its own parcels now.

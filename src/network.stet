@@ -194,17 +194,53 @@ fn Network.free_door(self, parcel: Int, site: Int) -> Int? {
     }
   }
 
+  @smallest_door(parcel, site, :free, _ => true)
+}
+
+// The doors that a search is among. One is open to a parcel if it's neither closed nor barred to
+// it.
+pub table Doors | are_empty: Bool | are_open: Bool {
+  free          | true            | true
+  taken         | false           | true
+  not_open      | true            | false
+}
+
+// Returns the smallest of these doors that fits a parcel and is wanted, and in a tie the lower
+// number.
+pub fn Network.smallest_door(
+  self,
+  parcel: Int,
+  site: Int,
+  doors: Doors,
+  is_wanted: fn(Int) -> Bool,
+) -> Int? {
+  proved require 0 <= parcel < @plan.parcels.size and 0 <= site < @plan.sites.size
+  claim if result is some(door) { @is_among(doors, parcel, site, door) and is_wanted(door) }
+  claim every other, _ in @plan.sites[site].compartments {
+    if @is_among(doors, parcel, site, other) and is_wanted(other) {
+      result is some(door) and not comes_before(@plan.sites[site].compartments, other, door)
+    }
+  }
+
   shape = @plan.parcels[parcel].shape
   compartments = @plan.sites[site].compartments
   holders = @holders[site]
   var best: Int? = none
   for door, compartment in compartments {
-    if holders[door] is not none or not shape.fits_in(compartment) { continue }
+    if (holders[door] is none) != doors.are_empty or not shape.fits_in(compartment) { continue }
     if best is some(other) and compartments[other].volume() <= compartment.volume() { continue }
-    if @calendar.is_open_to(parcel, site, door, @now) { best = door }
+    if is_wanted(door) and @calendar.is_open_to(parcel, site, door, @now) == doors.are_open {
+      best = door
+    }
   }
 
   best
+}
+
+spec fn Network.is_among(self, doors: Doors, parcel: Int, site: Int, door: Int) -> Bool {
+  fits(@plan, parcel, site, door)
+    and (@holders[site][door] is none) == doors.are_empty
+    and is_open_to(@plan, parcel, site, door, @now) == doors.are_open
 }
 
 spec fn Network.would_take(self, parcel: Int, site: Int, door: Int) -> Bool {
