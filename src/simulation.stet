@@ -3,7 +3,8 @@
 part rules/invariants, rules/at_the_end
 
 import ./agenda { Action, Agenda, Event }
-import ./chains { Chains }
+import ./chains { Cause, Chains, Overflow }
+import ./culprits { Culprits }
 import ./depot { Depot, Slot }
 import ./network { Network, Refusal }
 import ./occupancy
@@ -28,6 +29,7 @@ type Simulation {
   agenda: Agenda,
   depot: Depot,
   chains: Chains,
+  culprits: Culprits,
   // The parcels in the vans, by their round and the position of their stop in it.
   cargo: Map<(Int, Int), List<Int>>,
   // The redirected parcels that are on their way, by the overflow that sent each.
@@ -100,15 +102,16 @@ type Simulation {
   }
   // A redirected parcel or a door is only blamed for one parcel at a time.
   claim could_take_turns(@network.plan, @chains.overflows)
-  claim @chains.remembers_blame(@network.plan, @network.now)
+  claim @culprits.overflows == @chains.overflows
+  claim @culprits.remembers_blame(@network.plan, @network.now)
   // A parcel only leaves its chosen site by an overflow, for a site that its customer allows.
   claim every overflow in @chains.overflows { is_sent_properly(@network.plan, overflow) }
   claim every _, trip in @detours { @network.plan.allows(trip.parcel, trip.site) }
   claim every overflow, trip in @detours { trip.sent_by == overflow and @is_real(trip) }
   claim every number, stay in @network.stays {
-    @chains.guests.has(number) or @network.plan.parcels.get(stay.parcel)?.site == stay.site
+    @culprits.guests.has(number) or @network.plan.parcels.get(stay.parcel)?.site == stay.site
   }
-  claim every stay, overflow in @chains.guests { @is_guest_of(stay, overflow) }
+  claim every stay, overflow in @culprits.guests { @is_guest_of(stay, overflow) }
   // Every failed delivery is recorded and counted once.
   claim failures_match_overflows(@network.plan, @chains.overflows, @failed_deliveries)
   claim name_rounds_and_attempts(@network.plan, @failed_deliveries)
@@ -173,6 +176,7 @@ fn Simulation.new(plan: Plan) -> Simulation {
     agenda,
     depot: Depot.new(plan),
     chains: Chains.new(),
+    culprits: Culprits.new(),
     cargo: Map(),
     detours: Map(),
     statuses: List.filled(plan.parcels.size, Status.pending),
@@ -319,11 +323,11 @@ fn Simulation.stop(edit self, round: Int, position: Int) {
   claim @agenda.current is none and @in_hand.is_empty()
 
   site = @network.plan.rounds[round].stops[position].site
-  @chains.begin_stop(site, @network.now)
+  @culprits.begin_stop(site, @network.now)
   @clear(site)
   parcels = @unload(round, position)
   @deliver_all(parcels, round, site)
-  @chains.end_stop()
+  @culprits.end_stop()
 }
 
 fn Simulation.unload(edit self, round: Int, position: Int) -> List<Int> {
@@ -402,12 +406,12 @@ fn Simulation.deliver(edit self, trip: Trip) {
   stay = @network.place(trip.parcel, trip.site) else return @redirect(trip)
   @in_hand = proof_only(@in_hand[1..])
   @statuses[trip.parcel] = :in_locker
-  if trip.sent_by is some(overflow) { @chains.note_redirected_stay(stay, overflow) }
+  if trip.sent_by is some(overflow) { @culprits.note_redirected_stay(stay, overflow) }
 
   // The earlier stays are as they were. Saying so keeps the proof quick.
   prove every number in 0..stay {
     @network.stays[number] == (old @network.stays)[number]
-      and @chains.guests.get(number) == (old @chains.guests).get(number)
+      and @culprits.guests.get(number) == (old @culprits.guests).get(number)
   }
 
   plan = @network.plan
@@ -432,18 +436,12 @@ fn Simulation.redirect(edit self, trip: Trip) {
   claim @chains.overflows.get((old @chains.overflows).size) is some(overflow)
     and (old self).goes_next_to(trip, overflow.sent_to)
 
-  tried = trip.tried + [trip.site]
-  site = redirects.next_site(@network, trip.parcel, tried) else return @fail_delivery(trip)
-  overflow = @chains.record(@network, trip.parcel, trip.site, trip.sent_by, sent_to: site)
+  Trip { parcel, round, site, sent_by, .. } = trip
+  tried = trip.tried + [site]
+  next = redirects.next_site(@network, parcel, tried) else return @fail_delivery(trip)
+  overflow = record_overflow(edit @chains, edit @culprits, @network, parcel, site, sent_by, next)
   @in_hand = proof_only(@in_hand[1..])
-  @detours[overflow] = Trip {
-    parcel: trip.parcel,
-    round: trip.round,
-    site,
-    sent_by: overflow,
-    tried,
-  }
-
+  @detours[overflow] = Trip { parcel, round, site: next, sent_by: overflow, tried }
   @agenda.add(@network.now + @network.plan.policy.detour, :arrive(overflow))
 }
 
@@ -451,8 +449,12 @@ fn Simulation.fail_delivery(edit self, trip: Trip) {
   proved require @was_just_refused(trip) and @goes_next_to(trip, none)
   claim @in_hand == (old @in_hand)[1..]
 
-  Trip { parcel, round, .. } = trip
-  overflow = @chains.record(@network, parcel, trip.site, trip.sent_by, sent_to: none)
+  Trip { parcel, round, site, sent_by, .. } = trip
+
+  // This step only keeps the proof quick.
+  prove @network.plan.parcels[parcel].ready_at <= @network.plan.rounds[round].back_at
+
+  overflow = record_overflow(edit @chains, edit @culprits, @network, parcel, site, sent_by)
   plan = @network.plan
   @in_hand = proof_only(@in_hand[1..])
   @failure_counts[parcel] += 1
@@ -486,7 +488,50 @@ fn Simulation.refuse_return(edit self, parcel: Int, site: Int) {
   proved require @network.refusals.has(Refusal { parcel, site, at: @network.now })
   claim @agenda.current is none
 
-  _ = @chains.record(@network, parcel, site, sent_by: none, sent_to: none)
+  _ = record_overflow(edit @chains, edit @culprits, @network, parcel, site)
   @statuses[parcel] = :refused
   @agenda.finish()
+}
+
+// Records that a site has just turned a parcel away, and returns the overflow's number. `sent_by`
+// is the overflow that redirected the parcel to this site, if one did.
+fn record_overflow(
+  edit chains: Chains,
+  edit culprits: Culprits,
+  network: Network,
+  parcel: Int,
+  site: Int,
+  sent_by: Int? = none,
+  sent_to: Int? = none,
+) -> Int {
+  proved require 0 <= parcel < network.plan.parcels.size and 0 <= site < network.plan.sites.size
+  proved require if sent_by is some(earlier) { 0 <= earlier < chains.overflows.size }
+  proved require every shortage in chains.shortages { shortage.at <= network.now }
+  proved require network.plan.is_valid() and network.now < network.plan.ends_at
+  proved require sent_by is not none or site == network.plan.parcels[parcel].site
+  proved require culprits.overflows == chains.overflows
+  proved require culprits.remembers_blame(network.plan, network.now)
+  proved require could_take_turns(network.plan, chains.overflows)
+  claim culprits.overflows == chains.overflows
+  claim culprits.remembers_blame(network.plan, network.now)
+  claim could_take_turns(network.plan, chains.overflows)
+  claim result == (old chains.overflows).size and chains.overflows.size == result + 1
+  claim chains.overflows[..result] == old chains.overflows
+  claim chains.overflows[result]
+    == Overflow { ..chains.overflows[result], parcel, site, at: network.now, sent_to }
+  claim if sent_by is some(earlier) {
+    chains.overflows[result].cause == :continued(earlier)
+  } else {
+    (old culprits).is_right_blame(network, parcel, site, chains.overflows[result].cause)
+  }
+
+  cause = if sent_by is some(earlier) {
+    Cause.continued(earlier)
+  } else {
+    culprits.find_cause(network, parcel, site)
+  }
+
+  number = chains.record(parcel, site, network.now, cause, sent_to)
+  culprits.remember(network.plan, number, chains.overflows[number])
+  number
 }
