@@ -44,8 +44,7 @@ func ExampleSimulate() {
 	// site 1 Mon 09:15 to Tue 15:15
 }
 
-// A locker is hired from Tuesday to Friday, at a site with no doors of its own. README.md shows its
-// closures.
+// A locker is hired from Tuesday to Friday, at a site with no doors of its own.
 func ExampleClosure() {
 	day := func(number, hour int) time.Time {
 		return time.Date(2027, time.January, 11+number, hour, 0, 0, 0, time.UTC)
@@ -87,7 +86,7 @@ func ExampleClosure() {
 	// Friday undeliverable
 }
 
-// Two customers come half a day late, and one of them buys another day. README.md shows the offer.
+// Two customers come half a day late, and one of them buys another day.
 func ExamplePolicy_extension() {
 	monday := time.Date(2027, time.January, 11, 9, 0, 0, 0, time.UTC)
 	door := lockers.Shape{Width: 380, Height: 190, Depth: 640}
@@ -134,7 +133,7 @@ func isFinished(plan lockers.Plan, report *lockers.Report) bool {
 }
 
 // A day is sold to a customer who never comes, which can save nothing. On Wednesday it seems to have
-// saved their parcel, but that plan ends too soon to compare. README.md shows isFinished.
+// saved their parcel, but that plan ends too soon to compare.
 func ExamplePolicy_weighingAnExtension() {
 	day := func(number, hour int) time.Time {
 		return time.Date(2027, time.January, 11+number, hour, 0, 0, 0, time.UTC)

@@ -9,17 +9,19 @@ mkdir -p "$work/go" "$work/planner/thursday"
 cp go/go.mod go/*.go go/*.c "$work/go"
 stet build lockers.stet --lib c -o "$work/go/lib"
 
-# One planner is the demo, and the other is README.md's first example of a call.
-cp go/cmd/thursday/main.go go/cmd/thursday/neighborhood.go "$work/planner/thursday"
-awk '/^```go$/ { inside = 1; next } inside && /^```$/ { exit } inside' README.md > "$work/example"
-cd "$work/planner"
-printf 'module planner\n\ngo 1.23\n\nrequire lockers v0.0.0\n\nreplace lockers => ../go\n' > go.mod
-{
-  echo 'package main; import ("fmt"; "lockers"; "log"; "time"); func main() {'
-  cat ../example
-  echo '}'
-} > main.go
+# Prints the block in README.md that begins with this line.
+block() {
+  awk -v first="$1" '$0 == first { inside = 1 } inside && /^```$/ { exit } inside' README.md
+}
 
+# One planner is the demo, and the other is README.md's example, just as it's shown.
+cp go/cmd/thursday/main.go go/cmd/thursday/neighborhood.go "$work/planner/thursday"
+block 'module planner' | sed 's|PATH|..|' > "$work/planner/go.mod"
+block 'package main' > "$work/planner/main.go"
+block 'site 0 Mon 09:00 to Mon 17:00' > "$work/shown"
+cd "$work/planner"
+
+go run . | diff ../shown -
 go build -mod=mod -o ../unvendored ./thursday
 
 # The vendored copy has to be all that a build needs.
@@ -32,5 +34,5 @@ for seed in 0 1 2 3 4 5 6 7 8 9; do
 done
 
 go run -mod=vendor . > ../printed
-sed -n 's|^// site|site|p' ../example | diff - ../printed
+diff ../shown ../printed
 test "$(wc -l < ../printed)" -eq 2

@@ -1,5 +1,6 @@
-// A slow, plain version of the library, written from the rules in SPEC.md and README.md. It walks
-// through the hours and searches everything at each step. It shares only types with the library.
+// A slow, plain version of the library, written from the rules in SPEC.md, README.md and NOTES.md.
+// It walks through the hours and searches everything at each step. It shares only types with the
+// library.
 
 import /src/chains { Cause, Overflow, Shortage }
 import /src/network { Stay }
